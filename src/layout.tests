@@ -1,14 +1,14 @@
-const example: [u8] = embed "../example/layout.json"
+import ./samples { example_layout }
 
 // Returns what's wrong with the example once a piece of it has been replaced.
 fn complaint(piece: Str, replacement: Str) -> Text {
-  expect example.contains(piece)
-  _ = parse(example.replace(piece, replacement)) catch e { return "{e}" }
+  expect example_layout.contains(piece)
+  _ = parse(example_layout.replace(piece, replacement)) catch e { return "{e}" }
   "nothing"
 }
 
 test "the example is read, with its fields in order" {
-  layout = parse(example)
+  layout = parse(example_layout)
   expect layout.record.fields.keys() == ["name", "weight"]
   expect layout.header.constants[0].is_in("HERD1234")
   expect not layout.header.constants[0].is_in("HEAD1234")

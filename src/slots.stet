@@ -25,12 +25,14 @@ pub spec fn is_table_of(slots: [Slot], table: Herd) -> Bool {
 
 pub fn by_tag(slots: [Slot]) -> Herd {
   claim if succeeds { is_table_of(slots, result) }
+  claim if succeeds { result.size == slots.count(slot => slot is not none) }
   claim fails
     == any i in 0..slots.size { slots[i] is some(animal) and has_tag(slots[..i], animal.tag) }
 
   var table = Herd()
   for at, slot in slots {
     invariant is_table_of(slots[..at], table)
+    invariant table.size == slots[..at].count(each => each is not none)
     invariant every i in 0..at {
       if slots[i] is some(animal) { not has_tag(slots[..i], animal.tag) }
     }

@@ -1,0 +1,129 @@
+// Decodes the bytes of a herd file, and refuses them unless they agree with their own header.
+import ./field { Field }
+import ./herd { Fields, Herd }
+import ./layout { Layout }
+import ./slots { Animal, Slot }
+
+pub type Counted = slots | live | deleted
+
+// Slots are numbered from 1 here, as the people who read the messages would number them.
+pub type Refusal =
+  | too_short(size: Int)
+  | wrong_constant(offset: Int)
+  | unreadable_count(Counted)
+  | wrong_count(Counted, stated: Int, found: Int)
+  | partial_slot
+  | no_end_mark
+  | unknown_status(slot: Int)
+  | no_tag(slot: Int)
+  | unreadable_field(slot: Int, name: Text)
+  | shared_tag(Text)
+
+table noun(counted: Counted) -> LogLine {
+  :slots   => "slots"
+  :live    => "live records"
+  :deleted => "deleted records"
+}
+
+pub Refusal is Shown {
+  fn text(self) -> LogLine {
+    match self {
+      :too_short(size) => "{size} bytes are too few for even an empty herd"
+      :wrong_constant(offset) => "the header doesn't have the layout's constant at offset {offset}"
+      :unreadable_count(counted) => "the header's count of {noun(counted)} isn't a count"
+      :wrong_count(counted, stated, found) =>
+        "the header's count of {noun(counted)} is {stated}, but the file has {found}"
+      :partial_slot => "the file ends partway through a slot"
+      :no_end_mark => "the end mark doesn't follow the last slot"
+      :unknown_status(slot) => "slot {slot} isn't clearly marked as live or as deleted"
+      :no_tag(slot) => "slot {slot} has no tag"
+      :unreadable_field(slot, name) => "slot {slot} has an unreadable {name}"
+      :shared_tag(tag) => "tag {tag} is in more than one slot"
+    }
+  }
+}
+
+pub fn decode(layout: Layout, file: [u8]) -> Herd {
+  // The header's constants are there, and there are as many animals as it says.
+  claim if succeeds {
+    every constant in layout.header.constants { constant.is_in(file) }
+  }
+
+  claim if succeeds and layout.header.live_count is some(place) {
+    place.read(file, layout.encoding)?.to_int() == result.size
+  }
+
+  header = layout.header
+  if file.size < header.size + end_mark(layout).size { fail Refusal.too_short(file.size) }
+  for constant in header.constants {
+    if not constant.is_in(file) { fail Refusal.wrong_constant(constant.offset) }
+  }
+
+  records = file[header.size..header.size + count_slots(layout, file) * layout.record.size]
+  if not file[header.size + records.size..].starts_with(end_mark(layout)) {
+    fail Refusal.no_end_mark
+  }
+
+  var found = List<Slot>()
+  for record in records.chunks(layout.record.size) {
+    found.push(decode_slot(layout, record, found.size + 1))
+  }
+
+  check_count(layout, file, :live, found.count(slot => slot is not none))
+  check_count(layout, file, :deleted, found.count(slot => slot is none))
+  slots.by_tag(found) catch e { fail Refusal.shared_tag(e.tag) }
+}
+
+fn end_mark(layout: Layout) -> [u8] {
+  if layout.end_mark is some(mark) { mark.bytes[..] } else { [] }
+}
+
+fn count_slots(layout: Layout, file: [u8]) -> Size {
+  room = file.size - layout.header.size - end_mark(layout).size
+  whole = room / layout.record.size
+  if layout.ignore_excess
+      and stated_count(layout, file, :slots) is some(stated)
+      and stated <= whole {
+    return stated
+  }
+
+  check_count(layout, file, :slots, whole)
+  if room % layout.record.size != 0 { fail Refusal.partial_slot }
+  whole
+}
+
+// Returns none if the header has no such count.
+fn stated_count(layout: Layout, file: [u8], counted: Counted) -> Size? {
+  place: Field = try match counted {
+    :slots => layout.header.slot_count
+    :live => layout.header.live_count
+    :deleted => layout.header.deleted_count
+  }
+
+  number = place.read(file, layout.encoding)?.to_int() else fail Refusal.unreadable_count(counted)
+  Size.of(number) else fail Refusal.unreadable_count(counted)
+}
+
+fn check_count(layout: Layout, file: [u8], counted: Counted, found: Int) {
+  if stated_count(layout, file, counted) is some(stated) and stated != found {
+    fail Refusal.wrong_count(counted, stated, found)
+  }
+}
+
+// Only the mark of a deleted slot is read, since the rest of it may be anything.
+fn decode_slot(layout: Layout, record: [u8], number: Int) -> Slot {
+  is_live = layout.record.live?.is_in(record)
+  is_deleted = layout.record.deleted?.is_in(record)
+  if is_live == is_deleted { fail Refusal.unknown_status(number) }
+  if is_deleted == true or is_live == false { return none }
+
+  tag = layout.record.tag.read(record, layout.encoding) else fail Refusal.no_tag(number)
+  if tag.is_empty() { fail Refusal.no_tag(number) }
+  var fields = Fields()
+  for name, place in layout.record.fields {
+    fields[name] =
+      place.read(record, layout.encoding) else fail Refusal.unreadable_field(number, name)
+  }
+
+  Animal { tag, fields }
+}
