@@ -1,0 +1,124 @@
+// The feed on disk is a folder with a file for each batch, named after its first entry. A file
+// appears whole or not at all and is never touched again, so a crash leaves nothing to repair, and
+// readers need no lock. There's no other saved state that could disagree with it.
+import io
+import json { Json }
+import ./batch { Entry }
+import ./herd { Herd }
+
+pub type Problem =
+  | damaged(file: Text, line: Int)
+  | missing(number: Int)
+  | does_not_fit(tag: Text, file: Text)
+  | in_use
+
+pub Problem is Shown {
+  fn text(self) -> LogLine {
+    match self {
+      :damaged(file, line) => "the feed is damaged at line {line} of {file}"
+      :missing(number) => "the feed has lost the file that begins with entry {number}"
+      :does_not_fit(tag, file) =>
+        "the change to tag {tag} in {file} doesn't follow from the feed before it"
+      :in_use => "another watcher is using this feed"
+    }
+  }
+}
+
+// The animals as of entry `number`, which is 0 in an empty feed.
+pub data Table { number: Size, animals: Herd }
+pub Table is Json
+
+const digits = 12
+
+fn file_after(number: Size) -> Text { "{(number + 1).zero_pad(digits)}.jsonl" }
+
+// Returns none for a file that isn't the feed's, such as a save's hidden draft.
+fn first_number_in(name: Str) -> Size? {
+  number = try Size.of(try (try name.strip_suffix(".jsonl")).parse_digits(10))
+  if number > 0 and name == file_after(number - 1) { number } else { none }
+}
+
+// Gives the batches in order. `newest` is the first entry of the last file that was there at the
+// start, so one that's missing before it is a gap, and not the end.
+pub type Reader { folder: io.Folder, pub readonly position: Size, newest: Size }
+
+pub fn Reader.open(path: Path) -> Reader {
+  folder = io.Folder.open_to_read(path)
+  starts = folder.list_names().filter_map(name => first_number_in(name))
+
+  // The watcher may not have synced its latest file yet, or may have been killed before it could.
+  // A power cut mustn't take back entries that we pass on or build on.
+  folder.sync()
+  Reader { folder, position: 0, newest: starts.max() else 0 }
+}
+
+// Returns the next batch, or none if there isn't one yet.
+pub fn Reader.next(edit self) -> List<Entry>? {
+  claim if succeeds and result is some(entries) {
+    batch.follows(entries, old @position) and @position == old @position + entries.size
+  }
+
+  name = file_after(@position)
+  lines = @folder.read(name) catch io.Error { reason: :missing, .. } {
+    if @position < @newest { fail Problem.missing(@position + 1) }
+    return none
+  }
+
+  entries = batch.decode(lines, @position) catch e { fail Problem.damaged(name, e.line) }
+  if @position >= @newest { @folder.sync() }
+  @position += entries.size
+  entries
+}
+
+pub fn replay(path: Path) -> Table {
+  var reader = Reader.open(path), animals = Herd()
+  while reader.next() is some(entries) {
+    herd.replay(edit animals, entries.map(entry => entry.change())) catch e {
+      fail Problem.does_not_fit(e.tag, file_after(reader.position - entries.size))
+    }
+  }
+
+  Table { number: reader.position, animals }
+}
+
+// The one program that may add to a feed. The system drops its lock however it ends.
+pub type Writer { folder: io.Folder, _lock: io.Lock, pub readonly accepted: Table }
+
+pub fn Writer.open(path: Path) -> Writer {
+  folder = io.Folder.open_or_create(path)
+  lock = folder.lock(0s) catch io.Error { reason: :busy, .. } { fail Problem.in_use }
+  Writer { folder, _lock: lock, accepted: replay(path) }
+}
+
+// Makes this the accepted table, and returns the entries that it took. After a failure their file
+// may or may not be there, so open the feed again before adding more.
+pub fn Writer.accept(edit self, take animals: Herd, now: Moment) -> List<Entry> {
+  claim if succeeds { identical(@accepted.animals, old animals) }
+  claim if succeeds { @accepted.number == old @accepted.number + result.size }
+
+  // What's saved is the true changes, numbered on from the last entry, and only if there are any.
+  claim before save(_, previous, entries) {
+    previous == old @accepted.number
+      and batch.follows(entries, previous)
+      and herd.accounts_for(
+        entries.map(entry => entry.change()),
+        old @accepted.animals,
+        old animals,
+      )
+  }
+
+  claim if old @accepted.animals == old animals { save never called }
+  claim if succeeds and old @accepted.animals != old animals { save returned _ }
+
+  changes = herd.changes_between(@accepted.animals, animals)
+  entries = batch.numbered(changes, @accepted.number, now)
+  proof herd.only_differences_are_reported(changes, @accepted.animals, animals)
+  prove identical(entries.map(entry => entry.change()), changes)
+  if not entries.is_empty() { save(@folder, @accepted.number, entries) }
+  @accepted = Table { number: @accepted.number + entries.size, animals }
+  entries
+}
+
+fn save(folder: io.Folder, previous: Size, entries: [Entry]) {
+  folder.save_new(file_after(previous), batch.encode(entries))
+}
