@@ -2,21 +2,46 @@
 import cli
 import io
 import json
+import ./feed
 import ./herd { Herd }
 import ./herd_file
 import ./layout { Layout }
+import ./watcher
 
 // Turns a herd program's record file into a numbered feed of changes.
 type Command =
   | check(Check)  // print the animals in the herd file, to try out a layout
+  | scan(Watch)   // bring the feed up to date once
+  | table(Table)  // replay the feed, and print the animals
 
 data Check {
   layout: cli.File,  // the JSON file that describes the records
   herd: cli.File,    // the herd program's file, which is only read
 }
 
+data Watch {
+  layout: cli.File,   // the JSON file that describes the records
+  herd: cli.File,     // the herd program's file, which is only read
+  feed: cli.File,     // the feed's folder, which is made if it's missing
+  settle: Wait = 1s,  // how long a reading has to hold still
+}
+
+data Table {
+  feed: cli.File,  // the feed's folder
+}
+
+type Wait = Duration where it > 0s, "must be longer than 0s"
+
 Command is cli.Cli
 Check is cli.Cli { layout as "--layout FILE", herd as "--herd FILE" }
+Table is cli.Cli { feed as "--feed FOLDER" }
+
+Watch is cli.Cli {
+  layout as "--layout FILE"
+  herd as "--herd FILE"
+  feed as "--feed FOLDER"
+  settle as "--settle TIME"
+}
 
 data BadLayout { message: LogLine }
 
@@ -36,9 +61,30 @@ fn check(options: Check) {
   Console.print(json.pretty(json.encode(sorted_by_tag(animals))))
 }
 
+fn source_of(options: Watch) -> watcher.Source {
+  watcher.Source {
+    path: options.herd.path(),
+    layout: read_layout(options.layout),
+    settle: options.settle,
+  }
+}
+
+fn scan(options: Watch) {
+  source = source_of(options)
+  var writer = feed.Writer.open(options.feed.path())
+  watcher.look(source, edit writer)
+}
+
+fn print_table(options: Table) {
+  feed.Table { number, animals } = feed.replay(options.feed.path())
+  Console.print(json.pretty(json.encode(feed.Table { number, animals: sorted_by_tag(animals) })))
+}
+
 fn run(command: Command) {
   match command {
     :check(options) => check(options)
+    :scan(options) => scan(options)
+    :table(options) => print_table(options)
   }
 }
 
