@@ -10,6 +10,7 @@ pub type Problem =
   | damaged(file: Text, line: Int)
   | missing(number: Int)
   | does_not_fit(tag: Text, file: Text)
+  | beyond_end(asked: Int, end: Int)
   | in_use
 
 pub Problem is Shown {
@@ -19,6 +20,7 @@ pub Problem is Shown {
       :missing(number) => "the feed has lost the file that begins with entry {number}"
       :does_not_fit(tag, file) =>
         "the change to tag {tag} in {file} doesn't follow from the feed before it"
+      :beyond_end(asked, end) => "there's no entry {asked}, since the feed ends at {end}"
       :in_use => "another watcher is using this feed"
     }
   }
@@ -40,20 +42,22 @@ fn first_number_in(name: Str) -> Size? {
 
 // Gives the batches in order. `newest` is the first entry of the last file that was there at the
 // start, so one that's missing before it is a gap, and not the end.
-pub type Reader { folder: io.Folder, pub readonly position: Size, newest: Size }
+type Reader { folder: io.Folder, position: Size, newest: Size }
 
-pub fn Reader.open(path: Path) -> Reader {
+// The first batch that it gives is the one that has entry `from`, or else the last that there is.
+fn Reader.open(path: Path, from: Size) -> Reader {
   folder = io.Folder.open_to_read(path)
   starts = folder.list_names().filter_map(name => first_number_in(name))
 
   // The watcher may not have synced its latest file yet, or may have been killed before it could.
   // A power cut mustn't take back entries that we pass on or build on.
   folder.sync()
-  Reader { folder, position: 0, newest: starts.max() else 0 }
+  start = starts.filter(start => start <= from).max() else 1
+  Reader { folder, position: start - 1, newest: starts.max() else 0 }
 }
 
 // Returns the next batch, or none if there isn't one yet.
-pub fn Reader.next(edit self) -> List<Entry>? {
+fn Reader.next(edit self) -> List<Entry>? {
   claim if succeeds and result is some(entries) {
     batch.follows(entries, old @position) and @position == old @position + entries.size
   }
@@ -71,7 +75,7 @@ pub fn Reader.next(edit self) -> List<Entry>? {
 }
 
 pub fn replay(path: Path) -> Table {
-  var reader = Reader.open(path), animals = Herd()
+  var reader = Reader.open(path, 1), animals = Herd()
   while reader.next() is some(entries) {
     herd.replay(edit animals, entries.map(entry => entry.change())) catch e {
       fail Problem.does_not_fit(e.tag, file_after(reader.position - entries.size))
@@ -79,6 +83,20 @@ pub fn replay(path: Path) -> Table {
   }
 
   Table { number: reader.position, animals }
+}
+
+// Gives a tool each entry after the last one that it has.
+pub type Cursor { reader: Reader, after: Size }
+
+pub fn Cursor.open(path: Path, after: Size) -> Cursor {
+  Cursor { reader: Reader.open(path, after), after }
+}
+
+// Passes on the entries that are there now, a batch at a time. A tool that's ahead of the feed has
+// entries from some other feed, or from before a restore, so it mustn't be told that all is well.
+pub fn Cursor.catch_up<E>(edit self, give: fn([Entry]) fails E | io.Error | Problem) {
+  while @reader.next() is some(entries) { give(entries.filter(entry => entry.number > @after)) }
+  if @reader.position < @after { fail Problem.beyond_end(@after, @reader.position) }
 }
 
 // The one program that may add to a feed. The system drops its lock however it ends.

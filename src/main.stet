@@ -2,6 +2,7 @@
 import cli
 import io
 import json
+import ./batch
 import ./feed
 import ./herd { Herd }
 import ./herd_file
@@ -12,6 +13,7 @@ import ./watcher
 type Command =
   | check(Check)  // print the animals in the herd file, to try out a layout
   | scan(Watch)   // bring the feed up to date once
+  | feed(Feed)    // print the feed's entries, as a line of JSON each
   | table(Table)  // replay the feed, and print the animals
 
 data Check {
@@ -26,6 +28,11 @@ data Watch {
   settle: Wait = 1s,  // how long a reading has to hold still
 }
 
+data Feed {
+  feed: cli.File,   // the feed's folder
+  after: Size = 0,  // the last entry that you already have
+}
+
 data Table {
   feed: cli.File,  // the feed's folder
 }
@@ -34,6 +41,7 @@ type Wait = Duration where it > 0s, "must be longer than 0s"
 
 Command is cli.Cli
 Check is cli.Cli { layout as "--layout FILE", herd as "--herd FILE" }
+Feed is cli.Cli { feed as "--feed FOLDER", after as "--after NUMBER" }
 Table is cli.Cli { feed as "--feed FOLDER" }
 
 Watch is cli.Cli {
@@ -75,6 +83,11 @@ fn scan(options: Watch) {
   watcher.look(source, edit writer)
 }
 
+fn print_feed(options: Feed) {
+  var cursor = feed.Cursor.open(options.feed.path(), options.after)
+  cursor.catch_up(entries => io.with_stdout(add => add(batch.encode(entries))))
+}
+
 fn print_table(options: Table) {
   feed.Table { number, animals } = feed.replay(options.feed.path())
   Console.print(json.pretty(json.encode(feed.Table { number, animals: sorted_by_tag(animals) })))
@@ -84,6 +97,7 @@ fn run(command: Command) {
   match command {
     :check(options) => check(options)
     :scan(options) => scan(options)
+    :feed(options) => print_feed(options)
     :table(options) => print_table(options)
   }
 }

@@ -1,12 +1,13 @@
 // These tests run the real main on a simulated machine.
 import server/scenarios {
-  CommandResult, check_all_or_nothing, check_concurrent, run_command, start_command, wait,
-  write_file,
+  CommandResult, check_all_or_nothing, check_concurrent, power_loss, run_command, start_command,
+  wait, write_file,
 }
 import ./samples { Cow, daisy, deleted, example_layout, fern, file_of, maud, table_of }
 
 const check_command = "check --layout layout.json --herd HERD.DAT"
 const scan_command = "scan --layout layout.json --herd HERD.DAT --feed feed"
+const feed_command = "feed --feed feed"
 const table_command = "table --feed feed"
 
 // Runs a scene on a machine whose herd file starts with these slots.
@@ -29,6 +30,25 @@ fn save(cows: [Cow]) { write_file("HERD.DAT", file_of(cows)) }
 fn replayed() -> feed.Table { json.decode<feed.Table>(run_command(table_command).stdout) }
 
 fn as_of(number: Size, cows: [Cow]) -> feed.Table { feed.Table { number, animals: table_of(cows) } }
+
+// Returns a few words for each line of a feed, such as "3 removed UK102".
+fn summary(lines: Str) -> List<Text> {
+  lines.lines().map(line => {
+    entry = json.decode<batch.Entry>(line)
+    "{entry.number} {entry.kind.name} {entry.tag}"
+  })
+}
+
+fn entries_after(number: Int) -> List<Text> {
+  result = run_command("{feed_command} --after {number}")
+  expect result.exit_code == 0
+  summary(result.stdout)
+}
+
+fn save_and_scan(cows: [Cow]) {
+  save(cows)
+  expect run_command(scan_command).exit_code == 0
+}
 
 test "check prints the animals by tag" with scenarios {
   with_herd([maud, deleted(fern), daisy], () => {
@@ -114,5 +134,56 @@ test "two commands at once act as if one ran after the other" with scenarios {
       (table_command, scan_command),
     )
     check_concurrent(first, second, reads: [table_command], busy: ["another watcher"])
+  })
+}
+
+test "repacking the file makes no entries" with scenarios {
+  with_herd([], () => {
+    save_and_scan([daisy, deleted(fern), maud])
+    save_and_scan([maud, daisy])
+    expect entries_after(2).is_empty()
+  })
+}
+
+test "a reused slot is a removal and an addition, even for a cow that's otherwise the same"
+    with scenarios {
+  with_herd([], () => {
+    save_and_scan([daisy, fern])
+    save_and_scan([daisy, Cow { ..fern, tag: "UK007" }])
+    expect entries_after(2) == ["3 removed UK102", "4 added UK007"]
+  })
+}
+
+test "a cow that's edited as she's moved is one edit, of just that field" with scenarios {
+  with_herd([], () => {
+    save_and_scan([deleted(fern), daisy])
+    save_and_scan([Cow { ..daisy, weight: 615 }])
+    expect run_command("{feed_command} --after 1").stdout.ends_with(
+      `"change":"edited","tag":"UK101","from":{"weight":"612"},"to":{"weight":"615"}}` + "\n"
+    )
+  })
+}
+
+test "a tool can carry on from any entry, but not from one that isn't there" with scenarios {
+  with_herd([], () => {
+    save_and_scan([fern, daisy])
+    save_and_scan([fern, maud])
+    all: List<Text> = ["1 added UK101", "2 added UK102", "3 removed UK101", "4 added UK103"]
+    for number in 0..=4 { expect entries_after(number) == all[number..] }
+    expect run_command("{feed_command} --after 5")
+      == failure(1, "there's no entry 5, since the feed ends at 4")
+  })
+}
+
+test "whatever fails, an entry that a tool was given stays as it was" with scenarios {
+  with_herd([], () => {
+    save_and_scan([daisy])
+    save([daisy, fern])
+    simulate(() => { _ = run_command(scan_command) })
+    given = run_command(feed_command).stdout
+    power_loss()
+    save_and_scan([maud])
+    expect given.size > 0 and run_command(feed_command).stdout.starts_with(given)
+    expect replayed().animals == table_of([maud])
   })
 }
