@@ -12,7 +12,7 @@ import ./watcher
 // Turns a herd program's record file into a numbered feed of changes.
 type Command =
   | check(Check)  // print the animals in the herd file, to try out a layout
-  | scan(Watch)   // bring the feed up to date once
+  | watch(Watch)  // keep the feed up to date
   | feed(Feed)    // print the feed's entries, as a line of JSON each
   | table(Table)  // replay the feed, and print the animals
 
@@ -22,10 +22,12 @@ data Check {
 }
 
 data Watch {
-  layout: cli.File,   // the JSON file that describes the records
-  herd: cli.File,     // the herd program's file, which is only read
-  feed: cli.File,     // the feed's folder, which is made if it's missing
-  settle: Wait = 1s,  // how long a reading has to hold still
+  layout: cli.File,     // the JSON file that describes the records
+  herd: cli.File,       // the herd program's file, which is only read
+  feed: cli.File,       // the feed's folder, which is made if it's missing
+  settle: Wait = 1s,    // how long a reading has to hold still
+  recheck: Wait = 30s,  // how often to read the file when no write is reported
+  once: Bool,           // take one reading, and exit with 1 unless it's accepted
 }
 
 data Feed {
@@ -49,6 +51,7 @@ Watch is cli.Cli {
   herd as "--herd FILE"
   feed as "--feed FOLDER"
   settle as "--settle TIME"
+  recheck as "--recheck TIME"
 }
 
 data BadLayout { message: LogLine }
@@ -77,10 +80,12 @@ fn source_of(options: Watch) -> watcher.Source {
   }
 }
 
-fn scan(options: Watch) {
+fn watch(options: Watch) {
   source = source_of(options)
   var writer = feed.Writer.open(options.feed.path())
-  watcher.look(source, edit writer)
+  if options.once { return watcher.look(source, edit writer) }
+  Log.line("watching {options.herd}; the feed ends at {writer.accepted.number}")
+  watcher.watch(source, options.recheck, edit writer)
 }
 
 fn print_feed(options: Feed) {
@@ -96,7 +101,7 @@ fn print_table(options: Table) {
 fn run(command: Command) {
   match command {
     :check(options) => check(options)
-    :scan(options) => scan(options)
+    :watch(options) => watch(options)
     :feed(options) => print_feed(options)
     :table(options) => print_table(options)
   }

@@ -1,12 +1,13 @@
 // These tests run the real main on a simulated machine.
 import server/scenarios {
-  CommandResult, check_all_or_nothing, check_concurrent, power_loss, run_command, start_command,
-  wait, write_file,
+  CommandResult, check_all_or_nothing, check_concurrent, main_host, power_loss, remove_file,
+  set_disk_fault, run_command, start_command, wait, write_file,
 }
 import ./samples { Cow, daisy, deleted, example_layout, fern, file_of, maud, table_of }
 
 const check_command = "check --layout layout.json --herd HERD.DAT"
-const scan_command = "scan --layout layout.json --herd HERD.DAT --feed feed"
+const watch_command = "watch --layout layout.json --herd HERD.DAT --feed feed"
+const scan_command = "{watch_command} --once"
 const feed_command = "feed --feed feed"
 const table_command = "table --feed feed"
 
@@ -185,5 +186,96 @@ test "whatever fails, an entry that a tool was given stays as it was" with scena
     save_and_scan([maud])
     expect given.size > 0 and run_command(feed_command).stdout.starts_with(given)
     expect replayed().animals == table_of([maud])
+  })
+}
+
+test "a write is recorded as soon as it has held still" with scenarios {
+  with_herd([daisy], () => {
+    _ = start_command(watch_command)
+    wait(5s)
+    save([daisy, fern])
+    wait(900ms)
+    expect entries_after(0) == ["1 added UK101"]
+    wait(200ms)
+    expect entries_after(1) == ["2 added UK102"]
+  })
+}
+
+test "the watcher follows a file that's replaced, or that goes away and comes back" with scenarios {
+  with_herd([daisy], () => {
+    process = start_command(watch_command)
+    wait(5s)
+    main_host().run_function(() => io.save("HERD.DAT", file_of([fern, daisy])))
+    wait(2s)
+    save([fern, daisy, maud])
+    wait(2s)
+    expect replayed() == as_of(3, [daisy, fern, maud])
+
+    remove_file("HERD.DAT")
+    wait(2m)
+    save([daisy, fern, maud])
+    wait(3s)
+    expect entries_after(3).is_empty()
+    expect process.stderr().lines().last_items(2) == [
+      `the herd file can't be read: "HERD.DAT": no such file or folder`,
+      "the herd file is accepted again",
+    ]
+  })
+}
+
+test "a write that the kernel doesn't report is found at the next recheck" with scenarios {
+  with_herd([daisy], () => {
+    _ = start_command(watch_command)
+    wait(5s)
+    main_host().edit_disk(disk => disk.files["HERD.DAT"] = file_of([daisy, fern]))
+    wait(20s)
+    expect entries_after(1).is_empty()
+    wait(10s)
+    expect entries_after(1) == ["2 added UK102"]
+  })
+}
+
+test "a refusal is logged once, and the feed waits for it to be mended" with scenarios {
+  with_herd([daisy, fern, fern], () => {
+    process = start_command(watch_command)
+    wait(2m)
+    expect entries_after(0).is_empty()
+    save([daisy, fern])
+    wait(2s)
+    expect process.stderr().lines() == [
+      "watching HERD.DAT; the feed ends at 0",
+      "the herd file was refused: tag UK102 is in more than one slot",
+      "0 removed, 0 edited, 2 added; the feed ends at 2",
+      "the herd file is accepted again",
+    ]
+  })
+}
+
+test "a file that never rests is reported, and only its last state is recorded" with scenarios {
+  with_herd([daisy], () => {
+    process = start_command(watch_command)
+    for weight in 0..=100 {
+      wait(700ms)
+      save([Cow { ..daisy, weight: u16(weight) }])
+    }
+
+    expect process.stderr().lines()[1..] == ["the herd file is still being written"]
+    wait(3s)
+    expect replayed() == as_of(1, [Cow { ..daisy, weight: 100 }])
+  })
+}
+
+test "a watcher that can't save stops, and the next one catches up" with scenarios {
+  with_herd([daisy], () => {
+    process = start_command(watch_command)
+    wait(5s)
+    expect run_command(watch_command) == failure(1, "another watcher is using this feed")
+    set_disk_fault(:full)
+    main_host().edit_disk(disk => disk.files["HERD.DAT"] = file_of([daisy, fern]))
+    expect process.wait_for_exit(1m) == 1
+    set_disk_fault(:ok)
+    _ = start_command(watch_command)
+    wait(2s)
+    expect replayed() == as_of(2, [daisy, fern])
   })
 }

@@ -1,5 +1,7 @@
 // Decides which readings of the herd file reach the feed.
 import io
+import tasks
+import ./alarm
 import ./batch { Entry }
 import ./feed
 import ./herd { Herd }
@@ -19,6 +21,41 @@ pub Delay is Shown {
       :refused(refusal) => "the herd file was refused: {refusal}"
       :unreadable(error) => "the herd file can't be read: {error}"
     }
+  }
+}
+
+// A save is usually over in a moment, so only a file that's been moving for this long is reported.
+const patience = 1m
+
+// Looks after each write, and also every `recheck`, since the kernel doesn't report writes through
+// a mapping or from another machine. It ends only if the feed can't be written.
+pub fn watch(source: Source, recheck: Duration, edit writer: feed.Writer) {
+  var reported: Text? = none, last_still = Clock.monotonic()
+  while not tasks.is_canceled() {
+    next_write = alarm.on(source.path)
+    delay: Delay? = {
+      look(source, edit writer)
+      none
+    } catch Delay(found) {
+      found
+    }
+
+    is_moving = delay is some(:moving)
+    if not is_moving or Clock.monotonic() - last_still >= patience { report(delay, edit reported) }
+    next_write.wait(if is_moving { source.settle } else { recheck })
+    if not is_moving { last_still = Clock.monotonic() }
+  }
+}
+
+// Logs a delay once, however many looks it lasts for, and then logs its end.
+fn report(delay: Delay?, edit reported: Text?) {
+  message: Text? = delay.map(found => "{found}")
+  if message == reported { return }
+  reported = message
+  if delay is some(found) {
+    Log.line("{found}")
+  } else {
+    Log.line("the herd file is accepted again")
   }
 }
 
