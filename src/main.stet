@@ -22,12 +22,13 @@ data Check {
 }
 
 data Watch {
-  layout: cli.File,     // the JSON file that describes the records
-  herd: cli.File,       // the herd program's file, which is only read
-  feed: cli.File,       // the feed's folder, which is made if it's missing
-  settle: Wait = 1s,    // how long a reading has to hold still
-  recheck: Wait = 30s,  // how often to read the file when no write is reported
-  once: Bool,           // take one reading, and exit with 1 unless it's accepted
+  layout: cli.File,           // the JSON file that describes the records
+  herd: cli.File,             // the herd program's file, which is only read
+  feed: cli.File,             // the feed's folder, which is made if it's missing
+  settle: Wait = 1s,          // how long a reading has to hold still
+  removal_settle: Wait = 5s,  // the same, for a reading that has lost an animal
+  recheck: Wait = 30s,        // how often to read the file when no write is reported
+  once: Bool,                 // take one reading, and exit with 1 unless it's accepted
 }
 
 data Feed {
@@ -51,6 +52,7 @@ Watch is cli.Cli {
   herd as "--herd FILE"
   feed as "--feed FOLDER"
   settle as "--settle TIME"
+  removal_settle as "--removal-settle TIME"
   recheck as "--recheck TIME"
 }
 
@@ -77,6 +79,7 @@ fn source_of(options: Watch) -> watcher.Source {
     path: options.herd.path(),
     layout: read_layout(options.layout),
     settle: options.settle,
+    removal_settle: options.removal_settle,
   }
 }
 

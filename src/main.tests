@@ -279,3 +279,93 @@ test "a watcher that can't save stops, and the next one catches up" with scenari
     expect replayed() == as_of(2, [daisy, fern])
   })
 }
+
+test "a repack that pauses with cows left out makes no entries, but a lasting removal does"
+    with scenarios {
+  with_herd([daisy, deleted(fern), maud], () => {
+    _ = start_command(watch_command)
+    wait(5s)
+    for so_far in 0..=2 {
+      save([maud, daisy][..so_far])
+      wait(4500ms)
+    }
+
+    expect entries_after(2).is_empty()
+    save([maud])
+    wait(5500ms)
+    expect entries_after(2) == ["3 removed UK101"]
+  })
+}
+
+type Tag = Int where 0 <= it <= 3
+type Step = add(Tag, weight: u16) | weigh(Tag, weight: u16) | delete(Tag) | pack | reverse | restart
+type Steps = List<Step> where it.size <= 12
+
+// Does a step as the herd program would, and returns the entry that it deserves.
+fn play(step: Step, edit slots: List<Cow>) -> Text? {
+  match step {
+    :add(tag, weight) => {
+      if find_live(slots, tag) is not none { return none }
+      cow = Cow { tag: "UK{tag}", name: "Cow {tag}", weight }
+      if slots.find_where(slot => slot.is_deleted) is some(at) {
+        slots[at] = cow
+      } else {
+        slots.push(cow)
+      }
+
+      return "added UK{tag}"
+    }
+    :weigh(tag, weight) => {
+      at = try find_live(slots, tag)
+      if replace(edit slots[at].weight, weight) != weight { return "edited UK{tag}" }
+    }
+    :delete(tag) => {
+      at = try find_live(slots, tag)
+      slots[at].is_deleted = true
+      return "removed UK{tag}"
+    }
+    :pack => slots.retain(slot => not slot.is_deleted)
+    :reverse => slots.reverse()
+    :restart => {}
+  }
+
+  none
+}
+
+fn find_live(slots: [Cow], tag: Tag) -> Int? {
+  slots.find_where(slot => slot.tag == "UK{tag}" and not slot.is_deleted)
+}
+
+// Writes over the file a few bytes at a time, so that the watcher sees torn records and headers.
+fn save_slowly(cows: [Cow]) {
+  bytes = file_of(cows)
+  for at in 0..bytes.size by 22 {
+    main_host()
+      .run_function(() => io.open_to_write("HERD.DAT").write_at(at, bytes[at..].first_items(22)))
+    wait(400ms)
+  }
+
+  main_host().run_function(() => io.open_to_write("HERD.DAT").resize(bytes.size))
+}
+
+test "the feed tells just what the herd program did, however slowly it saved" (steps: Steps)
+    with scenarios {
+  with_herd([], () => {
+    var process = start_command(watch_command), slots = List<Cow>(), expected = List<Text>()
+    for step in steps {
+      if step is :restart {
+        process.signal(:kill)
+        expect process.wait_for_exit(1s) == 137
+        process = start_command(watch_command)
+      }
+
+      if play(step, edit slots) is some(entry) { expected.push("{expected.size + 1} {entry}") }
+      save_slowly(slots)
+      wait(7s)
+    }
+
+    wait(1s)
+    expect entries_after(0) == expected
+    expect replayed() == as_of(expected.size, slots)
+  })
+}

@@ -9,7 +9,7 @@ import ./herd_file
 import ./layout { Layout }
 import ./reading
 
-pub data Source { path: Path, layout: Layout, settle: Duration }
+pub data Source { path: Path, layout: Layout, settle: Duration, removal_settle: Duration }
 
 // Why a look at the file came to nothing. None of these is final.
 pub type Delay = moving | refused(herd_file.Refusal) | unreadable(io.Error)
@@ -63,7 +63,7 @@ fn report(delay: Delay?, edit reported: Text?) {
 pub fn look(source: Source, edit writer: feed.Writer) {
   claim before feed.Writer.accept(_, animals, _) { last settled_table returned animals }
 
-  animals = settled_table(source) catch e {
+  animals = settled_table(source, writer.accepted.animals) catch e {
     fail match e {
       Delay(delay) => delay
       herd_file.Refusal(refusal) => Delay.refused(refusal)
@@ -79,7 +79,7 @@ pub fn look(source: Source, edit writer: feed.Writer) {
 }
 
 // Decoding comes after the wait, so that a save that's under way isn't reported as a fault.
-fn settled_table(source: Source) -> Herd {
+fn settled_table(source: Source, accepted: Herd) -> Herd {
   claim if succeeds {
     any reading.take_reading(_) returned seen {
       reading.holds_still(_, seen, source.settle) returned true
@@ -89,7 +89,21 @@ fn settled_table(source: Source) -> Herd {
 
   first = reading.take_reading(source.path)
   if not reading.holds_still(source.path, first, source.settle) { fail Delay.moving }
-  herd_file.decode(source.layout, first.bytes)
+  animals = herd_file.decode(source.layout, first.bytes)
+
+  // A repack that empties the file and fills it again can agree with its header all the way, and
+  // then a pause looks like cows that have left. So that kind of reading has to last longer. It's
+  // checked in steps, so that a write cuts the wait short.
+  if accepted.any((tag, _) => not animals.has(tag)) {
+    var left = source.removal_settle - source.settle
+    while left > 0s {
+      step = min(left, source.settle)
+      if not reading.holds_still(source.path, first, step) { fail Delay.moving }
+      left -= step
+    }
+  }
+
+  animals
 }
 
 fn log_batch(entries: [Entry]) {
