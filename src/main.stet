@@ -28,6 +28,7 @@ data Watch {
   settle: Wait = 1s,          // how long a reading has to hold still
   removal_settle: Wait = 5s,  // the same, for a reading that has lost an animal
   recheck: Wait = 30s,        // how often to read the file when no write is reported
+  wait_for_close: Bool,       // accept nothing while a program has the file open for writing
   once: Bool,                 // take one reading, and exit with 1 unless it's accepted
 }
 
@@ -80,6 +81,7 @@ fn source_of(options: Watch) -> watcher.Source {
     layout: read_layout(options.layout),
     settle: options.settle,
     removal_settle: options.removal_settle,
+    must_be_closed: options.wait_for_close,
   }
 }
 

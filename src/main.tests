@@ -369,3 +369,23 @@ test "the feed tells just what the herd program did, however slowly it saved" (s
     expect replayed() == as_of(expected.size, slots)
   })
 }
+
+test "with --wait-for-close, a repack may pause for as long as it likes" with scenarios {
+  with_herd([daisy, deleted(fern), maud], () => {
+    process = start_command("{watch_command} --wait-for-close")
+    wait(5s)
+    main_host().run_function(() => {
+      file = io.open_to_write("HERD.DAT")
+      file.resize(0)
+      file.write_at(0, file_of([]))
+      wait(2m)
+      file.write_at(0, file_of([daisy, maud, fern]))
+      wait(10s)
+      file.close()
+    })
+
+    wait(2s)
+    expect entries_after(2) == ["3 added UK102"]
+    expect process.stderr().contains("the herd file is still open for writing")
+  })
+}

@@ -17,9 +17,22 @@ pub fn take_reading(path: Path) -> Reading {
   Reading { bytes: file.read_all(), stat, changed }
 }
 
-// Waits, and returns true if the file then reads just as it did.
-pub fn holds_still(path: Path, reading: Reading, time: Duration) -> Bool {
-  claim if succeeds and result { take_reading(path) returned reading }
+// The file is open for writing, or the kernel won't say whether it is.
+pub type NotClosed = open | unknown
 
-  tasks.sleep(time) is :woke and take_reading(path) == reading
+// Waits, and returns true if the file then reads just as it did.
+pub fn holds_still(path: Path, reading: Reading, time: Duration, must_be_closed: Bool) -> Bool {
+  claim if succeeds and result { take_reading(path) returned reading }
+  claim if succeeds and result and must_be_closed {
+    io.is_open_for_writing(path) returned some(false)
+  }
+
+  if tasks.sleep(time) is not :woke { return false }
+
+  // This has to come between the two readings, to show that they're what the last writer left.
+  if must_be_closed and (io.is_open_for_writing(path) else fail NotClosed.unknown) {
+    fail NotClosed.open
+  }
+
+  take_reading(path) == reading
 }

@@ -9,15 +9,28 @@ import ./herd_file
 import ./layout { Layout }
 import ./reading
 
-pub data Source { path: Path, layout: Layout, settle: Duration, removal_settle: Duration }
+pub data Source {
+  path: Path,
+  layout: Layout,
+  settle: Duration,
+  removal_settle: Duration,
+  must_be_closed: Bool,
+}
 
 // Why a look at the file came to nothing. None of these is final.
-pub type Delay = moving | refused(herd_file.Refusal) | unreadable(io.Error)
+pub type Delay =
+  | moving
+  | not_closed(reading.NotClosed)
+  | refused(herd_file.Refusal)
+  | unreadable(io.Error)
 
 pub Delay is Shown {
   fn text(self) -> LogLine {
     match self {
       :moving => "the herd file is still being written"
+      :not_closed(:open) => "the herd file is still open for writing"
+      :not_closed(:unknown) =>
+        "--wait-for-close needs a local file that this user owns, and not a link to one"
       :refused(refusal) => "the herd file was refused: {refusal}"
       :unreadable(error) => "the herd file can't be read: {error}"
     }
@@ -66,6 +79,7 @@ pub fn look(source: Source, edit writer: feed.Writer) {
   animals = settled_table(source, writer.accepted.animals) catch e {
     fail match e {
       Delay(delay) => delay
+      reading.NotClosed(why) => Delay.not_closed(why)
       herd_file.Refusal(refusal) => Delay.refused(refusal)
       io.Error(error) => if error.reason is :changed {
         Delay.moving
@@ -82,13 +96,16 @@ pub fn look(source: Source, edit writer: feed.Writer) {
 fn settled_table(source: Source, accepted: Herd) -> Herd {
   claim if succeeds {
     any reading.take_reading(_) returned seen {
-      reading.holds_still(_, seen, source.settle) returned true
+      reading.holds_still(_, seen, source.settle, source.must_be_closed) returned true
         and herd_file.decode(_, seen.bytes) returned result
     }
   }
 
   first = reading.take_reading(source.path)
-  if not reading.holds_still(source.path, first, source.settle) { fail Delay.moving }
+  if not reading.holds_still(source.path, first, source.settle, source.must_be_closed) {
+    fail Delay.moving
+  }
+
   animals = herd_file.decode(source.layout, first.bytes)
 
   // A repack that empties the file and fills it again can agree with its header all the way, and
@@ -98,7 +115,10 @@ fn settled_table(source: Source, accepted: Herd) -> Herd {
     var left = source.removal_settle - source.settle
     while left > 0s {
       step = min(left, source.settle)
-      if not reading.holds_still(source.path, first, step) { fail Delay.moving }
+      if not reading.holds_still(source.path, first, step, source.must_be_closed) {
+        fail Delay.moving
+      }
+
       left -= step
     }
   }
