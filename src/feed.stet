@@ -85,18 +85,18 @@ pub fn replay(path: Path) -> Table {
   Table { number: reader.position, animals }
 }
 
-// Gives a tool each entry after the last one that it has.
-pub type Cursor { reader: Reader, after: Size }
-
-pub fn Cursor.open(path: Path, after: Size) -> Cursor {
-  Cursor { reader: Reader.open(path, after), after }
-}
-
-// Passes on the entries that are there now, a batch at a time. A tool that's ahead of the feed has
-// entries from some other feed, or from before a restore, so it mustn't be told that all is well.
-pub fn Cursor.catch_up<E>(edit self, give: fn([Entry]) fails E | io.Error | Problem) {
-  while @reader.next() is some(entries) { give(entries.filter(entry => entry.number > @after)) }
-  if @reader.position < @after { fail Problem.beyond_end(@after, @reader.position) }
+// Passes on the entries that come after this one, a batch at a time, and returns the last number.
+// A tool that's ahead of the feed has entries from some other feed, or from before a restore, so it
+// mustn't be told that all is well.
+pub fn read_after<E>(
+  path: Path,
+  after: Size,
+  give: fn([Entry]) fails E | io.Error | Problem,
+) -> Size {
+  var reader = Reader.open(path, after)
+  while reader.next() is some(entries) { give(entries.filter(entry => entry.number > after)) }
+  if reader.position < after { fail Problem.beyond_end(after, reader.position) }
+  reader.position
 }
 
 // The one program that may add to a feed. The system drops its lock however it ends.

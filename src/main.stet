@@ -2,6 +2,8 @@
 import cli
 import io
 import json
+import tasks
+import ./alarm
 import ./batch
 import ./feed
 import ./herd { Herd }
@@ -22,24 +24,27 @@ data Check {
 }
 
 data Watch {
-  layout: cli.File,           // the JSON file that describes the records
-  herd: cli.File,             // the herd program's file, which is only read
-  feed: cli.File,             // the feed's folder, which is made if it's missing
-  settle: Wait = 1s,          // how long a reading has to hold still
-  removal_settle: Wait = 5s,  // the same, for a reading that has lost an animal
-  recheck: Wait = 30s,        // how often to read the file when no write is reported
-  wait_for_close: Bool,       // accept nothing while a program has the file open for writing
-  once: Bool,                 // take one reading, and exit with 1 unless it's accepted
+  layout: cli.File,                 // the JSON file that describes the records
+  herd: cli.File,                   // the herd program's file, which is only read
+  feed: cli.File,                   // the feed's folder, which is made if it's missing
+  settle: Wait = 1s,                // how long a reading has to hold still
+  removal_settle: Wait = 5s,        // the same, for a reading that has lost an animal
+  recheck: Wait = default_recheck,  // how often to read the file when no write is reported
+  wait_for_close: Bool,             // accept nothing while a program has the file open for writing
+  once: Bool,                       // take one reading, and exit with 1 unless it's accepted
 }
 
 data Feed {
   feed: cli.File,   // the feed's folder
   after: Size = 0,  // the last entry that you already have
+  follow: Bool,     // keep running, and print new entries as they come
 }
 
 data Table {
   feed: cli.File,  // the feed's folder
 }
+
+const default_recheck = 30s
 
 type Wait = Duration where it > 0s, "must be longer than 0s"
 
@@ -93,9 +98,23 @@ fn watch(options: Watch) {
   watcher.watch(source, options.recheck, edit writer)
 }
 
+fn print_entries(folder: Path, after: Size) -> Size {
+  feed.read_after(folder, after, entries => io.with_stdout(add => add(batch.encode(entries))))
+}
+
+// The folder is opened anew each time, so a follower notices if it's removed or restored.
+fn follow(folder: Path, after: Size) {
+  var last = after
+  while not tasks.is_canceled() {
+    next_batch = alarm.on(folder)
+    last = print_entries(folder, last)
+    next_batch.wait(default_recheck)
+  }
+}
+
 fn print_feed(options: Feed) {
-  var cursor = feed.Cursor.open(options.feed.path(), options.after)
-  cursor.catch_up(entries => io.with_stdout(add => add(batch.encode(entries))))
+  if options.follow { return follow(options.feed.path(), options.after) }
+  _ = print_entries(options.feed.path(), options.after)
 }
 
 fn print_table(options: Table) {

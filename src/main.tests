@@ -389,3 +389,34 @@ test "with --wait-for-close, a repack may pause for as long as it likes" with sc
     expect process.stderr().contains("the herd file is still open for writing")
   })
 }
+
+test "followers get each entry once, across a restart of the watcher" with scenarios {
+  with_herd([daisy, fern], () => {
+    first = start_command(watch_command)
+    wait(2s)
+    from_start = start_command("{feed_command} --follow")
+    from_middle = start_command("{feed_command} --follow --after 1")
+    save([daisy, fern, maud])
+    wait(2s)
+    expect summary(from_middle.stdout()) == ["2 added UK102", "3 added UK103"]
+
+    first.signal(:term)
+    save([fern, maud])
+    wait(1s)
+    _ = start_command(watch_command)
+    wait(6s)
+    expect summary(from_middle.stdout()) == ["2 added UK102", "3 added UK103", "4 removed UK101"]
+    expect from_start.stdout() == run_command(feed_command).stdout
+  })
+}
+
+test "a follower stops if the feed goes back" with scenarios {
+  with_herd([], () => {
+    save_and_scan([daisy])
+    follower = start_command("{feed_command} --follow")
+    wait(1s)
+    remove_file("feed/000000000001.jsonl")
+    expect follower.wait_for_exit(1m) == 1
+    expect follower.stderr() == "herdwatch: there's no entry 1, since the feed ends at 0\n"
+  })
+}
