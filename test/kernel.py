@@ -1,0 +1,174 @@
+#!/usr/bin/env python3
+"""Runs the built program against the real kernel: inotify, mappings, leases and kills."""
+import contextlib
+import json
+import mmap
+import os
+import random
+import shutil
+import subprocess
+import sys
+import time
+
+EXAMPLE = os.path.join(os.path.dirname(os.path.abspath(__file__)), "..", "example")
+sys.path.insert(0, EXAMPLE)
+sys.dont_write_bytecode = True
+from herd import HEADER, LIVE, HerdFile
+
+PROGRAM = os.environ["PROGRAM"]
+SOURCE = ["--layout", os.path.join(EXAMPLE, "layout.json"), "--herd", "HERD.DAT"]
+
+
+def output(*arguments):
+    return subprocess.run([PROGRAM, *arguments], check=True, stdout=subprocess.PIPE).stdout
+
+
+@contextlib.contextmanager
+def running(*arguments, **streams):
+    process = subprocess.Popen([PROGRAM, *arguments], **streams)
+    try:
+        yield
+        assert process.poll() is None, f"{arguments[0]} ended with {process.returncode}"
+    finally:
+        process.kill()
+        process.wait()
+
+
+def watching(*options, recheck="1h"):
+    """With a recheck of an hour, only inotify can wake the watcher."""
+    waits = ["--settle", "20ms", "--removal-settle", "40ms", "--recheck", recheck]
+    return running("watch", *SOURCE, "--feed", "feed", *waits, *options)
+
+
+def entries():
+    return [json.loads(line) for line in output("feed", "--feed", "feed").splitlines()]
+
+
+def summary():
+    return [f"{entry['change']} {entry['tag']}" for entry in entries()]
+
+
+def wait_for(find, expected):
+    deadline = time.monotonic() + 20
+    while (found := find()) != expected:
+        assert time.monotonic() < deadline, f"expected {expected}, but found {found}"
+        time.sleep(0.02)
+
+
+def add(tag, name="Rösli", path="HERD.DAT"):
+    with HerdFile(path) as herd:
+        herd.add(tag, name, 480)
+
+
+def read(path):
+    with open(path, "rb") as file:
+        return file.read()
+
+
+def test_a_file_that_is_late_written_in_place_and_replaced():
+    with watching():
+        time.sleep(0.2)
+        add("A")
+        wait_for(summary, ["added A"])
+        add("B")
+        wait_for(summary, ["added A", "added B"])
+        shutil.copy("HERD.DAT", "HERD.NEW")
+        add("C", path="HERD.NEW")
+        os.link("HERD.DAT", "HERD.BAK")
+        os.rename("HERD.NEW", "HERD.DAT")
+        wait_for(summary, ["added A", "added B", "added C"])
+        add("D")
+        wait_for(summary, ["added A", "added B", "added C", "added D"])
+    assert json.loads(output("check", *SOURCE))["A"] == {"name": "Rösli", "weight": "480"}
+
+
+def test_a_file_behind_a_link():
+    os.mkdir("dos")
+    add("A", path="dos/HERD.DAT")
+    os.symlink("dos/HERD.DAT", "HERD.DAT")
+    with watching():
+        wait_for(summary, ["added A"])
+        shutil.copy("HERD.DAT", "dos/HERD.NEW")
+        add("B", path="dos/HERD.NEW")
+        os.rename("dos/HERD.NEW", "dos/HERD.DAT")
+        wait_for(summary, ["added A", "added B"])
+
+
+def test_a_write_through_a_mapping():
+    add("A")
+    with open("HERD.DAT", "r+b") as file, mmap.mmap(file.fileno(), 0) as mapped:
+        with watching(recheck="200ms"):
+            wait_for(summary, ["added A"])
+            mapped[HEADER.size + 21] += 1
+            wait_for(summary, ["added A", "edited A"])
+
+
+def test_a_repack_that_stalls_with_the_file_open():
+    add("A")
+    saved = read("HERD.DAT")
+    with watching("--wait-for-close"):
+        wait_for(summary, ["added A"])
+        with open("HERD.DAT", "wb", buffering=0) as file:
+            file.write(HEADER.pack(b"HERD", 0, 0))
+            time.sleep(0.5)
+            os.pwrite(file.fileno(), saved, 0)
+        add("B")
+        wait_for(summary, ["added A", "added B"])
+
+
+def test_a_busy_herd_program_a_follower_and_a_watcher_that_keeps_being_killed():
+    chance = random.Random(1)
+    add("first")
+    with HerdFile("HERD.DAT") as herd, open("followed", "wb") as followed:
+
+        def table():
+            return {
+                tag.decode().strip(): {"name": name.decode("cp850").strip(), "weight": str(weight)}
+                for status, tag, name, weight in herd.slots
+                if status == LIVE
+            }
+
+        def step():
+            tag, weight = f"T{chance.randrange(12)}", chance.randrange(900)
+            if chance.random() < 0.15:
+                herd.pack()
+            elif tag not in table():
+                herd.add(tag, f"Cow {weight}", weight)
+            elif chance.random() < 0.5:
+                herd.weigh(tag, weight)
+            else:
+                herd.delete(tag)
+
+        with running("feed", "--feed", "feed", "--follow", stdout=followed):
+            for _ in range(15):
+                with watching():
+                    for _ in range(10):
+                        step()
+                        time.sleep(chance.choice([0, 0.005, 0.025, 0.06]))
+            untouched = read("HERD.DAT"), os.stat("HERD.DAT").st_ctime_ns
+            with watching():
+                wait_for(lambda: json.loads(output("table", "--feed", "feed"))["animals"], table())
+            wait_for(lambda: read("followed"), output("feed", "--feed", "feed"))
+            assert untouched == (read("HERD.DAT"), os.stat("HERD.DAT").st_ctime_ns)
+
+        # This is the replay that the README describes, as another tool would write it.
+        replayed = {}
+        for number, entry in enumerate(entries(), 1):
+            assert entry["number"] == number
+            assert (entry["tag"] in replayed) == (entry["change"] != "added")
+            fields = replayed.setdefault(entry["tag"], {})
+            for name, value in entry["from"].items():
+                assert fields.pop(name) == value
+            fields.update(entry["to"])
+            if entry["change"] == "removed":
+                assert replayed.pop(entry["tag"]) == {}
+        assert replayed == table()
+
+
+top = os.getcwd()
+for name, test in list(globals().items()):
+    if name.startswith("test_"):
+        print(name, flush=True)
+        os.makedirs(os.path.join(top, name, "feed"))
+        os.chdir(os.path.join(top, name))
+        test()

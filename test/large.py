@@ -1,0 +1,52 @@
+#!/usr/bin/env python3
+"""Runs each command on the largest herd that the example's header can count, and on a long feed."""
+import json
+import os
+import struct
+import subprocess
+import time
+
+LAYOUT = os.path.join(os.path.dirname(os.path.abspath(__file__)), "..", "example", "layout.json")
+SOURCE = ["--layout", LAYOUT, "--herd", "HERD.DAT"]
+COWS = 65535
+BATCHES = 20000
+
+
+def output(*arguments):
+    start = time.monotonic()
+    result = subprocess.run([os.environ["PROGRAM"], *arguments], check=True, stdout=subprocess.PIPE)
+    print(f"{arguments[0]}: {time.monotonic() - start:.2f} s")
+    return result.stdout
+
+
+def save_and_scan(cows):
+    with open("HERD.DAT", "wb") as file:
+        file.write(struct.pack("<4sHH", b"HERD", len(cows), len(cows)))
+        for tag, weight in cows:
+            file.write(struct.pack("<c8s12sHx", b" ", b"%d" % tag, b"Cow", weight))
+    output("watch", *SOURCE, "--feed", "feed", "--once", "--settle", "1ms", "--removal-settle", "1ms")
+
+
+cows = [(tag, 500) for tag in range(COWS)]
+save_and_scan(cows)
+save_and_scan(cows[::-1])
+assert output("feed", "--feed", "feed", "--after", str(COWS)) == b""
+
+# The first cow leaves, a new one comes, and all the others gain weight.
+save_and_scan([(tag + 1, 501) for tag in range(COWS)])
+end = 2 * COWS + 1
+assert output("feed", "--feed", "feed").count(b"\n") == end
+
+# Years of small saves would leave this many files.
+for step in range(BATCHES):
+    end += 1
+    entry = {"number": end, "batch_end": end, "at": "2027-01-08T00:00:00.000Z", "change": "edited"}
+    entry |= {"tag": "1", "from": {"weight": str(501 + step)}, "to": {"weight": str(502 + step)}}
+    with open(f"feed/{end:012}.jsonl", "w") as file:
+        print(json.dumps(entry), file=file)
+
+assert json.loads(output("feed", "--feed", "feed", "--after", str(end - 1))) == entry
+save_and_scan([(tag + 1, 501) for tag in range(COWS)])
+table = json.loads(output("table", "--feed", "feed"))
+assert table == {"number": end + 1, "animals": json.loads(output("check", *SOURCE))}
+assert len(table["animals"]) == COWS
