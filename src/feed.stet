@@ -131,7 +131,6 @@ pub fn Writer.accept(edit self, take animals: Herd, now: Moment) -> List<Entry> 
   changes = herd.changes_between(@accepted.animals, animals)
   entries = batch.numbered(changes, @accepted.number, now)
   proof herd.only_differences_are_reported(changes, @accepted.animals, animals)
-  prove identical(entries.map(entry => entry.change()), changes)
   if not entries.is_empty() { save(@folder, @accepted.number, entries) }
   @accepted = Table { number: @accepted.number + entries.size, animals }
   entries

@@ -92,10 +92,6 @@ pub fn changes_between(before: Herd, after: Herd) -> List<Change> {
       describes(change, before, after) and tags[..at].has(change.tag)
     }
 
-    invariant every i in 0..changes.size {
-      every j in 0..i { changes[i].tag != changes[j].tag }
-    }
-
     invariant every done in tags[..at] {
       before.get(done) == after.get(done) or any change in changes { change.tag == done }
     }

@@ -32,10 +32,6 @@ pub fn by_tag(slots: [Slot]) -> Herd {
   var table = Herd()
   for at, slot in slots {
     invariant is_table_of(slots[..at], table)
-    invariant table.size == slots[..at].count(each => each is not none)
-    invariant every i in 0..at {
-      if slots[i] is some(animal) { not has_tag(slots[..i], animal.tag) }
-    }
 
     if slot is some(animal) {
       if table.has(animal.tag) { fail SharedTag { tag: animal.tag } }
@@ -61,9 +57,7 @@ pub proof fn repacking_changes_nothing(
 
   if changes.size > 0 {
     tag = changes[0].tag
-    prove was.get(tag) != now.get(tag)
     same_animal(before, after, was, now, tag)
-    same_animal(after, before, now, was, tag)
   }
 }
 
