@@ -11,6 +11,15 @@ import ./herd_file
 import ./layout { Layout }
 import ./watcher
 
+// No command overwrites, renames or removes a file, whether it's the herd's or the feed's.
+claim never uses files except [
+  files.read,
+  io.Folder.open_or_create,
+  io.Folder.lock,
+  io.Folder.sync,
+  io.Folder.save_new,
+]
+
 // Turns a herd program's record file into a numbered feed of changes.
 type Command =
   | check(Check)  // print the animals in the herd file, to try out a layout
