@@ -19,3 +19,20 @@
 5. Entries are numbered 1, 2, 3 and so on, and one that a tool has been given never changes or
    disappears, even after a crash or a power cut.
 6. The watcher never writes to the herd file, and never locks the herd program out of it.
+
+## Other rules
+- The first accepted reading adds every animal, so a replay starts from an empty table.
+- A batch has its removals, then its edits and then its additions, each sorted by tag as text.
+- The feed compares accepted readings. A change that's undone between two of them, or while the
+  watcher is stopped, leaves no entry, and `at` is when a change was accepted, not when it was made.
+- While a removal is settling, other changes wait with it, and any write starts the wait again.
+- Bytes that no field covers, and the contents of deleted slots, never make an entry.
+- A missing or unreadable herd file isn't an empty herd. The watcher waits for it.
+- The reason for a delay is logged once, and so is its end. A file that's just busy is only
+  reported after a minute.
+- If the layout's fields change between runs, each animal gets an edit that drops or adds them.
+- A feed has one watcher at a time, and a second one exits with 1.
+- A watcher that can't write the feed exits with 1. The next one catches up.
+- A feed with a damaged batch or a gap is refused, and never repaired. Batches that are lost from
+  its very end can't be noticed, except by a tool whose `--after` is then past the end, which fails.
+- The feed is never trimmed. Other files in its folder are ignored.
