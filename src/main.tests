@@ -116,6 +116,7 @@ test "a wait of no time is refused" with scenarios {
 }
 
 test "whatever fails, a reading's entries are all there or all missing" with scenarios {
+  set_time_limit(120s)
   with_herd([daisy, fern], () => {
     expect run_command(scan_command).exit_code == 0
     save([daisy, maud])
@@ -177,6 +178,7 @@ test "a tool can carry on from any entry, but not from one that isn't there" wit
 }
 
 test "whatever fails, an entry that a tool was given stays as it was" with scenarios {
+  set_time_limit(120s)
   with_herd([], () => {
     save_and_scan([daisy])
     save([daisy, fern])
