@@ -35,4 +35,6 @@
 - A watcher that can't write the feed exits with 1. The next one catches up.
 - A feed with a damaged batch or a gap is refused, and never repaired. Batches that are lost from
   its very end can't be noticed, except by a tool whose `--after` is then past the end, which fails.
+- Batches have no checksum. A value that's altered in one is noticed only if a later entry starts
+  from it. Otherwise the next watcher to start mends it with an edit.
 - The feed is never trimmed. Other files in its folder are ignored.

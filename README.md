@@ -25,7 +25,7 @@ Maud took Fern's slot, and the feed says:
 | Command | What it does |
 |-|-|
 | `check --layout FILE --herd FILE` | Prints the animals in the file right now, or why it's refused. Use it to try out a layout. |
-| `watch --layout FILE --herd FILE --feed FOLDER` | Keeps the feed up to date. With `--once` it takes one reading. Stop it with any signal. |
+| `watch --layout FILE --herd FILE --feed FOLDER` | Keeps the feed up to date. With `--once` it takes one reading. It's safe to kill at any time. |
 | `feed --feed FOLDER [--after N] [--follow]` | Prints the entries after number N, and with `--follow` new ones as they come. |
 | `table --feed FOLDER` | Replays the feed, and prints the animals and the last entry's number. |
 

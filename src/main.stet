@@ -20,6 +20,9 @@ claim never uses files except [
   io.Folder.save_new,
 ]
 
+// Only `look` adds to the feed, so its claim about readings covers every entry.
+claim never uses feed.Writer.accept except [watcher.look]
+
 // Turns a herd program's record file into a numbered feed of changes.
 type Command =
   | check(Check)  // print the animals in the herd file, to try out a layout
