@@ -4,6 +4,9 @@
 - **How long can the herd program pause in the middle of a save?** A half-done save that agrees with
   the header looks like a finished one, so only time tells them apart. The wait is an option, and
   its default is a guess that should be checked against the real program.
+- **Who writes the file, and from where?** `--wait-for-close` sees only the writers that /proc shows
+  it. A lease would also see an NFS client or another container, but it can make the herd program's
+  open fail, so rule 6 forbids one.
 - **Is a tag ever changed, or given to a second cow?** The tag is taken to be the animal. A retagged
   cow is a removal and an addition, and a tag that passes to another cow between two readings is an
   edit.

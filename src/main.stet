@@ -3,6 +3,7 @@ import cli
 import io
 import json
 import tasks
+import unix { FileControl, FileInfo }
 import ./alarm
 import ./batch
 import ./feed
@@ -19,6 +20,12 @@ claim never uses files except [
   io.Folder.sync,
   io.Folder.save_new,
 ]
+
+// Nothing can lock the herd program out. There's no lease, which `has_writer_in` would take, and
+// the only locks are on a folder and on the draft of a batch.
+claim never uses FileInfo.has_writer_in
+claim never uses Disk.lock
+claim never uses FileControl.flock except [io.Folder.lock, io.Folder.save_new]
 
 // Only `look` adds to the feed, so its claim about readings covers every entry.
 claim never uses feed.Writer.accept except [watcher.look]

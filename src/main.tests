@@ -1,4 +1,5 @@
 // These tests run the real main on a simulated machine.
+import file_details
 import server/scenarios {
   CommandResult, check_all_or_nothing, check_concurrent, main_host, power_loss, remove_file,
   set_disk_fault, run_command, start_command, wait, write_file,
@@ -372,10 +373,27 @@ test "the feed tells just what the herd program did, however slowly it saved" (s
   })
 }
 
+// The simulated machine has no /proc, so this shows a process's descriptor there as Linux would.
+fn show_descriptor(process: Str, flags: Str) {
+  inode = main_host().run_function(() => file_details.metadata_of(io.open("HERD.DAT")).inode)
+  write_file("/proc/{process}/fdinfo/3", "flags:\t{flags}\nmnt_id:\t32\nino:\t{inode}\n")
+  write_file("/proc/{process}/mountinfo", "32 1 254:0 / / rw - ext4 /dev/vda rw\n")
+}
+
+test "with --wait-for-close, nothing is accepted if there's no telling" with scenarios {
+  with_herd([daisy], () => {
+    result = run_command("{scan_command} --wait-for-close")
+    expect result.exit_code == 1 and result.stderr.contains("--wait-for-close needs")
+    expect replayed() == as_of(0, [])
+  })
+}
+
 test "with --wait-for-close, a repack may pause for as long as it likes" with scenarios {
   with_herd([daisy, deleted(fern), maud], () => {
+    show_descriptor("self", "0100000")
     process = start_command("{watch_command} --wait-for-close")
     wait(5s)
+    show_descriptor("70", "0100002")
     main_host().run_function(() => {
       file = io.open_to_write("HERD.DAT")
       file.resize(0)
@@ -386,6 +404,7 @@ test "with --wait-for-close, a repack may pause for as long as it likes" with sc
       file.close()
     })
 
+    remove_file("/proc/70/fdinfo/3")
     wait(2s)
     expect entries_after(2) == ["3 added UK102"]
     expect process.stderr().contains("the herd file is still open for writing")

@@ -3,6 +3,7 @@ import file_details
 import io
 import system
 import tasks
+import ./writers
 
 // The times give away a write that put back the same bytes, and the bytes give away one that left
 // the times alone, as a write through a mapping can.
@@ -17,20 +18,18 @@ pub fn take_reading(path: Path) -> Reading {
   Reading { bytes: file.read_all(), stat, changed }
 }
 
-// The file is open for writing, or the kernel won't say whether it is.
+// The file is open for writing, or there's no way to tell whether it is.
 pub type NotClosed = open | unknown
 
 // Waits, and returns true if the file then reads just as it did.
 pub fn holds_still(path: Path, reading: Reading, time: Duration, must_be_closed: Bool) -> Bool {
   claim if succeeds and result { take_reading(path) returned reading }
-  claim if succeeds and result and must_be_closed {
-    io.is_open_for_writing(path) returned some(false)
-  }
+  claim if succeeds and result and must_be_closed { writers.has_writer(path) returned some(false) }
 
   if tasks.sleep(time) is not :woke { return false }
 
   // This has to come between the two readings, to show that they're what the last writer left.
-  if must_be_closed and (io.is_open_for_writing(path) else fail NotClosed.unknown) {
+  if must_be_closed and (writers.has_writer(path) else fail NotClosed.unknown) {
     fail NotClosed.open
   }
 

@@ -30,7 +30,7 @@ pub Delay is Shown {
       :moving => "the herd file is still being written"
       :not_closed(:open) => "the herd file is still open for writing"
       :not_closed(:unknown) =>
-        "--wait-for-close needs a local file that this user owns, and not a link to one"
+        "--wait-for-close needs Linux 5.14, a local disk, and root or the only user who may write"
       :refused(refusal) => "the herd file was refused: {refusal}"
       :unreadable(error) => "the herd file can't be read: {error}"
     }

@@ -1,6 +1,8 @@
 #!/usr/bin/env python3
-"""Runs the built program against the real kernel: inotify, mappings, leases and kills."""
+"""Runs the built program against the real kernel: inotify, mappings, /proc, locks and kills."""
 import contextlib
+import ctypes
+import fcntl
 import json
 import mmap
 import os
@@ -114,6 +116,70 @@ def test_a_repack_that_stalls_with_the_file_open():
             os.pwrite(file.fileno(), saved, 0)
         add("B")
         wait_for(summary, ["added A", "added B"])
+
+
+def complaint_about_closing():
+    """Takes one reading with --wait-for-close, and returns why it wasn't accepted."""
+    command = ["watch", *SOURCE, "--feed", "feed", "--once", "--wait-for-close", "--settle", "1ms"]
+    result = subprocess.run([PROGRAM, *command], stderr=subprocess.PIPE, text=True)
+    return result.stderr if result.returncode else None
+
+
+STILL_OPEN = "herdwatch: the herd file is still open for writing\n"
+
+
+def test_a_writer_that_came_before_the_watcher_by_any_name():
+    add("A", path="REAL.DAT")
+    os.link("REAL.DAT", "ALIAS.DAT")
+    os.symlink("REAL.DAT", "HERD.DAT")
+    for name, mode in [("HERD.DAT", "r+b"), ("ALIAS.DAT", "ab")]:
+        with open(name, mode):
+            assert complaint_about_closing() == STILL_OPEN
+    with open("HERD.DAT", "rb"), open("OTHER.DAT", "wb"):
+        assert complaint_about_closing() is None
+    assert summary() == ["added A"]
+
+
+def test_a_writer_that_has_kept_only_a_mapping():
+    add("A")
+    # Python's own mmap keeps a descriptor open.
+    libc = ctypes.CDLL(None)
+    libc.mmap.restype = ctypes.c_void_p
+    size, access = ctypes.c_size_t(1), mmap.PROT_READ | mmap.PROT_WRITE
+    with open("HERD.DAT", "r+b") as file:
+        at = libc.mmap(None, size, access, mmap.MAP_SHARED, file.fileno(), ctypes.c_long(0))
+    assert complaint_about_closing() == STILL_OPEN
+    assert libc.munmap(ctypes.c_void_p(at), size) == 0
+    assert complaint_about_closing() is None
+
+
+def test_programs_that_come_and_go_do_not_hold_up_a_reading():
+    add("A")
+    churn = subprocess.Popen(["sh", "-c", "for i in $(seq 3000); do env true; done"])
+    try:
+        for _ in range(60):
+            assert (complaint := complaint_about_closing()) is None, complaint
+    finally:
+        churn.kill()
+        churn.wait()
+
+
+def test_the_herd_program_is_never_locked_out():
+    """An open that mustn't block fails during a lease, and so does a lock during another's."""
+    add("A")
+    saved = read("HERD.DAT"), os.stat("HERD.DAT").st_ctime_ns
+    for options in [[], ["--wait-for-close"]]:
+        waits = ["--settle", "1ms", "--recheck", "1ms"]
+        with running("watch", *SOURCE, "--feed", "feed", *waits, *options):
+            wait_for(summary, ["added A"])
+            deadline = time.monotonic() + 3
+            while time.monotonic() < deadline:
+                file = os.open("HERD.DAT", os.O_RDWR | os.O_NONBLOCK)
+                fcntl.flock(file, fcntl.LOCK_EX | fcntl.LOCK_NB)
+                fcntl.lockf(file, fcntl.LOCK_EX | fcntl.LOCK_NB)
+                os.close(file)
+                time.sleep(0.00002)
+    assert saved == (read("HERD.DAT"), os.stat("HERD.DAT").st_ctime_ns)
 
 
 def test_a_busy_herd_program_a_follower_and_a_watcher_that_keeps_being_killed():

@@ -1,0 +1,113 @@
+// Tells whether a program has a file open for writing, by looking through /proc. A lease would tell
+// too, but while it's held, the herd program's own open has to wait or fails.
+import file_details
+import io
+import unix { Process }
+
+// Returns none if there's no telling. Programs that /proc hides from this one aren't counted.
+pub fn has_writer(path: Path) -> Bool? {
+  file = io.open(path)
+  details = file_details.metadata_of(file)
+  if not can_see_writers(Process.user(), details.user, details.mode) { return none }
+
+  // Our own descriptor shows how /proc names the file's disk, which may not be as stat does.
+  own = descriptors("self", details.inode).map(descriptor => descriptor.mount)
+  disks = mounts("self").filter(mount => own.has(mount.id))
+  if disks.is_empty() or not disks.all(disk => local_kinds.has(disk.kind)) { return none }
+
+  processes = io.list_names("/proc").filter(name => name.to_u64() is not none)
+  processes.any(process => is_writer(process, details.inode, disks))
+}
+
+fn is_writer(process: Str, inode: Int, disks: [Mount]) -> Bool {
+  (has_open(process, inode, disks) or has_mapped(process, inode, disks)) catch e {
+    // A process that ends while it's being read gives all sorts of errors.
+    if io.exists("/proc/{process}") { fail e }
+    false
+  }
+}
+
+// Only root sees other users' programs, so anyone else has to be the only one who may write.
+fn can_see_writers(user: Int, owner: Int, mode: Int) -> Bool {
+  user == 0 or (user == owner and (mode & 0o022) == 0)
+}
+
+// Other kinds of file system may be written from another machine.
+const local_kinds: List<Text> = [
+  "bcachefs", "btrfs", "exfat", "ext2", "ext3", "ext4", "f2fs", "fuseblk", "jfs", "msdos", "ntfs3",
+  "overlay", "tmpfs", "vfat", "xfs", "zfs",
+]
+
+// A sandboxed program has mounts of its own, on the same devices.
+fn has_open(process: Str, inode: Int, disks: [Mount]) -> Bool {
+  descriptors(process, inode).any(
+    descriptor => descriptor.can_write and disks.any(disk => {
+      descriptor.mount == disk.id
+        or mounts(process)
+          .any(mount => mount.id == descriptor.mount and mount.device == disk.device)
+    })
+  )
+}
+
+// A mapping outlives its descriptor. Each line is like "7f00-7f10 rw-s 0000 fe:00 1234 /HERD.DAT".
+fn has_mapped(process: Str, inode: Int, disks: [Mount]) -> Bool {
+  text_of("/proc/{process}/maps").split('\n').any(line => {
+    [_, "rw-s" | "-w-s" | "rwxs" | "-wxs", _, device, number, ..] =
+      line.words().list() else return false
+    number.to_int() == inode and disks.any(disk => device_in(device, 16) == disk.device)
+  })
+}
+
+data Descriptor { mount: Int, can_write: Bool }
+
+// Returns the process's descriptors for files with this inode number, on any disk.
+fn descriptors(process: Str, inode: Int) -> List<Descriptor> {
+  numbers = io.list_names("/proc/{process}/fdinfo") catch e {
+    if not is_gone_or_hidden(e) { fail e }
+    return []
+  }
+
+  numbers.filter_map(number => {
+    info = text_of("/proc/{process}/fdinfo/{number}")
+    if value_in(info, "ino:", 10) != inode { return none }
+    flags = try value_in(info, "flags:", 8)
+    Descriptor { mount: try value_in(info, "mnt_id:", 10), can_write: (flags & 3) != 0 }
+  })
+}
+
+fn value_in(info: Str, label: Str, radix: Int) -> Int? {
+  require 2 <= radix <= 36
+
+  line = try info.split('\n').first_where(line => line.starts_with(label))
+  line.trim_prefix(label).trim().parse_digits(radix)
+}
+
+data Device { major: Int, minor: Int }
+data Mount { id: Int, device: Device, kind: Text }
+
+// Each line is like "32 1 254:0 / /home rw shared:1 - ext4 /dev/vda rw".
+fn mounts(process: Str) -> List<Mount> {
+  text_of("/proc/{process}/mountinfo").split('\n').filter_map(line => {
+    [id, _, device, ..] = line.words().list() else return none
+    kind = try (try line.cut_text(" - ").1).words().first()
+    Mount { id: try id.to_int(), device: try device_in(device, 10), kind }
+  })
+}
+
+fn device_in(text: Str, radix: Int) -> Device? {
+  require 2 <= radix <= 36
+
+  (major, minor) = text.cut(':')
+  Device { major: try major.parse_digits(radix), minor: try (try minor).parse_digits(radix) }
+}
+
+fn text_of(path: Path) -> Text {
+  bytes = io.read(path) catch e {
+    if not is_gone_or_hidden(e) { fail e }
+    return ""
+  }
+
+  bytes.utf8_lossy()
+}
+
+fn is_gone_or_hidden(error: io.Error) -> Bool { error.reason is :missing | :denied }

@@ -1,0 +1,95 @@
+import system { FakeDisk }
+import unix { FakeProcess }
+
+with Fs, Disk, FileInfo, FileControl = FakeDisk.new(), Process = FakeProcess {}
+
+const mount_table = """
+  32 1 254:16 / / rw,relatime shared:1 - ext4 /dev/vdb rw
+  40 32 0:30 / /run rw - tmpfs tmpfs rw
+  41 32 0:52 / /mnt/office rw - nfs4 office:/herd rw
+  90 1 254:16 /home /sandbox rw - ext4 /dev/vdb rw
+  """
+
+const read_only = "02100000"
+const write_only = "0100001"
+const read_write = "0100002"
+
+fn show_descriptor(process: Str, flags: Str, mount: Int, inode: Int) {
+  info = "pos:\t0\nflags:\t{flags}\nmnt_id:\t{mount}\nino:\t{inode}\n"
+  Fs.write_file("/proc/{process}/fdinfo/3", info)
+  Fs.write_file("/proc/{process}/mountinfo", mount_table)
+}
+
+// Makes a herd file that we have open through this mount, and returns its inode number.
+fn herd_on(mount: Int) -> Int {
+  io.save("HERD.DAT", "")
+  inode = file_details.metadata_of(io.open("HERD.DAT")).inode
+  show_descriptor("self", read_only, mount, inode)
+  inode
+}
+
+test "a descriptor counts if it can write to that inode on that disk" {
+  inode = herd_on(32)
+  (flags, mount, number, expected) = each(
+    (write_only, 32, inode, true),
+    (read_write, 32, inode, true),
+    (read_write, 90, inode, true),
+    (read_only, 32, inode, false),
+    (read_write, 32, inode + 1, false),
+    (read_write, 40, inode, false),
+    (read_write, 9, inode, false),  // A socket's mount isn't listed.
+  )
+
+  show_descriptor("70", flags, mount, number)
+  expect has_writer("HERD.DAT") == expected
+}
+
+test "a mapping counts if it can write to that inode on that disk" {
+  inode = herd_on(32)
+  (access, device, number, expected) = each(
+    ("rw-s", "fe:10", inode, true),
+    ("rw-p", "fe:10", inode, false),
+    ("r--s", "fe:10", inode, false),
+    ("rw-s", "fe:0a", inode, false),
+    ("rw-s", "fe:10", inode + 1, false),
+  )
+
+  Fs.write_file("/proc/70/maps", "7f00-7f10 {access} 00000000 {device} {number}   /My Herd\n")
+  expect has_writer("HERD.DAT") == expected
+}
+
+test "there's no telling on a network disk, or on one that isn't listed" {
+  _ = herd_on(each(41, 9))
+  expect has_writer("HERD.DAT") is none
+}
+
+test "there's no telling on a kernel that doesn't show inodes" {
+  _ = herd_on(32)
+  Fs.write_file("/proc/self/fdinfo/3", "pos:\t0\nflags:\t{read_only}\nmnt_id:\t32\n")
+  expect has_writer("HERD.DAT") is none
+}
+
+test "there's no telling if a user whose programs are hidden may write" {
+  _ = herd_on(32)
+  (user, owner, mode, expected) = each(
+    (0, 7, 0o666, some(false)),
+    (7, 7, 0o644, some(false)),
+    (7, 7, 0o664, none),
+    (7, 7, 0o646, none),
+    (8, 7, 0o644, none),
+  )
+
+  file_details.chmod("HERD.DAT", mode)
+  file_details.chown("HERD.DAT", owner, none)
+  Process.user.answer_next(user)
+  expect has_writer("HERD.DAT") == expected
+}
+
+test "a hidden process is passed over, but one that can't be read for another reason isn't" {
+  show_descriptor("70", read_write, 32, herd_on(32))
+  Fs.denied.push("/proc/70/fdinfo")
+  expect has_writer("HERD.DAT") == false
+
+  io.make_folders("/proc/71/maps")
+  expect has_writer("HERD.DAT") fails io.Error { reason: :is_folder, .. }
+}
