@@ -1,5 +1,9 @@
 // Decodes the bytes of a herd file, and refuses them unless they agree with their own header.
 import ./field { Field }
+import ./file_rules {
+  agrees_with_header, can_be_followed, has_fields_of, is_live, is_readable, is_table_of_file,
+  has_whole_slots, number_in, record_at, records_in, slot_total, states, tag_of,
+}
 import ./herd { Fields, Herd }
 import ./layout { Layout }
 import ./slots { Animal, Slot }
@@ -44,6 +48,10 @@ pub Refusal is Shown {
 }
 
 pub fn decode(layout: Layout, file: [u8]) -> Herd {
+  // A file is refused just when the rules say so, and otherwise the table is the file's own.
+  claim succeeds == (agrees_with_header(layout, file) and can_be_followed(layout, file))
+  claim if succeeds { is_table_of_file(layout, file, result) }
+
   // The header's constants are there, and there are as many animals as it says.
   claim if succeeds {
     every constant in layout.header.constants { constant.is_in(file) }
@@ -59,16 +67,15 @@ pub fn decode(layout: Layout, file: [u8]) -> Herd {
     if not constant.is_in(file) { fail Refusal.wrong_constant(constant.offset) }
   }
 
-  records = file[header.size..header.size + count_slots(layout, file) * layout.record.size]
-  if not file[header.size + records.size..].starts_with(end_mark(layout)) {
+  total = count_slots(layout, file)
+  if not file[header.size + total * layout.record.size..].starts_with(end_mark(layout)) {
     fail Refusal.no_end_mark
   }
 
-  var found = List<Slot>()
-  for record in records.chunks(layout.record.size) {
-    found.push(decode_slot(layout, record, found.size + 1))
-  }
-
+  found = decode_slots(layout, file, total)
+  prove found.count(slot => slot is not none)
+    == records_in(layout, file).count(record => is_live(layout, record))
+  prove found.count(slot => slot is none) == total - found.count(slot => slot is not none)
   check_count(layout, file, :live, found.count(slot => slot is not none))
   check_count(layout, file, :deleted, found.count(slot => slot is none))
   slots.by_tag(found) catch e { fail Refusal.shared_tag(e.tag) }
@@ -79,6 +86,10 @@ fn end_mark(layout: Layout) -> [u8] {
 }
 
 fn count_slots(layout: Layout, file: [u8]) -> Size {
+  require file.size >= layout.header.size + end_mark(layout).size
+  claim succeeds == has_whole_slots(layout, file, slot_total(layout, file))
+  claim if succeeds { result == slot_total(layout, file) }
+
   room = file.size - layout.header.size - end_mark(layout).size
   whole = room / layout.record.size
   if layout.ignore_excess
@@ -110,12 +121,40 @@ fn check_count(layout: Layout, file: [u8], counted: Counted, found: Int) {
   }
 }
 
+spec fn is_slot_of(layout: Layout, record: [u8], slot: Slot) -> Bool {
+  is_live(layout, record) == (slot is not none)
+    and if slot is some(animal) {
+      tag_of(layout, record) == animal.tag and has_fields_of(layout, record, animal.fields)
+    }
+}
+
+fn decode_slots(layout: Layout, file: [u8], total: Size) -> List<Slot> {
+  require layout.header.size + total * layout.record.size <= file.size
+  claim succeeds == every at in 0..total { is_readable(layout, record_at(layout, file, at)) }
+  claim if succeeds {
+    result.size == total
+      and every at in 0..total { is_slot_of(layout, record_at(layout, file, at), result[at]) }
+  }
+
+  var found = List<Slot>()
+  for at in 0..total {
+    start = layout.header.size + at * layout.record.size
+    found.push(decode_slot(layout, file[start..start + layout.record.size], at + 1))
+  }
+
+  found
+}
+
 // Only the mark of a deleted slot is read, since the rest of it may be anything.
 fn decode_slot(layout: Layout, record: [u8], number: Int) -> Slot {
-  is_live = layout.record.live?.is_in(record)
-  is_deleted = layout.record.deleted?.is_in(record)
-  if is_live == is_deleted { fail Refusal.unknown_status(number) }
-  if is_deleted == true or is_live == false { return none }
+  require record.size == layout.record.size
+  claim succeeds == is_readable(layout, record)
+  claim if succeeds { is_slot_of(layout, record, result) }
+
+  marked_live = layout.record.live?.is_in(record)
+  marked_deleted = layout.record.deleted?.is_in(record)
+  if marked_live == marked_deleted { fail Refusal.unknown_status(number) }
+  if marked_deleted == true or marked_live == false { return none }
 
   tag = layout.record.tag.read(record, layout.encoding) else fail Refusal.no_tag(number)
   if tag.is_empty() { fail Refusal.no_tag(number) }

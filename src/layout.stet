@@ -27,6 +27,7 @@ pub fn Mark.fits_in(self, size: Size) -> Bool { @offset + @hex.bytes.size <= siz
 
 pub fn Mark.is_in(self, bytes: [u8]) -> Bool {
   require @fits_in(bytes.size)
+  claim result == appears_at(bytes, @hex.bytes, @offset)
 
   bytes[@offset..].starts_with(@hex.bytes)
 }
