@@ -132,3 +132,20 @@ pub spec fn is_table_of_file(layout: Layout, file: [u8], table: Herd) -> Bool {
       if table.has(tag) { has_live_tag(layout, file, tag) }
     }
 }
+
+// True if the records have the same tag and the same values, whatever their other bytes are.
+pub spec fn is_same_animal(layout: Layout, one: [u8], other: [u8]) -> Bool {
+  tag_of(layout, one) == tag_of(layout, other) and every _, place in layout.record.fields {
+    value_of(layout, one, place) == value_of(layout, other, place)
+  }
+}
+
+pub spec fn keeps_every_animal(layout: Layout, from: [u8], to: [u8]) -> Bool {
+  every record in records_in(layout, from) {
+    if is_live(layout, record) {
+      any moved in records_in(layout, to) {
+        is_live(layout, moved) and is_same_animal(layout, record, moved)
+      }
+    }
+  }
+}
