@@ -19,6 +19,19 @@ pub fn Field.fits_in(self, size: Size) -> Bool { @offset + @size <= size }
 // whatever follows the end of a text, since a repack may not keep those bytes as they were.
 pub fn Field.read(self, record: [u8], encoding: Encoding) -> Text? {
   require @fits_in(record.size)
+  spec own = record[@offset..@offset + @size]
+  claim (result is none) == (@kind == :pascal_text and own[0] >= @size)
+  claim if @kind == :unsigned {
+    result is some(text) and text == signed_decimal(unsigned_value(own, @byte_order))
+  }
+
+  claim if @kind == :signed {
+    result is some(text) and text == signed_decimal(signed_value(own, @byte_order))
+  }
+
+  claim if @kind == :hex {
+    result is some(text) and codec.hex_decoded(text) == some(own)
+  }
 
   bytes = record[@offset..@offset + @size]
   match @kind {
@@ -32,13 +45,39 @@ pub fn Field.read(self, record: [u8], encoding: Encoding) -> Text? {
   }
 }
 
+// A field's value depends on its own bytes alone, wherever its record is and whatever is beside it.
+pub proof fn other_bytes_are_ignored(field: Field, one: [u8], other: [u8], encoding: Encoding) {
+  require field.fits_in(one.size), field.fits_in(other.size)
+  require one[field.offset..field.offset + field.size]
+    == other[field.offset..field.offset + field.size]
+  claim field.read(one, encoding) == field.read(other, encoding)
+}
+
+spec fn unsigned_value(bytes: [u8], order: ByteOrder) -> Int {
+  if order is :little { little_endian(bytes) } else { big_endian(bytes) }
+}
+
+spec fn signed_value(bytes: [u8], order: ByteOrder) -> Int {
+  value = unsigned_value(bytes, order)
+  range = 1 << (8 * bytes.size)
+  if 2 * value < range { value } else { value - range }
+}
+
 fn bits_of(bytes: [u8], order: ByteOrder) -> u64 {
   require bytes.size <= 8
+  claim result == unsigned_value(bytes, order)
+  claim result < 1 << (8 * bytes.size)
 
   var bits: u64 = 0
-  for at, byte in bytes {
-    place = if order is :little { at } else { bytes.size - 1 - at }
-    bits |= u64(byte) << (8 * place)
+  for at in 0..bytes.size {
+    invariant bits == unsigned_value(
+      if order is :little { bytes[bytes.size - at..] } else { bytes[..at] },
+      order,
+    )
+    invariant bits < 1 << (8 * at)
+
+    next = if order is :little { bytes.size - 1 - at } else { at }
+    bits = bits * 256 + bytes[next]
   }
 
   bits
@@ -47,6 +86,11 @@ fn bits_of(bytes: [u8], order: ByteOrder) -> u64 {
 // Reads the low `size` bytes as a two's complement number.
 fn sign_extended(bits: u64, size: Width) -> Int {
   require size <= 8
+  claim if bits < 1 << (8 * size) {
+    result == if 2 * bits < 1 << (8 * size) { bits } else { bits - (1 << (8 * size)) }
+  } by {
+    cases size
+  }
 
   unused = 64 - 8 * size
   Int.wrap(bits << unused) >> unused
