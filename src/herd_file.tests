@@ -1,3 +1,4 @@
+import ./formats { Format }
 import ./layout as layouts
 import ./samples { Cow, daisy, deleted, example_layout, fern, file_of, maud, table_of }
 
@@ -92,4 +93,17 @@ test "damaged bytes are either refused or counted rightly" (damage: List<(u8, u8
   for (at, byte) in damage { file[Int(at) % file.size] = byte }
   table = decode(example(), file) catch _ { return }
   expect file.starts_with("HERD") and file.le16(4) == 3 and file.le16(6) == u16(table.size)
+}
+
+test "a herd reads back from any format, whatever its unused bytes are" (
+  format: Format,
+  slots: List<(u16, Bool)>,
+  junk: u8,
+) {
+  var cows = List<Cow>()
+  for (weight, is_deleted) in slots {
+    cows.push(Cow { tag: "UK{cows.size}", name: "Rösli", weight, is_deleted })
+  }
+
+  expect decode(layouts.parse(format.layout()), format.file(cows, junk)) == table_of(cows)
 }

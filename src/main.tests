@@ -4,6 +4,7 @@ import server/scenarios {
   CommandResult, check_all_or_nothing, check_concurrent, main_host, power_loss, remove_file,
   set_disk_fault, run_command, start_command, wait, write_file,
 }
+import ./formats { Format }
 import ./samples { Cow, daisy, deleted, example_layout, fern, file_of, maud, table_of }
 
 const check_command = "check --layout layout.json --herd HERD.DAT"
@@ -368,6 +369,31 @@ test "the feed tells just what the herd program did, however slowly it saved" (s
     }
 
     wait(1s)
+    expect entries_after(0) == expected
+    expect replayed() == as_of(expected.size, slots)
+  })
+}
+
+test "the feed tells just what the herd program did, in any format" (
+  format: Format,
+  steps: Steps,
+  junk: [u8; 12],
+) with scenarios {
+  set_time_limit(120s)
+  with_herd([], () => {
+    write_file("layout.json", format.layout())
+    var slots =
+      [daisy, deleted(fern), maud].map(cow => Cow { ..cow, tag: cow.tag.replace("10", "") })
+    write_file("HERD.DAT", format.file(slots, 0))
+    expect run_command(scan_command).exit_code == 0
+
+    var expected: List<Text> = ["1 added UK1", "2 added UK3"]
+    for index, step in steps {
+      if play(step, edit slots) is some(entry) { expected.push("{expected.size + 1} {entry}") }
+      write_file("HERD.DAT", format.file(slots, junk[index]))
+      expect run_command(scan_command).exit_code == 0
+    }
+
     expect entries_after(0) == expected
     expect replayed() == as_of(expected.size, slots)
   })
