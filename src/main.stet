@@ -10,7 +10,7 @@ import ./feed
 import ./herd { Herd }
 import ./herd_file
 import ./layout { Layout }
-import ./watcher
+import ./watcher { Wait }
 
 // No command overwrites, renames or removes a file, whether it's the herd's or the feed's.
 claim never uses files except [
@@ -29,6 +29,7 @@ claim never uses FileControl.flock except [io.Folder.lock, io.Folder.save_new]
 
 // Only `look` adds to the feed, so its claim about readings covers every entry.
 claim never uses feed.Writer.accept except [watcher.look]
+claim never uses watcher.look except [watch]
 
 // Turns a herd program's record file into a numbered feed of changes.
 type Command =
@@ -64,8 +65,6 @@ data Table {
 }
 
 const default_recheck = 30s
-
-type Wait = Duration where it > 0s, "must be longer than 0s"
 
 Command is cli.Cli
 Check is cli.Cli { layout as "--layout FILE", herd as "--herd FILE" }
@@ -110,6 +109,17 @@ fn source_of(options: Watch) -> watcher.Source {
 }
 
 fn watch(options: Watch) {
+  // Each look is at the file that was named, with its layout and the waits that were asked for.
+  claim before watcher.look(source, _) {
+    source.path == options.herd.path()
+      and (any read_layout(file) returned found {
+        file.path() == options.layout.path() and identical(found, source.layout)
+      })
+      and source.settle == options.settle
+      and source.removal_settle == options.removal_settle
+      and source.must_be_closed == options.wait_for_close
+  }
+
   source = source_of(options)
   var writer = feed.Writer.open(options.feed.path())
   if options.once { return watcher.look(source, edit writer) }

@@ -111,6 +111,37 @@ test "a scan records nothing if the file is written meanwhile, even with the sam
   })
 }
 
+test "a reading is accepted after just the wait that it needs" with scenarios {
+  (options, cows, time) = each(
+    ("--settle 2s --removal-settle 7s", [daisy, maud], 7s),
+    ("--settle 2s --removal-settle 1s", [daisy, maud], 2s),
+    ("--settle 2s --removal-settle 7s", [fern, daisy], 2s),
+  )
+
+  with_herd([], () => {
+    save_and_scan([daisy, fern])
+    save(cows)
+    process = start_command("{scan_command} {options}")
+    wait(time - 100ms)
+    expect process.exit_code() is none
+    expect process.wait_for_exit(200ms) == 0
+    expect replayed().animals == table_of(cows)
+  })
+}
+
+test "a write that leaves the times alone spoils a reading, even late in a removal's wait"
+    with scenarios {
+  with_herd([], () => {
+    save_and_scan([daisy, fern])
+    save([daisy])
+    process = start_command(scan_command)
+    wait(each(500ms, 2500ms, 4900ms))
+    main_host().edit_disk(disk => disk.files["HERD.DAT"] = file_of([fern]))
+    expect process.wait_for_exit(1s) == 1
+    expect replayed() == as_of(2, [daisy, fern])
+  })
+}
+
 test "a wait of no time is refused" with scenarios {
   with_herd([daisy], () => {
     expect run_command("{scan_command} --settle 0s").exit_code == 2

@@ -4,16 +4,19 @@ import tasks
 import ./alarm
 import ./batch { Entry }
 import ./feed
+import ./file_rules { agrees_with_header, is_table_of_file }
 import ./herd { Herd }
 import ./herd_file
 import ./layout { Layout }
 import ./reading
 
+pub type Wait = Duration where it > 0s, "must be longer than 0s"
+
 pub data Source {
   path: Path,
   layout: Layout,
-  settle: Duration,
-  removal_settle: Duration,
+  settle: Wait,
+  removal_settle: Wait,
   must_be_closed: Bool,
 }
 
@@ -75,6 +78,16 @@ fn report(delay: Delay?, edit reported: Text?) {
 // Takes one reading, and records it if it holds still and agrees with its header.
 pub fn look(source: Source, edit writer: feed.Writer) {
   claim before feed.Writer.accept(_, animals, _) { last settled_table returned animals }
+  claim before settled_table(from, accepted) {
+    identical(from, source) and identical(accepted, old writer.accepted.animals)
+  }
+
+  // A table that has settled is never passed over.
+  claim if succeeds {
+    any settled_table(_, _) returned animals { identical(writer.accepted.animals, animals) }
+  }
+
+  claim if fails { settled_table failed _ or feed.Writer.accept failed _ }
 
   animals = settled_table(source, writer.accepted.animals) catch e {
     fail match e {
@@ -94,11 +107,42 @@ pub fn look(source: Source, edit writer: feed.Writer) {
 
 // Decoding comes after the wait, so that a save that's under way isn't reported as a fault.
 fn settled_table(source: Source, accepted: Herd) -> Herd {
+  // The table is that of a reading of the herd file, which held still and agrees with its header.
   claim if succeeds {
-    any reading.take_reading(_) returned seen {
-      reading.holds_still(_, seen, source.settle, source.must_be_closed) returned true
+    any reading.take_reading(path) returned seen {
+      path == source.path
+        and reading.holds_still(
+          source.path, seen, source.settle, source.must_be_closed,
+        ) returned true
         and herd_file.decode(_, seen.bytes) returned result
+        and agrees_with_header(source.layout, seen.bytes)
+        and is_table_of_file(source.layout, seen.bytes, result)
     }
+  }
+
+  // Every wait is followed by a comparison with that same reading, and they all matched.
+  claim before reading.holds_still(path, seen, _, must_be_closed) {
+    path == source.path
+      and must_be_closed == source.must_be_closed
+      and every reading.holds_still(_, earlier, _, _) returned held { held and earlier == seen }
+  }
+
+  claim if succeeds {
+    reading.holds_still never returned false and reading.holds_still never failed
+  }
+
+  // If an animal has gone, it held still for the longer wait.
+  claim if succeeds and any tag, _ in accepted { not result.has(tag) } {
+    reading.time_slept() >= source.removal_settle.micros()
+  }
+
+  // Nothing is refused without a reason.
+  claim before herd_file.decode(layout, _) { identical(layout, source.layout) }
+  claim if fails {
+    reading.take_reading(source.path) failed _
+      or reading.holds_still failed _
+      or reading.holds_still returned false
+      or herd_file.decode failed _
   }
 
   first = reading.take_reading(source.path)
@@ -108,12 +152,16 @@ fn settled_table(source: Source, accepted: Herd) -> Herd {
 
   animals = herd_file.decode(source.layout, first.bytes)
 
+  prove reading.time_slept() == source.settle.micros()
+
   // A repack that empties the file and fills it again can agree with its header all the way, and
   // then a pause looks like cows that have left. So that kind of reading has to last longer. It's
   // checked in steps, so that a write cuts the wait short.
   if accepted.any((tag, _) => not animals.has(tag)) {
     var left = source.removal_settle - source.settle
     while left > 0s {
+      invariant reading.time_slept() + left.micros() == source.removal_settle.micros()
+
       step = min(left, source.settle)
       if not reading.holds_still(source.path, first, step, source.must_be_closed) {
         fail Delay.moving
