@@ -48,9 +48,26 @@ pub fn numbered(changes: [Change], previous: Size, at: Moment) -> List<Entry> {
   entries
 }
 
+// True if the text is a line of JSON for each entry, in order, and nothing else.
+pub spec fn spells(text: [u8], entries: [Entry]) -> Bool {
+  lines = text.parts('\n')
+  lines.size == entries.size + 1
+    and lines[entries.size].size == 0
+    and every i in 0..entries.size { json.spells(lines[i], entries[i]) }
+}
+
 pub fn encode(entries: [Entry]) -> Text {
+  claim spells(result, entries)
+
   var lines = ""
-  for entry in entries { lines.add("{json.encode(entry)}\n") }
+  for at, entry in entries {
+    invariant spells(lines, entries[..at])
+
+    line = json.encode(entry)
+    proof one_more_line(lines, entries[..at], line, entry)
+    lines.add("{line}\n")
+  }
+
   lines
 }
 
@@ -58,8 +75,33 @@ pub fn encode(entries: [Entry]) -> Text {
 pub fn decode(lines: [u8], previous: Size) -> List<Entry> {
   claim if succeeds { result.size > 0 and follows(result, previous) }
 
+  // A batch reads back as it was written.
+  claim every written: List<Entry> {
+    if spells(lines, written) and written.size > 0 and follows(written, previous) {
+      succeeds and identical(result, written)
+    }
+  }
+
+  proof maps_go_by_entries()
+  body = lines.strip_suffix("\n") else lines
+  prove every written: List<Entry> {
+    if spells(lines, written) and written.size > 0 {
+      body.parts('\n').size == written.size
+        and every i in 0..written.size { json.spells(body.parts('\n')[i], written[i]) }
+    }
+  } by {
+    ends_a_line(lines)
+    parts_join(body, '\n', [])
+  }
+
   var entries = List<Entry>()
-  for line in (lines.strip_suffix("\n") else lines).split('\n') {
+  for line in body.split('\n') {
+    invariant entries.size <= body.parts('\n').size
+      and _rest.remaining() == body.parts('\n')[entries.size..]
+    invariant every written: List<Entry> {
+      if spells(lines, written) and written.size > 0 { identical(entries, written[..entries.size]) }
+    }
+
     entries.push(json.decode_saved<Entry>(line) catch _ { fail Damaged { line: entries.size + 1 } })
   }
 
@@ -70,4 +112,28 @@ pub fn decode(lines: [u8], previous: Size) -> List<Entry> {
   }
 
   entries
+}
+
+proof fn ends_a_line(text: [u8]) {
+  claim if text.parts('\n').size > 1 and text.parts('\n')[text.parts('\n').size - 1].size == 0 {
+    text.size > 0 and text[text.size - 1] == '\n'
+  }
+}
+
+proof fn one_more_line(text: [u8], entries: [Entry], line: [u8], entry: Entry) {
+  require spells(text, entries), json.spells(line, entry)
+  claim spells(text + line + ['\n'], entries + [entry])
+
+  prove not line.has('\n')
+
+  ends_a_line(text)
+  parts_join(line, '\n', [])
+  if entries.size > 0 {
+    body = text[..text.size - 1]
+    parts_join(body, '\n', [])
+    parts_join(body, '\n', line + ['\n'])
+    prove text + line + ['\n'] == body + ['\n'] + (line + ['\n'])
+  } else {
+    prove text.size == 0
+  }
 }
