@@ -5,6 +5,7 @@ import io
 import json { Json }
 import ./batch { Entry }
 import ./herd { Herd }
+import ./history { History, leads }
 
 pub type Problem =
   | damaged(file: Text, line: Int)
@@ -30,9 +31,30 @@ pub Problem is Shown {
 pub data Table { number: Size, animals: Herd }
 pub Table is Json
 
+pub spec fn Table.ends(self, past: History) -> Bool {
+  @number == past.entries.size and @animals == past.last_table()
+}
+
 const digits = 12
 
-fn file_after(number: Size) -> Text { "{(number + 1).zero_pad(digits)}.jsonl" }
+// The name of the file whose batch comes right after this entry.
+pub spec fn name_after(number: Int) -> [u8] { zero_padded(number + 1, 12) + ".jsonl" }
+
+// No batch can take another's name.
+pub proof fn names_differ(one: Size, other: Size) {
+  claim (name_after(one) == name_after(other)) == (one == other)
+
+  if name_after(one) == name_after(other) {
+    prove zero_padded(one + 1, 12) == name_after(one)[..name_after(one).size - 6]
+    prove zero_padded(other + 1, 12) == name_after(other)[..name_after(other).size - 6]
+  }
+}
+
+fn file_after(number: Size) -> Text {
+  claim result == name_after(number)
+
+  "{(number + 1).zero_pad(digits)}.jsonl"
+}
 
 // Returns none for a file that isn't the feed's, such as a save's hidden draft.
 fn first_number_in(name: Str) -> Size? {
@@ -125,12 +147,52 @@ pub fn Writer.accept(edit self, take animals: Herd, now: Moment) -> List<Entry> 
       )
   }
 
+  // It's one new file with just the entries that are returned, named after the first of them.
+  claim io.Folder.save_new.calls.size <= 1
+  claim before io.Folder.save_new(folder, name, _, _, durable) {
+    folder.name == old @folder.name and name == name_after(old @accepted.number) and durable
+  }
+
+  claim if succeeds and result.size > 0 {
+    any io.Folder.save_new(_, _, text, _, _) returned _ { batch.spells(text, result) }
+  }
+
+  claim if succeeds and result.size == 0 { io.Folder.save_new never called }
+
+  // So a history that ended in the old table now ends in the new one.
+  claim every past: History {
+    if succeeds and past.is_sound() and (old @accepted).ends(past) {
+      past.with_batch(result, old animals).is_sound()
+        and @accepted.ends(past.with_batch(result, old animals))
+    }
+  }
+
   claim if old @accepted.animals == old animals { save never called }
   claim if succeeds and old @accepted.animals != old animals { save returned _ }
 
   changes = herd.changes_between(@accepted.animals, animals)
   entries = batch.numbered(changes, @accepted.number, now)
   proof herd.only_differences_are_reported(changes, @accepted.animals, animals)
+  prove leads(entries, @accepted.number, @accepted.animals, animals)
+  prove every past: History {
+    if past.is_sound() and @accepted.ends(past) {
+      past.with_batch(entries, animals).is_sound()
+        and animals == past.with_batch(entries, animals).last_table()
+    }
+  } by {
+    herd.equal_tables_have_the_same_changes(
+      entries.map(entry => entry.change()),
+      @accepted.animals,
+      past.last_table(),
+      animals,
+    )
+    if entries.size > 0 {
+      history.a_batch_extends(past, entries, @accepted.number, animals)
+    } else {
+      prove identical(past.with_batch(entries, animals), past)
+    }
+  }
+
   if not entries.is_empty() { save(@folder, @accepted.number, entries) }
   @accepted = Table { number: @accepted.number + entries.size, animals }
   entries

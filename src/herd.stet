@@ -179,3 +179,31 @@ pub proof fn only_differences_are_reported(changes: [Change], before: Herd, afte
     prove before.get(changes[0].tag) != after.get(changes[0].tag)
   }
 }
+
+// The order of a table's animals and fields makes no difference.
+pub proof fn equal_tables_have_the_same_changes(
+  changes: [Change],
+  before: Herd,
+  equal: Herd,
+  after: Herd,
+) {
+  require accounts_for(changes, before, after), before == equal
+  claim accounts_for(changes, equal, after)
+
+  prove every change in changes { describes(change, equal, after) } by {
+    same_description(change, before, equal, after)
+  }
+
+  prove every tag: Text {
+    if before.get(tag) == after.get(tag) { equal.get(tag) == after.get(tag) }
+  } by {
+    prove before.get(tag) == equal.get(tag)
+  }
+}
+
+proof fn same_description(change: Change, before: Herd, equal: Herd, after: Herd) {
+  require describes(change, before, after), before == equal
+  claim describes(change, equal, after)
+
+  prove before.get(change.tag) == equal.get(change.tag)
+}
