@@ -56,8 +56,43 @@ fn file_after(number: Size) -> Text {
   "{(number + 1).zero_pad(digits)}.jsonl"
 }
 
+// True if all that's been read so far is what a folder with this history would give. A feed that
+// grows meanwhile meets this for the history that it had at the last read.
+pub spec fn folder_holds(past: History) -> Bool {
+  past.is_sound()
+    and (every io.Folder.list_names(_, _) returned names { lists_only(names, past) })
+    and (every io.Folder.read(_, name, _) returned text { is_file_of(past, name, text) })
+    and every io.Folder.read(_, name, _) failed error {
+      if error.reason is :missing { lacks_file(past, name) }
+    }
+}
+
+spec fn lists_only(names: [Text], past: History) -> Bool {
+  every name in names {
+    every previous: Size {
+      if name == name_after(previous) { past.has_batch_after(previous) }
+    }
+  }
+}
+
+spec fn is_file_of(past: History, name: [u8], text: [u8]) -> Bool {
+  every previous: Size {
+    if name == name_after(previous) {
+      past.has_batch_after(previous) and batch.spells(text, past.batch_after(previous))
+    }
+  }
+}
+
+spec fn lacks_file(past: History, name: [u8]) -> Bool {
+  every previous: Size {
+    if name == name_after(previous) { not past.has_batch_after(previous) }
+  }
+}
+
 // Returns none for a file that isn't the feed's, such as a save's hidden draft.
 fn first_number_in(name: Str) -> Size? {
+  claim if result is some(number) { number > 0 and name == name_after(number - 1) }
+
   number = try Size.of(try (try name.strip_suffix(".jsonl")).parse_digits(10))
   if number > 0 and name == file_after(number - 1) { number } else { none }
 }
@@ -66,8 +101,19 @@ fn first_number_in(name: Str) -> Size? {
 // start, so one that's missing before it is a gap, and not the end.
 type Reader { folder: io.Folder, position: Size, newest: Size }
 
+// True if it's between two batches or at an end, and expects no file that the history lacks.
+spec fn Reader.is_in_step(self, past: History) -> Bool {
+  (past.has_batch_after(@position) or @position == past.entries.size)
+    and @newest <= past.entries.size
+}
+
 // The first batch that it gives is the one that has entry `from`, or else the last that there is.
 fn Reader.open(path: Path, from: Size) -> Reader {
+  claim if succeeds { result.position < max(from, 1) }
+  claim every past: History {
+    if succeeds and folder_holds(past) { result.is_in_step(past) }
+  }
+
   folder = io.Folder.open_to_read(path)
   starts = folder.list_names().filter_map(name => first_number_in(name))
 
@@ -84,6 +130,18 @@ fn Reader.next(edit self) -> List<Entry>? {
     batch.follows(entries, old @position) and @position == old @position + entries.size
   }
 
+  claim if succeeds and result is none { @position == old @position }
+  claim every past: History {
+    if folder_holds(past) and (old self).is_in_step(past) {
+      fails io.Error
+        or (succeeds and @is_in_step(past) and match result {
+          some(entries) => past.has_batch_after(old @position)
+            and identical(entries, past.batch_after(old @position))
+          none => @position == past.entries.size
+        })
+    }
+  }
+
   name = file_after(@position)
   lines = @folder.read(name) catch io.Error { reason: :missing, .. } {
     if @position < @newest { fail Problem.missing(@position + 1) }
@@ -97,8 +155,38 @@ fn Reader.next(edit self) -> List<Entry>? {
 }
 
 pub fn replay(path: Path) -> Table {
+  // Unless the disk fails, replaying a whole feed gives the last table that was accepted.
+  claim every past: History {
+    if folder_holds(past) { fails io.Error or (succeeds and result.ends(past)) }
+  }
+
+  claim before io.Folder.open_to_read(opened) { opened == path }
+  claim never uses files except [files.read, io.Folder.sync]
+
   var reader = Reader.open(path, 1), animals = Herd()
-  while reader.next() is some(entries) {
+  loop {
+    invariant every past: History {
+      if folder_holds(past) {
+        reader.is_in_step(past) and animals == past.table_at(reader.position)
+      }
+    }
+
+    spec previous = reader.position
+    entries = reader.next() else break
+    prove every past: History {
+      if folder_holds(past) {
+        leads(entries, previous, animals, past.table_at(reader.position))
+      }
+    } by {
+      prove leads(entries, previous, past.table_at(previous), past.table_at(reader.position))
+      herd.equal_tables_have_the_same_changes(
+        entries.map(entry => entry.change()),
+        past.table_at(previous),
+        animals,
+        past.table_at(reader.position),
+      )
+    }
+
     herd.replay(edit animals, entries.map(entry => entry.change())) catch e {
       fail Problem.does_not_fit(e.tag, file_after(reader.position - entries.size))
     }
@@ -125,6 +213,15 @@ pub fn read_after<E>(
 pub type Writer { folder: io.Folder, _lock: io.Lock, pub readonly accepted: Table }
 
 pub fn Writer.open(path: Path) -> Writer {
+  // A watcher carries on from the table that the last one accepted, which it reads under the lock.
+  claim every past: History {
+    if succeeds and folder_holds(past) { result.accepted.ends(past) }
+  }
+
+  claim before replay(from) {
+    from == path and io.Folder.open_or_create(path) returned _ and io.Folder.lock returned _
+  }
+
   folder = io.Folder.open_or_create(path)
   lock = folder.lock(0s) catch io.Error { reason: :busy, .. } { fail Problem.in_use }
   Writer { folder, _lock: lock, accepted: replay(path) }
