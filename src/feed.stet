@@ -203,11 +203,58 @@ pub fn read_after<E>(
   after: Size,
   give: fn([Entry]) fails E | io.Error | Problem,
 ) -> Size {
+  // Whatever the folder holds, no number is skipped, repeated or out of order.
+  claim every i, entry in given() { entry.number == after + i + 1 }
+  claim if succeeds { result == after + given().size }
+
+  // They're the feed's own entries, up to its end, unless the disk or the taker fails.
+  claim every past: History {
+    if folder_holds(past) and after <= past.entries.size {
+      fails io.Error or pass_on failed _ or (succeeds and identical(given(), past.entries[after..]))
+    }
+  }
+
+  claim every past: History {
+    if succeeds and folder_holds(past) { result == past.entries.size }
+  }
+
+  claim before io.Folder.open_to_read(opened) { opened == path }
+  claim never uses files except [files.read, io.Folder.sync, give]
+
   var reader = Reader.open(path, after)
-  while reader.next() is some(entries) { give(entries.filter(entry => entry.number > after)) }
+  loop {
+    invariant given().size == max(reader.position - after, 0)
+    invariant every i, entry in given() { entry.number == after + i + 1 }
+    invariant every past: History {
+      if folder_holds(past) {
+        reader.is_in_step(past)
+          and every i, entry in given() { identical(entry, past.entries[after + i]) }
+      }
+    }
+
+    previous = reader.position
+    entries = reader.next() else break
+    seen = (after - previous).clamp(0, entries.size)
+    _ = pass_on(entries[seen..], give)
+  }
+
   if reader.position < after { fail Problem.beyond_end(after, reader.position) }
   reader.position
 }
+
+// A claim can't name a callback's calls, so they all go through here.
+fn pass_on<E>(
+  entries: [Entry],
+  give: fn([Entry]) fails E | io.Error | Problem,
+) -> ProofOnly<List<Entry>> {
+  claim if succeeds { identical(result, entries) }
+
+  give(entries)
+  proof_only(entries)
+}
+
+// All the entries that have been passed on so far.
+spec fn given() -> [Entry] { pass_on.calls.flat_map(call => call.result else []) }
 
 // The one program that may add to a feed. The system drops its lock however it ends.
 pub type Writer { folder: io.Folder, _lock: io.Lock, pub readonly accepted: Table }

@@ -43,3 +43,38 @@ test "nothing is added to a damaged feed" {
   io.save("feed/000000000002.jsonl", second.replace("612", "613"))
   expect record([[maud]]) fails Problem.does_not_fit("UK101", "000000000002.jsonl")
 }
+
+type Weight = Int where 0 <= it <= 2
+type Herds = List<[Weight?; 3]> where it.size <= 8
+
+test "any history replays, and can be picked up after any entry" (herds: Herds) {
+  io.make_folders("feed")
+  var all = List<Entry>()
+  for weights in herds {
+    var cows = List<Cow>()
+    for at, cow in [daisy, fern, maud] {
+      if weights[at] is some(weight) { cows.push(Cow { ..cow, weight: u16(weight) }) }
+    }
+
+    var writer = Writer.open("feed")
+    all.append(writer.accept(table_of(cows), Moment.from_ms(all.size)))
+    expect replay("feed") == Table { number: all.size, animals: table_of(cows) }
+  }
+
+  for after in 0..=all.size {
+    var taken = List<Entry>()
+    expect read_after("feed", after, entries => taken.extend(entries)) == all.size
+    expect taken == all[after..]
+  }
+}
+
+test "a reader is given what's added while it reads" {
+  record([[daisy, fern]])
+  var tags = List<Text>()
+  last = read_after("feed", 1, entries => {
+    if tags.is_empty() { record([[daisy, fern, maud]]) }
+    for entry in entries { tags.push(entry.tag) }
+  })
+
+  expect last == 3 and tags == ["UK102", "UK103"]
+}

@@ -128,11 +128,24 @@ fn watch(options: Watch) {
 }
 
 fn print_entries(folder: Path, after: Size) -> Size {
-  feed.read_after(folder, after, entries => io.with_stdout(add => add(batch.encode(entries))))
+  feed.read_after(folder, after, entries => print_batch(entries))
+}
+
+fn print_batch(entries: [batch.Entry]) {
+  claim if succeeds { io.printed() is some(text) and batch.spells(text, entries) }
+
+  text = batch.encode(entries)
+  io.with_stdout(add => add(text))
 }
 
 // The folder is opened anew each time, so a follower notices if it's removed or restored.
 fn follow(folder: Path, after: Size) {
+  // Each round carries on from where the last one ended.
+  claim before feed.read_after(path, from, _) {
+    path == folder
+      and if feed.read_after called { last feed.read_after returned from } else { from == after }
+  }
+
   var last = after
   while not tasks.is_canceled() {
     next_batch = alarm.on(folder)
