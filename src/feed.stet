@@ -131,6 +131,13 @@ fn Reader.next(edit self) -> List<Entry>? {
   }
 
   claim if succeeds and result is none { @position == old @position }
+
+  // A file that came after the listing is synced before its entries are used.
+  claim @newest == old @newest
+  claim if succeeds and result is not none and old @position >= @newest {
+    after io.Folder.read(_, _, _) returned _ { io.Folder.sync returned _ }
+  }
+
   claim every past: History {
     if folder_holds(past) and (old self).is_in_step(past) {
       fails io.Error

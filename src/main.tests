@@ -224,6 +224,28 @@ test "whatever fails, an entry that a tool was given stays as it was" with scena
   })
 }
 
+test "whatever fails, an entry that a follower was given stays as it was" with scenarios {
+  set_time_limit(120s)
+  with_herd([], () => {
+    save_and_scan([daisy])
+    follower = start_command("{feed_command} --follow")
+    save([daisy, fern])
+    simulate(() => { _ = run_command(scan_command) })
+    wait(1s)
+    given = follower.stdout()
+    power_loss()
+    save_and_scan([maud])
+    expect run_command(feed_command).stdout.starts_with(given)
+  })
+}
+
+test "the herd file is left alone even if it's given as the feed" with scenarios {
+  with_herd([daisy], () => {
+    expect run_command("watch --layout layout.json --herd HERD.DAT --feed HERD.DAT").exit_code == 1
+    expect scenarios.read_file_bytes("HERD.DAT") == file_of([daisy])
+  })
+}
+
 test "a write is recorded as soon as it has held still" with scenarios {
   with_herd([daisy], () => {
     _ = start_command(watch_command)
