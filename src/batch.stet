@@ -61,8 +61,6 @@ pub fn encode(entries: [Entry]) -> Text {
 
   var lines = ""
   for at, entry in entries {
-    invariant spells(lines, entries[..at])
-
     line = json.encode(entry)
     proof one_more_line(lines, entries[..at], line, entry)
     lines.add("{line}\n")
@@ -124,16 +122,8 @@ proof fn one_more_line(text: [u8], entries: [Entry], line: [u8], entry: Entry) {
   require spells(text, entries), json.spells(line, entry)
   claim spells(text + line + ['\n'], entries + [entry])
 
-  prove not line.has('\n')
-
-  ends_a_line(text)
-  parts_join(line, '\n', [])
   if entries.size > 0 {
     body = text[..text.size - 1]
     parts_join(body, '\n', [])
-    parts_join(body, '\n', line + ['\n'])
-    prove text + line + ['\n'] == body + ['\n'] + (line + ['\n'])
-  } else {
-    prove text.size == 0
   }
 }

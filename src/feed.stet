@@ -43,11 +43,6 @@ pub spec fn name_after(number: Int) -> [u8] { zero_padded(number + 1, 12) + ".js
 // No batch can take another's name.
 pub proof fn names_differ(one: Size, other: Size) {
   claim (name_after(one) == name_after(other)) == (one == other)
-
-  if name_after(one) == name_after(other) {
-    prove zero_padded(one + 1, 12) == name_after(one)[..name_after(one).size - 6]
-    prove zero_padded(other + 1, 12) == name_after(other)[..name_after(other).size - 6]
-  }
 }
 
 fn file_after(number: Size) -> Text {
@@ -337,6 +332,8 @@ pub fn Writer.accept(edit self, take animals: Herd, now: Moment) -> List<Entry> 
       past.last_table(),
       animals,
     )
+
+    // The history either gains a batch or stays as it is.
     if entries.size > 0 {
       history.a_batch_extends(past, entries, @accepted.number, animals)
     } else {

@@ -74,7 +74,6 @@ fn bits_of(bytes: [u8], order: ByteOrder) -> u64 {
       if order is :little { bytes[bytes.size - at..] } else { bytes[..at] },
       order,
     )
-    invariant bits < 1 << (8 * at)
 
     next = if order is :little { bytes.size - 1 - at } else { at }
     bits = bits * 256 + bytes[next]
@@ -88,8 +87,6 @@ fn sign_extended(bits: u64, size: Width) -> Int {
   require size <= 8
   claim if bits < 1 << (8 * size) {
     result == if 2 * bits < 1 << (8 * size) { bits } else { bits - (1 << (8 * size)) }
-  } by {
-    cases size
   }
 
   unused = 64 - 8 * size

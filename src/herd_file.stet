@@ -1,8 +1,8 @@
 // Decodes the bytes of a herd file, and refuses them unless they agree with their own header.
 import ./field { Field }
 import ./file_rules {
-  agrees_with_header, can_be_followed, has_fields_of, is_live, is_readable, is_table_of_file,
-  has_whole_slots, number_in, record_at, records_in, slot_total, states, tag_of,
+  agrees_with_header, can_be_followed, has_fields_of, has_whole_slots, is_live, is_readable,
+  is_table_of_file, record_at, records_in, slot_total, tag_of,
 }
 import ./herd { Fields, Herd }
 import ./layout { Layout }
@@ -78,7 +78,10 @@ pub fn decode(layout: Layout, file: [u8]) -> Herd {
   prove found.count(slot => slot is none) == total - found.count(slot => slot is not none)
   check_count(layout, file, :live, found.count(slot => slot is not none))
   check_count(layout, file, :deleted, found.count(slot => slot is none))
-  slots.by_tag(found) catch e { fail Refusal.shared_tag(e.tag) }
+  proof followed_unless_a_tag_is_shared(layout, file, found)
+  table = slots.by_tag(found) catch e { fail Refusal.shared_tag(e.tag) }
+  proof the_slots_give_the_table(layout, file, found, table)
+  table
 }
 
 fn end_mark(layout: Layout) -> [u8] {
@@ -126,6 +129,27 @@ spec fn is_slot_of(layout: Layout, record: [u8], slot: Slot) -> Bool {
     and if slot is some(animal) {
       tag_of(layout, record) == animal.tag and has_fields_of(layout, record, animal.fields)
     }
+}
+
+// With these two lemmas, the proof of `decode` doesn't need a long search.
+proof fn followed_unless_a_tag_is_shared(layout: Layout, file: [u8], found: [Slot]) {
+  require found.size == slot_total(layout, file)
+  require every at in 0..found.size { is_slot_of(layout, record_at(layout, file, at), found[at]) }
+  claim if can_be_followed(layout, file) {
+    every i in 0..found.size {
+      if found[i] is some(animal) { not slots.has_tag(found[..i], animal.tag) }
+    }
+  }
+
+  prove every at in 0..found.size { is_slot_of(layout, records_in(layout, file)[at], found[at]) }
+}
+
+proof fn the_slots_give_the_table(layout: Layout, file: [u8], found: [Slot], table: Herd) {
+  require found.size == slot_total(layout, file), slots.is_table_of(found, table)
+  require every at in 0..found.size { is_slot_of(layout, record_at(layout, file, at), found[at]) }
+  claim is_table_of_file(layout, file, table)
+
+  prove every at in 0..found.size { is_slot_of(layout, records_in(layout, file)[at], found[at]) }
 }
 
 fn decode_slots(layout: Layout, file: [u8], total: Size) -> List<Slot> {

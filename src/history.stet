@@ -73,26 +73,6 @@ pub proof fn a_batch_extends(past: History, entries: [Entry], previous: Size, ta
 
   claim identical(next.batch_after(previous), entries)
 
-  prove every i in 0..next.entries.size {
-    next.entries[i].number == i + 1 and i < next.entries[i].batch_end <= next.entries.size
-  }
-
-  prove every at: Size {
-    next.has_batch_after(at) == (past.has_batch_after(at) or at == previous)
-  }
-
   prove identical(next.batch_after(previous), entries)
   prove every at in 0..=previous { identical(next.table_at(at), past.table_at(at)) }
-  prove identical(next.last_table(), table)
-  prove every at: Size {
-    if past.has_batch_after(at) { identical(next.batch_after(at), past.batch_after(at)) }
-  }
-
-  prove every at: Size {
-    if next.has_batch_after(at) {
-      leads(next.batch_after(at), at, next.table_at(at), next.table_at(next.entries[at].batch_end))
-    }
-  } by {
-    cases at == previous
-  }
 }

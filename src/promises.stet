@@ -22,10 +22,10 @@ pub proof fn a_repacked_file_changes_nothing(
 
   prove every tag: Text { was.get(tag) == now.get(tag) } by {
     kept(layout, before, after, was, now, tag)
+
+    // No animal is lost in the other direction either.
     kept(layout, after, before, now, was, tag)
   }
-
-  herd.only_differences_are_reported(changes, was, now)
 }
 
 proof fn kept(layout: Layout, before: [u8], after: [u8], was: Herd, now: Herd, tag: Text) {
@@ -38,11 +38,9 @@ proof fn kept(layout: Layout, before: [u8], after: [u8], was: Herd, now: Herd, t
     if records_in(layout, before)
           .first_where(record => is_live(layout, record) and tag_of(layout, record) == tag)
         is some(record) {
-      prove has_fields_of(layout, record, fields)
       if records_in(layout, after)
             .first_where(moved => is_live(layout, moved) and is_same_animal(layout, record, moved))
           is some(moved) {
-        prove tag_of(layout, moved) == tag
         if now.get(tag) is some(moved_fields) {
           same_fields(layout, record, moved, fields, moved_fields)
         }
@@ -87,16 +85,5 @@ pub proof fn a_reused_slot_is_a_removal_and_an_addition(
       and change.to == fields
   }
 
-  has_just_the_live_tags(layout, before, was, gone)
-  has_just_the_live_tags(layout, after, now, gone)
-  has_just_the_live_tags(layout, before, was, new)
-  has_just_the_live_tags(layout, after, now, new)
-  prove was.has(gone), not now.has(gone), now.has(new), not was.has(new)
   prove any change in changes { change.tag == gone }
-  prove any change in changes { change.tag == new }
-}
-
-proof fn has_just_the_live_tags(layout: Layout, file: [u8], table: Herd, tag: Text) {
-  require is_table_of_file(layout, file, table)
-  claim table.has(tag) == has_live_tag(layout, file, tag)
 }

@@ -152,14 +152,13 @@ fn settled_table(source: Source, accepted: Herd) -> Herd {
 
   animals = herd_file.decode(source.layout, first.bytes)
 
-  prove reading.time_slept() == source.settle.micros()
-
   // A repack that empties the file and fills it again can agree with its header all the way, and
   // then a pause looks like cows that have left. So that kind of reading has to last longer. It's
   // checked in steps, so that a write cuts the wait short.
   if accepted.any((tag, _) => not animals.has(tag)) {
     var left = source.removal_settle - source.settle
     while left > 0s {
+      // What's been waited and what's left make up the longer wait.
       invariant reading.time_slept() + left.micros() == source.removal_settle.micros()
 
       step = min(left, source.settle)
