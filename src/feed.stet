@@ -109,6 +109,17 @@ fn Reader.open(path: Path, from: Size) -> Reader {
     if succeeds and folder_holds(past) { result.is_in_step(past) }
   }
 
+  // The folder is synced after it's listed, and `newest` is a file that was in that listing.
+  claim if succeeds {
+    after io.Folder.list_names(_, _) returned _ { io.Folder.sync returned _ }
+  }
+
+  claim if succeeds and result.newest > 0 {
+    any io.Folder.list_names(_, _) returned names {
+      any name in names { name == name_after(result.newest - 1) }
+    }
+  }
+
   folder = io.Folder.open_to_read(path)
   starts = folder.list_names().filter_map(name => first_number_in(name))
 

@@ -28,6 +28,7 @@ claim never uses Disk.lock
 claim never uses FileControl.flock except [io.Folder.lock, io.Folder.save_new]
 
 // Only `look` adds to the feed, so its claim about readings covers every entry.
+claim never uses io.Folder.save_new except [feed.Writer.accept]
 claim never uses feed.Writer.accept except [watcher.look]
 claim never uses watcher.look except [watch]
 
