@@ -79,22 +79,49 @@ A mark has an `offset` and its bytes in `hex`. A field has an `offset`, a `size`
 - `hex` shows the bytes as they are.
 
 ## How sure it is
-**Proved,** starting from the slots once they're decoded:
-- The same animals, in any order and among any deleted slots, make no changes, and nothing is saved.
+The rules are numbered as in [NOTES.md](NOTES.md). The proofs hold for any layout.
+
+**Proved about the herd file** (rules 1, 3 and 4), as src/file_rules.stet defines it:
+- A file decodes just when it agrees with its header, in its constants, its three counts, its size
+  and its end mark, and each slot is clearly deleted or is a readable cow with a tag of her own.
+- Its table has the cow of each live record, with all of the layout's fields, and no other cow.
+- Two files with the same animals, in any order and among any deleted slots, make no changes, and
+  nothing is saved.
 - A cow whose tag has left the file is a removal, and one whose tag is new is an addition, whichever
   slots they had.
-- There's one change for each animal that differs, with just the values that differ. Replaying those
-  changes on the old table gives the new one exactly.
-- The batch that's passed to the save has those changes, numbered on from the last entry.
-- A table is accepted only if it was decoded from a reading that a second reading matched. A file
-  decodes only if it has the header's constants, and as many animals as its live count says.
-- No command overwrites, renames or removes a file.
+- A field's value depends on its own bytes alone, and integers and hex are read exactly. *What text
+  and floats read as is only tested, and so is reading the layout's JSON.*
 
-**Only tested:** turning bytes into slots and values, the header's other checks, the waits and the
-wake-ups, the order within a batch, and writing batches and replaying them from the disk. Simulated
-kills, power cuts and disk faults test that a batch is whole or absent, and that a printed entry
-never changes. test/kernel.py uses the real kernel, and test/large.py has 65,535 cows and 20,000
-batches, on which each command took under a second apart from its waits.
+**Proved about a reading** (rule 4):
+- A table is accepted only if it was decoded, by the layout that was named, from a reading of the
+  file that was named, which a second reading matched after `--settle`.
+- If an animal has gone, the waits add up to `--removal-settle` at least, and the reading matched
+  after each of them.
+- With `--wait-for-close`, a search for writers came between the readings and found none.
+- A look that passes those checks is recorded, unless the feed can't be written.
+- *It's only tested that a look happens after each write, that a reading has the file's times and
+  inode, and that the search of /proc finds a writer.*
+
+**Proved about the feed** (rules 2 and 5), as src/history.stet defines it:
+- There's one change for each animal that differs, with just the values that differ. They're saved
+  as one new file, a line for each, numbered on from the last entry and named after the first.
+- Replaying a whole feed gives the last accepted table exactly, and a new watcher starts from that.
+- Reading after entry N gives all the later entries, each once and in order, and `--follow` carries
+  on from where it was. The folder is synced before they're given.
+- *The last two suppose that the folder gives back the files that were saved, and no others with
+  such names, and that reading doesn't fail. Even in a damaged folder, no number is skipped or
+  repeated. What a crash or a power cut leaves there is only tested, and so are the order within a
+  batch and the last step from these answers to what `feed` and `table` print.*
+
+**Checked by the compiler** (rules 5 and 6): no command overwrites, renames or removes a file, or
+takes a lease. The only locks are on a folder and on the draft of a batch.
 
 **Checked as it runs:** a batch that's read has to be whole and numbered in sequence, and a replayed
-change has to start from the values in the table. Only the `--feed` folder can be written to.
+change has to start from the values in the table. Only the `--feed` folder can be written to, and
+nothing else can be read but the layout, the herd file and /proc.
+
+**How the rest is tested:** drawn histories run through the whole program, some in drawn formats and
+some with slow saves. Simulated kills, power cuts and disk faults test that a batch is whole or
+absent, and that a printed entry never changes. test/kernel.py uses the real kernel, where it also
+keeps opening and locking the herd file while the watcher reads it. test/large.py has 65,535 cows
+and 20,000 batches, on which each command took under a second apart from its waits.
