@@ -520,3 +520,38 @@ test "a follower stops if the feed goes back" with scenarios {
     expect follower.stderr() == "herdwatch: there's no entry 1, since the feed ends at 0\n"
   })
 }
+
+// Moves the feed to `aside`, and puts a copy in its place.
+fn swap_feed(aside: Str) {
+  main_host().run_function(() => {
+    io.rename("feed", "./{aside}")
+    io.make_folders("feed")
+    for name in io.list_names("./{aside}") { io.copy_file("./{aside}/{name}", "feed/{name}") }
+  })
+}
+
+test "a watcher stops if its folder is replaced, and leaves the old one alone" with scenarios {
+  with_herd([daisy], () => {
+    process = start_command(watch_command)
+    wait(5s)
+    swap_feed("old")
+    save([daisy, fern])
+    expect process.wait_for_exit(1m) == 1
+    expect summary(run_command("feed --feed old").stdout) == ["1 added UK101"]
+    expect run_command(scan_command).exit_code == 0
+    expect replayed() == as_of(2, [daisy, fern])
+  })
+}
+
+test "a watcher stops if its feed goes back, and leaves no gap in it" with scenarios {
+  with_herd([], () => {
+    save_and_scan([daisy])
+    process = start_command(watch_command)
+    save([daisy, fern])
+    wait(5s)
+    remove_file("feed/000000000002.jsonl")
+    save([daisy, fern, maud])
+    expect process.wait_for_exit(1m) == 1
+    expect replayed() == as_of(1, [daisy])
+  })
+}
