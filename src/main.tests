@@ -555,3 +555,45 @@ test "a watcher stops if its feed goes back, and leaves no gap in it" with scena
     expect replayed() == as_of(1, [daisy])
   })
 }
+
+type Meddling = nothing | swap | move_away | remove | lose_newest | lose_all | add_notes
+type Rounds = List<(Meddling, Step)> where it.size <= 4
+
+fn meddle(meddling: Meddling, aside: Str) {
+  names = main_host().run_function(() => io.list_names("feed"))
+  batches = names.filter(name => name.ends_with(".jsonl"))
+  match meddling {
+    :nothing => {}
+    :swap => swap_feed(aside)
+    :move_away => main_host().run_function(() => io.rename("feed", "./{aside}"))
+    :remove => main_host().run_function(() => io.remove_tree("feed"))
+    :lose_newest => for name in batches.last_items(1) { remove_file("feed/{name}") }
+    :lose_all => for name in batches { remove_file("feed/{name}") }
+    :add_notes => write_file("feed/notes.txt", aside)
+  }
+}
+
+test "whatever is done to the folder, a watcher that carries on has the feed that tools read" (
+  rounds: Rounds,
+) with scenarios {
+  set_time_limit(120s)
+  with_herd([daisy], () => {
+    var process = start_command(watch_command), slots: List<Cow> = [daisy]
+    wait(2s)
+    for index, (meddling, step) in rounds {
+      meddle(meddling, "aside{index}")
+      _ = play(step, edit slots)
+      save(slots)
+      wait(7s)
+      if process.exit_code() is some(code) {
+        expect code == 1 and meddling is not :nothing | :add_notes
+        process = start_command(watch_command)
+        wait(7s)
+      }
+
+      table = run_command(table_command)
+      expect table.exit_code == 0
+      expect json.decode<feed.Table>(table.stdout).animals == table_of(slots)
+    }
+  })
+}
