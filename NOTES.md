@@ -35,9 +35,12 @@
   reported after a minute.
 - If the layout's fields change between runs, each animal gets an edit that drops or adds them.
 - A feed has one watcher at a time, and a second one exits with 1.
-- A watcher that can't write the feed exits with 1. The next one catches up.
+- A watcher that can't write the feed exits with 1. So does one whose folder has been moved or
+  replaced, or has lost its newest batch, at the next reading that it would accept. The next watcher
+  catches up.
 - A feed with a damaged batch or a gap is refused, and never repaired. Batches that are lost from
-  its very end can't be noticed, except by a tool whose `--after` is then past the end, which fails.
+  its very end are noticed only by a watcher that's running, and by a tool whose `--after` is then
+  past the end, which fails.
 - Batches have no checksum. A value that's altered in one is noticed only if a later entry starts
   from it. Otherwise the next watcher to start mends it with an edit.
 - The feed is never trimmed. Other files in its folder are ignored.

@@ -13,6 +13,7 @@ pub type Problem =
   | does_not_fit(tag: Text, file: Text)
   | beyond_end(asked: Int, end: Int)
   | in_use
+  | replaced
 
 pub Problem is Shown {
   fn text(self) -> LogLine {
@@ -23,6 +24,7 @@ pub Problem is Shown {
         "the change to tag {tag} in {file} doesn't follow from the feed before it"
       :beyond_end(asked, end) => "there's no entry {asked}, since the feed ends at {end}"
       :in_use => "another watcher is using this feed"
+      :replaced => "the feed's folder was moved, removed or replaced while it was in use"
     }
   }
 }
@@ -270,7 +272,13 @@ fn pass_on<E>(
 spec fn given() -> [Entry] { pass_on.calls.flat_map(call => call.result else []) }
 
 // The one program that may add to a feed. The system drops its lock however it ends.
-pub type Writer { folder: io.Folder, _lock: io.Lock, pub readonly accepted: Table }
+pub type Writer {
+  path: Path,
+  folder: io.Folder,
+  _lock: io.Lock,
+  newest: Size,  // the first entry of the last batch, or 0 in an empty feed
+  pub readonly accepted: Table,
+}
 
 pub fn Writer.open(path: Path) -> Writer {
   // A watcher carries on from the table that the last one accepted, which it reads under the lock.
@@ -284,7 +292,16 @@ pub fn Writer.open(path: Path) -> Writer {
 
   folder = io.Folder.open_or_create(path)
   lock = folder.lock(0s) catch io.Error { reason: :busy, .. } { fail Problem.in_use }
-  Writer { folder, _lock: lock, accepted: replay(path) }
+  newest = folder.list_names().filter_map(name => first_number_in(name)).max() else 0
+  Writer { path, folder, _lock: lock, newest, accepted: replay(path) }
+}
+
+// Tools find the feed by its name. If that now leads to another folder, they'd never see the next
+// batch, and if the last one has gone, the next would leave a gap.
+fn Writer.check_in_place(self) {
+  (some(named), some(held)) = (io.stat(@path), @folder.stat()) else fail Problem.replaced
+  if not named.is_same_file(held) { fail Problem.replaced }
+  if @newest > 0 and not @folder.exists(file_after(@newest - 1)) { fail Problem.missing(@newest) }
 }
 
 // Makes this the accepted table, and returns the entries that it took. After a failure their file
@@ -327,6 +344,7 @@ pub fn Writer.accept(edit self, take animals: Herd, now: Moment) -> List<Entry> 
   claim if old @accepted.animals == old animals { save never called }
   claim if succeeds and old @accepted.animals != old animals { save returned _ }
 
+  @check_in_place()
   changes = herd.changes_between(@accepted.animals, animals)
   entries = batch.numbered(changes, @accepted.number, now)
   proof herd.only_differences_are_reported(changes, @accepted.animals, animals)
@@ -352,7 +370,11 @@ pub fn Writer.accept(edit self, take animals: Herd, now: Moment) -> List<Entry> 
     }
   }
 
-  if not entries.is_empty() { save(@folder, @accepted.number, entries) }
+  if not entries.is_empty() {
+    save(@folder, @accepted.number, entries)
+    @newest = @accepted.number + 1
+  }
+
   @accepted = Table { number: @accepted.number + entries.size, animals }
   entries
 }

@@ -537,6 +537,7 @@ test "a watcher stops if its folder is replaced, and leaves the old one alone" w
     swap_feed("old")
     save([daisy, fern])
     expect process.wait_for_exit(1m) == 1
+    expect process.stderr().contains("folder was moved, removed or replaced")
     expect summary(run_command("feed --feed old").stdout) == ["1 added UK101"]
     expect run_command(scan_command).exit_code == 0
     expect replayed() == as_of(2, [daisy, fern])
@@ -552,6 +553,7 @@ test "a watcher stops if its feed goes back, and leaves no gap in it" with scena
     remove_file("feed/000000000002.jsonl")
     save([daisy, fern, maud])
     expect process.wait_for_exit(1m) == 1
+    expect process.stderr().contains("has lost the file that begins with entry 2")
     expect replayed() == as_of(1, [daisy])
   })
 }
