@@ -118,10 +118,10 @@ def test_a_repack_that_stalls_with_the_file_open():
         wait_for(summary, ["added A", "added B"])
 
 
-def complaint_about_closing():
+def complaint_about_closing(**start):
     """Takes one reading with --wait-for-close, and returns why it wasn't accepted."""
     command = ["watch", *SOURCE, "--feed", "feed", "--once", "--wait-for-close", "--settle", "1ms"]
-    result = subprocess.run([PROGRAM, *command], stderr=subprocess.PIPE, text=True)
+    result = subprocess.run([PROGRAM, *command], stderr=subprocess.PIPE, text=True, **start)
     return result.stderr if result.returncode else None
 
 
@@ -151,6 +151,39 @@ def test_a_writer_that_has_kept_only_a_mapping():
     assert complaint_about_closing() == STILL_OPEN
     assert libc.munmap(ctypes.c_void_p(at), size) == 0
     assert complaint_about_closing() is None
+
+
+ONLY_A_THREAD = """
+import ctypes, os, threading
+herd = os.open("HERD.DAT", os.O_RDWR)
+threading.Thread(target=os.read, args=(0, 1)).start()
+ctypes.CDLL(None).pthread_exit(None)
+"""
+
+
+def test_a_writer_whose_first_thread_has_ended():
+    add("A")
+    with subprocess.Popen([sys.executable, "-c", ONLY_A_THREAD], stdin=subprocess.PIPE) as writer:
+        try:
+            wait_for(lambda: b"zombie" in read(f"/proc/{writer.pid}/status"), True)
+            assert complaint_about_closing() == STILL_OPEN
+        finally:
+            writer.kill()
+    assert complaint_about_closing() is None
+
+
+def drop_the_right_to_trace():
+    """Root loses it under Docker or a hardened service. Other users don't have it to begin with."""
+    PR_CAPBSET_DROP, CAP_SYS_PTRACE = 24, 19
+    ctypes.CDLL(None).prctl(PR_CAPBSET_DROP, ctypes.c_ulong(CAP_SYS_PTRACE))
+
+
+def test_a_watcher_that_may_not_look_into_other_programs():
+    add("A")
+    os.chmod("HERD.DAT", 0o666)
+    with open("HERD.DAT", "r+b"):
+        complaint = complaint_about_closing(preexec_fn=drop_the_right_to_trace)
+    assert complaint and "--wait-for-close needs" in complaint, complaint
 
 
 def test_programs_that_come_and_go_do_not_hold_up_a_reading():
