@@ -93,3 +93,67 @@ test "a hidden process is passed over, but one that can't be read for another re
   io.make_folders("/proc/71/maps")
   expect has_writer("HERD.DAT") fails io.Error { reason: :is_folder, .. }
 }
+
+type Account = root | confined_root | owner | stranger
+type Hold = nothing | reading | writing | mapping
+data Program { is_roots: Bool, hold: Hold, has_lost_first_thread: Bool }
+type Programs = List<Program> where it.size <= 4
+
+const owner_id = 7
+
+fn run_as(account: Account) {
+  (user, capabilities) = match account {
+    :root => (0, "000001ffffffffff")
+    :confined_root => (0, "00000000a80425fb")  // These are Docker's.
+    :owner => (owner_id, "0000000000000000")
+    :stranger => (owner_id + 1, "0000000000000000")
+  }
+
+  Process.user.answer_next(user)
+  Fs.write_file("/proc/self/status", "CapEff:\t{capabilities}\nCapBnd:\t000001ffffffffff\n")
+}
+
+// Shows a program with two threads as Linux would. One that has ended has no files or mappings.
+fn show_program(program: Program, id: Int, inode: Int, is_hidden: Bool) {
+  for index, thread in ["{id}/task/{id + 1}", "{id}/task/{id}", "{id}"] {
+    Fs.write_file("/proc/{thread}/maps", "")
+    if is_hidden {
+      Fs.denied.append(["/proc/{thread}/fdinfo", "/proc/{thread}/maps"])
+    }
+
+    if index > 0 and program.has_lost_first_thread { continue }
+
+    var maps = "7e00-7e10 rw-p 00000000 00:00 0   [stack]\n"
+    match program.hold {
+      :nothing => {}
+      :reading => show_descriptor(thread, read_only, 32, inode)
+      :writing => show_descriptor(thread, read_write, 32, inode)
+      :mapping => maps.add("7f00-7f10 rw-s 00000000 fe:10 {inode}   /HERD.DAT\n")
+    }
+
+    Fs.write_file("/proc/{thread}/maps", maps)
+  }
+}
+
+test "a writer is found or there's no telling, unless it's root's and the watcher isn't" (
+  account: Account,
+  programs: Programs,
+) {
+  inode = herd_on(32)
+  file_details.chmod("HERD.DAT", 0o644)
+  file_details.chown("HERD.DAT", owner_id, none)
+  for at, program in programs {
+    is_visible = account is :root or (account is :owner and not program.is_roots)
+    show_program(program, 70 + 2 * at, inode, not is_visible)
+  }
+
+  run_as(account)
+  writing = programs.filter(program => program.hold is :writing | :mapping)
+  expected: Bool? = match account {
+    :root => not writing.is_empty()
+    :owner => writing.any(program => not program.is_roots)
+    :confined_root | :stranger => none
+  }
+
+  expect has_writer("HERD.DAT") == expected
+}
