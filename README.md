@@ -42,10 +42,13 @@ The watcher reads the file after each write that inotify reports. It also does e
 Otherwise it logs why, and waits for a better one. A save that stalls for longer than those waits,
 in a state that agrees with the header, looks finished. If the herd program closes the file after
 each save, `--wait-for-close` rules that out. It looks for writers in /proc, and takes no lock or
-lease. That needs Linux 5.14 and a local disk, and the watcher has to be root, or else the file's
-owner with nobody else allowed to write it. Otherwise it says so, and accepts nothing. It can't see
-a writer that /proc hides: one outside the watcher's container, the kernel's NFS server, or, unless
-the watcher is root, one of root's, such as Samba. Only the waits guard against those.
+lease. That needs Linux 5.14 and a local disk, and the watcher has to be root with CAP_SYS_PTRACE
+(which Docker drops), or else the file's owner with nobody else allowed to write it. Otherwise it
+says so, and accepts nothing. Only the waits guard against a writer that it can't see:
+- one outside the watcher's container, one that a security module hides, or the kernel's NFS server
+- unless the watcher is root, one of root's, such as Samba, or a set-ID program
+- one that has the file only in a thread with descriptors of its own, or only in a mapping that's
+  read-only for the moment.
 
 ## The feed
 To replay an entry, take the `from` values off that tag's animal and put the `to` values on, and

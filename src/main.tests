@@ -470,6 +470,7 @@ test "with --wait-for-close, nothing is accepted if there's no telling" with sce
 test "with --wait-for-close, a repack may pause for as long as it likes" with scenarios {
   with_herd([daisy, deleted(fern), maud], () => {
     show_descriptor("self", "0100000")
+    write_file("/proc/self/status", "CapEff:\t000001ffffffffff\n")
     process = start_command("{watch_command} --wait-for-close")
     wait(5s)
     show_descriptor("70", "0100002")

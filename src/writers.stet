@@ -11,26 +11,47 @@ pub fn has_writer(path: Path) -> Bool? {
   if not can_see_writers(Process.user(), details.user, details.mode) { return none }
 
   // Our own descriptor shows how /proc names the file's disk, which may not be as stat does.
-  own = descriptors("self", details.inode).map(descriptor => descriptor.mount)
-  disks = mounts("self").filter(mount => own.has(mount.id))
+  own = descriptors("/proc/self", details.inode).map(descriptor => descriptor.mount)
+  disks = mounts("/proc/self").filter(mount => own.has(mount.id))
   if disks.is_empty() or not disks.all(disk => local_kinds.has(disk.kind)) { return none }
 
   processes = io.list_names("/proc").filter(name => name.to_u64() is not none)
-  processes.any(process => is_writer(process, details.inode, disks))
+  processes.any(process => is_writer("/proc/{process}", details.inode, disks))
 }
 
-fn is_writer(process: Str, inode: Int, disks: [Mount]) -> Bool {
-  (has_open(process, inode, disks) or has_mapped(process, inode, disks)) catch e {
-    // A process that ends while it's being read gives all sorts of errors.
-    if io.exists("/proc/{process}") { fail e }
+// A program can outlive its first thread. Its own folder then shows no mappings and no files, and
+// only those of its other threads do.
+fn is_writer(process: Path, inode: Int, disks: [Mount]) -> Bool {
+  unless_ended(process, () => {
+    if has_open(process, inode, disks) { return true }
+    maps = text_of("{process}/maps")
+    if not maps.is_empty() { return has_mapped(maps, inode, disks) }
+    names_in("{process}/task").any(id => {
+      thread: Path = "{process}/task/{id}"
+      unless_ended(thread, () => {
+        has_open(thread, inode, disks) or has_mapped(text_of("{thread}/maps"), inode, disks)
+      })
+    })
+  })
+}
+
+// A process or a thread that ends while it's being read gives all sorts of errors.
+fn unless_ended(process: Path, search: fn() -> Bool fails io.Error) -> Bool {
+  search() catch e {
+    if io.exists(process) { fail e }
     false
   }
 }
 
-// Only root sees other users' programs, so anyone else has to be the only one who may write.
+// Only root sees other users' programs, so anyone else has to be the only one who may write. Root
+// needs CAP_SYS_PTRACE for that, and without it can't even see most of its own.
 fn can_see_writers(user: Int, owner: Int, mode: Int) -> Bool {
-  user == 0 or (user == owner and (mode & 0o022) == 0)
+  if user != 0 { return user == owner and (mode & 0o022) == 0 }
+  capabilities = value_in(text_of("/proc/self/status"), "CapEff:", 16) else return false
+  (capabilities & cap_sys_ptrace) != 0
 }
+
+const cap_sys_ptrace = 1 << 19
 
 // Other kinds of file system may be written from another machine.
 const local_kinds: List<Text> = [
@@ -39,7 +60,7 @@ const local_kinds: List<Text> = [
 ]
 
 // A sandboxed program has mounts of its own, on the same devices.
-fn has_open(process: Str, inode: Int, disks: [Mount]) -> Bool {
+fn has_open(process: Path, inode: Int, disks: [Mount]) -> Bool {
   descriptors(process, inode).any(
     descriptor => descriptor.can_write and disks.any(disk => {
       descriptor.mount == disk.id
@@ -50,8 +71,8 @@ fn has_open(process: Str, inode: Int, disks: [Mount]) -> Bool {
 }
 
 // A mapping outlives its descriptor. Each line is like "7f00-7f10 rw-s 0000 fe:00 1234 /HERD.DAT".
-fn has_mapped(process: Str, inode: Int, disks: [Mount]) -> Bool {
-  text_of("/proc/{process}/maps").split('\n').any(line => {
+fn has_mapped(maps: Str, inode: Int, disks: [Mount]) -> Bool {
+  maps.split('\n').any(line => {
     [_, "rw-s" | "-w-s" | "rwxs" | "-wxs", _, device, number, ..] =
       line.words().list() else return false
     number.to_int() == inode and disks.any(disk => device_in(device, 16) == disk.device)
@@ -61,14 +82,9 @@ fn has_mapped(process: Str, inode: Int, disks: [Mount]) -> Bool {
 data Descriptor { mount: Int, can_write: Bool }
 
 // Returns the process's descriptors for files with this inode number, on any disk.
-fn descriptors(process: Str, inode: Int) -> List<Descriptor> {
-  numbers = io.list_names("/proc/{process}/fdinfo") catch e {
-    if not is_gone_or_hidden(e) { fail e }
-    return []
-  }
-
-  numbers.filter_map(number => {
-    info = text_of("/proc/{process}/fdinfo/{number}")
+fn descriptors(process: Path, inode: Int) -> List<Descriptor> {
+  names_in("{process}/fdinfo").filter_map(number => {
+    info = text_of("{process}/fdinfo/{number}")
     if value_in(info, "ino:", 10) != inode { return none }
     flags = try value_in(info, "flags:", 8)
     Descriptor { mount: try value_in(info, "mnt_id:", 10), can_write: (flags & 3) != 0 }
@@ -86,8 +102,8 @@ data Device { major: Int, minor: Int }
 data Mount { id: Int, device: Device, kind: Text }
 
 // Each line is like "32 1 254:0 / /home rw shared:1 - ext4 /dev/vda rw".
-fn mounts(process: Str) -> List<Mount> {
-  text_of("/proc/{process}/mountinfo").split('\n').filter_map(line => {
+fn mounts(process: Path) -> List<Mount> {
+  text_of("{process}/mountinfo").split('\n').filter_map(line => {
     [id, _, device, ..] = line.words().list() else return none
     kind = try (try line.cut_text(" - ").1).words().first()
     Mount { id: try id.to_int(), device: try device_in(device, 10), kind }
@@ -99,6 +115,13 @@ fn device_in(text: Str, radix: Int) -> Device? {
 
   (major, minor) = text.cut(':')
   Device { major: try major.parse_digits(radix), minor: try (try minor).parse_digits(radix) }
+}
+
+fn names_in(folder: Path) -> List<Text> {
+  io.list_names(folder) catch e {
+    if not is_gone_or_hidden(e) { fail e }
+    []
+  }
 }
 
 fn text_of(path: Path) -> Text {
