@@ -1,11 +1,12 @@
 import system { FakeDisk }
-import unix { FakeProcess }
+import unix { FakeProcess, FileIdentity }
 
 with Fs, Disk, FileInfo, FileControl = FakeDisk.new(), Process = FakeProcess {}
 
 const mount_table = """
   32 1 254:16 / / rw,relatime shared:1 - ext4 /dev/vdb rw
   40 32 0:30 / /run rw - tmpfs tmpfs rw
+  24 32 0:6 / /dev rw - devtmpfs devtmpfs rw
   41 32 0:52 / /mnt/office rw - nfs4 office:/herd rw
   90 1 254:16 /home /sandbox rw - ext4 /dev/vdb rw
   """
@@ -14,9 +15,9 @@ const read_only = "02100000"
 const write_only = "0100001"
 const read_write = "0100002"
 
-fn show_descriptor(process: Str, flags: Str, mount: Int, inode: Int) {
+fn show_descriptor(process: Str, flags: Str, mount: Int, inode: Int, number: Int = 3) {
   info = "pos:\t0\nflags:\t{flags}\nmnt_id:\t{mount}\nino:\t{inode}\n"
-  Fs.write_file("/proc/{process}/fdinfo/3", info)
+  Fs.write_file("/proc/{process}/fdinfo/{number}", info)
   Fs.write_file("/proc/{process}/mountinfo", mount_table)
 }
 
@@ -57,6 +58,17 @@ test "a mapping counts if it can write to that inode on that disk" {
 
   Fs.write_file("/proc/70/maps", "7f00-7f10 {access} 00000000 {device} {number}   /My Herd\n")
   expect has_writer("HERD.DAT") == expected
+}
+
+// Linux tells which mount an open file is on, but the fake disk doesn't.
+fn tell_mount(mount: Int) {
+  FileInfo.id_of.answer_next(:ok(FileIdentity { mount, created: none }))
+}
+
+test "it doesn't matter if our standard input has the herd file's inode number" {
+  tell_mount(40)
+  show_descriptor("self", read_only, 24, herd_on(40), number: 0)
+  expect has_writer("HERD.DAT") == false
 }
 
 test "there's no telling on a network disk, or on one that isn't listed" {
