@@ -170,3 +170,33 @@ test "a writer is found or there's no telling, unless it's root's and the watche
 
   expect has_writer("HERD.DAT") == expected
 }
+
+type OtherDisk = tmpfs | dev | network | unlisted
+data Namesake { disk: OtherDisk, is_ours: Bool, can_write: Bool }
+type Namesakes = List<Namesake> where it.size <= 4
+
+test "files on other disks make no difference, whoever has them open" (
+  namesakes: Namesakes,
+  is_being_written: Bool,
+) {
+  inode = herd_on(32)
+  tell_mount(32)
+  if is_being_written { show_descriptor("70", read_write, 32, inode) }
+  for at, namesake in namesakes {
+    flags = if namesake.can_write { read_write } else { read_only }
+    mount = match namesake.disk {
+      :tmpfs => 40
+      :dev => 24
+      :network => 41
+      :unlisted => 9
+    }
+
+    // Linux shows the watcher under its number as well.
+    processes: List<Text> = if namesake.is_ours { ["self", "60"] } else { ["70"] }
+    for process in processes {
+      show_descriptor(process, flags, mount, inode, number: 4 + at)
+    }
+  }
+
+  expect has_writer("HERD.DAT") == is_being_written
+}
