@@ -2,7 +2,7 @@
 // too, but while it's held, the herd program's own open has to wait or fails.
 import file_details
 import io
-import unix { Process }
+import unix { FileInfo, Process }
 
 // Returns none if there's no telling. Programs that /proc hides from this one aren't counted.
 pub fn has_writer(path: Path) -> Bool? {
@@ -11,7 +11,10 @@ pub fn has_writer(path: Path) -> Bool? {
   if not can_see_writers(Process.user(), details.user, details.mode) { return none }
 
   // Our own descriptor shows how /proc names the file's disk, which may not be as stat does.
-  own = descriptors("/proc/self", details.inode).map(descriptor => descriptor.mount)
+  var own = descriptors("/proc/self", details.inode).map(descriptor => descriptor.mount)
+
+  // Another of ours may have the same inode number on another disk, as /dev/null often does.
+  if FileInfo.id_of(file.handle) is :ok(identity) { own.retain(id => id == identity.mount) }
   disks = mounts("/proc/self").filter(mount => own.has(mount.id))
   if disks.is_empty() or not disks.all(disk => local_kinds.has(disk.kind)) { return none }
 
