@@ -105,6 +105,15 @@ def test_a_write_through_a_mapping():
             wait_for(summary, ["added A", "edited A"])
 
 
+def test_output_to_a_full_disk():
+    add("A")
+    output("watch", *SOURCE, "--feed", "feed", "--once", "--settle", "1ms")
+    for command in [["feed", "--feed", "feed"], ["table", "--feed", "feed"], ["check", *SOURCE]]:
+        with open("/dev/full", "wb") as full:
+            result = subprocess.run([PROGRAM, *command], stdout=full, stderr=subprocess.PIPE)
+        assert result.returncode == 1 and b"the disk is full" in result.stderr, result
+
+
 def test_a_repack_that_stalls_with_the_file_open():
     add("A")
     saved = read("HERD.DAT")
