@@ -29,7 +29,8 @@ Maud took Fern's slot, and the feed says:
 | `feed --feed FOLDER [--after N] [--follow]` | Prints the entries after number N, and with `--follow` new ones as they come. |
 | `table --feed FOLDER` | Replays the feed, and prints the animals and the last entry's number. |
 
-The exit code is 2 for a bad option or layout, and 1 for any other failure.
+The exit code is 2 for a bad option or layout, 141 if the output is a pipe that was closed, and 1
+for any other failure.
 
 ## When a reading is accepted
 The watcher reads the file after each write that inotify reports. It also does every `--recheck`

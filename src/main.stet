@@ -94,9 +94,12 @@ fn sorted_by_tag(take animals: Herd) -> Herd {
   Map.of_pairs(pairs)
 }
 
+// Unlike `Console.print`, this fails if the output is lost.
+fn print_json(text: Str) { io.with_stdout(add => add("{json.pretty(text)}\n")) }
+
 fn check(options: Check) {
   animals = herd_file.decode(read_layout(options.layout), io.read(options.herd.path()))
-  Console.print(json.pretty(json.encode(sorted_by_tag(animals))))
+  print_json(json.encode(sorted_by_tag(animals)))
 }
 
 fn source_of(options: Watch) -> watcher.Source {
@@ -162,7 +165,7 @@ fn print_feed(options: Feed) {
 
 fn print_table(options: Table) {
   feed.Table { number, animals } = feed.replay(options.feed.path())
-  Console.print(json.pretty(json.encode(feed.Table { number, animals: sorted_by_tag(animals) })))
+  print_json(json.encode(feed.Table { number, animals: sorted_by_tag(animals) }))
 }
 
 fn run(command: Command) {
