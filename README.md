@@ -102,9 +102,10 @@ The rules are numbered as in [NOTES.md](NOTES.md). The proofs hold for any layou
 - If an animal has gone, the waits add up to `--removal-settle` at least, and the reading matched
   after each of them.
 - With `--wait-for-close`, a search for writers came between the readings and found none.
-- A look that passes those checks is recorded, unless the feed can't be written.
+- A look that passes those checks is recorded, unless the save fails or the check that the feed is
+  still in its place does. That check comes before each save.
 - *It's only tested that a look happens after each write, that a reading has the file's times and
-  inode, and that the search of /proc finds a writer.*
+  inode, that the search of /proc finds a writer, and that a replaced feed is noticed.*
 
 **Proved about the feed** (rules 2 and 5), as src/history.stet defines it:
 - There's one change for each animal that differs, with just the values that differ. They're saved

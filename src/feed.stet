@@ -333,6 +333,13 @@ pub fn Writer.accept(edit self, take animals: Herd, now: Moment) -> List<Entry> 
 
   claim if succeeds and result.size == 0 { io.Folder.save_new never called }
 
+  // Nothing is saved until the feed has been found in its place, and no table is refused for any
+  // other reason.
+  claim before io.Folder.save_new(_, _, _, _, _) { Writer.check_in_place returned _ }
+  claim if fails {
+    Writer.check_in_place failed _ or io.Folder.save_new failed _
+  }
+
   // So a history that ended in the old table now ends in the new one.
   claim every past: History {
     if succeeds and past.is_sound() and (old @accepted).ends(past) {
