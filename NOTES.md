@@ -3,7 +3,16 @@
 ## Open questions about the spec
 - **How long can the herd program pause in the middle of a save?** A half-done save that agrees with
   the header looks like a finished one, so only time tells them apart. The wait is an option, and
-  its default is a guess that should be checked against the real program.
+  its default is a guess that should be checked against the real program. With the defaults, a
+  repack that stalls for 6 s on an empty file removes every cow and then adds her again.
+- **Is the file ever written every few seconds for long?** A removal needs 5 s with no write at all,
+  and the other changes wait with it, so one sale could hold the feed up for a whole milking. The
+  alternative is to time each cow's absence across writes, which would trust a slow repack sooner.
+- **Will the feed ever be restored from a backup, or started afresh?** The next watcher then gives
+  the lost numbers to other entries. A tool that was away until the feed had passed its `--after`
+  isn't told, and its table is wrong from then on. So restart every tool from `table`. The
+  alternative is a checksum in each entry, of all the entries so far, for tools to pass back. That
+  would also catch an altered value, but it changes the feed's format.
 - **Who writes the file, and from where?** `--wait-for-close` sees only the writers that /proc shows
   it. A lease would also see an NFS client or another container, but it can make the herd program's
   open fail, so rule 6 forbids one.

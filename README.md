@@ -58,7 +58,8 @@ your table is one that was accepted whenever `number` equals `batch_end`. A new 
 `table`, and follow on from its number.
 
 The folder has a file of JSON lines for each batch, and is all the state that there is. Read it
-through `feed`, which makes sure that an entry is on the disk before it prints it.
+through `feed`, which makes sure that an entry is on the disk before it prints it. If you restore it
+from a backup, start every tool again from `table`, since the lost entries' numbers are used again.
 
 ## The layout
 It's a JSON file like [example/layout.json](example/layout.json). Offsets count bytes from the start
@@ -126,7 +127,8 @@ change has to start from the values in the table. Only the `--feed` folder can b
 nothing else can be read but the layout, the herd file and /proc.
 
 **How the rest is tested:** drawn histories run through the whole program, some in drawn formats and
-some with slow saves. Simulated kills, power cuts and disk faults test that a batch is whole or
-absent, and that a printed entry never changes. test/kernel.py uses the real kernel, where it also
-keeps opening and locking the herd file while the watcher reads it. test/large.py has 65,535 cows
-and 20,000 batches, on which each command took under a second apart from its waits.
+some with slow saves or a feed that's moved or cut back. Simulated kills, power cuts and disk faults
+test that a batch is whole or absent, and that a printed entry never changes. test/kernel.py uses
+the real kernel, where it also keeps opening and locking the herd file while the watcher reads it.
+test/large.py has 65,535 cows and 20,000 batches, on which each command took under a second apart
+from its waits.
