@@ -5,7 +5,7 @@ import server/scenarios {
   set_disk_fault, run_command, start_command, wait, write_file,
 }
 import ./formats { Format }
-import ./samples { Cow, daisy, deleted, example_layout, fern, file_of, maud, table_of }
+import ./samples { Cow, daisy, deleted, example_layout, fern, file_of, herd_of, maud, table_of }
 
 const check_command = "check --layout layout.json --herd HERD.DAT"
 const watch_command = "watch --layout layout.json --herd HERD.DAT --feed feed"
@@ -351,6 +351,18 @@ test "a repack that pauses with cows left out makes no entries, but a lasting re
     save([maud])
     wait(5500ms)
     expect entries_after(2) == ["3 removed UK101"]
+  })
+}
+
+test "a repack that stalls for 8 s on an empty file makes no entries" with scenarios {
+  with_herd(herd_of(300), () => {
+    _ = start_command(watch_command)
+    wait(5s)
+    save([])
+    wait(8s)
+    save(herd_of(300))
+    wait(10m)
+    expect entries_after(300).size == 0
   })
 }
 

@@ -7,6 +7,10 @@ pub const daisy = Cow { tag: "UK101", name: "Daisy", weight: 612 }
 pub const fern = Cow { tag: "UK102", name: "Fern", weight: 480 }
 pub const maud = Cow { tag: "UK103", name: "Maud", weight: 655 }
 
+pub fn herd_of(count: Int) -> List<Cow> {
+  List.filled_by(count, at => Cow { tag: "UK{at}", name: "Cow {at}", weight: 500 })
+}
+
 pub fn deleted(cow: Cow) -> Cow { Cow { ..cow, is_deleted: true } }
 
 pub fn file_of(cows: [Cow]) -> List<u8> {
