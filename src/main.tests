@@ -366,6 +366,35 @@ test "a repack that stalls for 8 s on an empty file makes no entries" with scena
   })
 }
 
+type Few = Int where 0 <= it <= 2
+type Leavers = Int where 1 <= it <= 12
+
+test "cows that are missing leave the feed after their whole wait, and not if they come back" (
+  leavers: Leavers,
+  stayers: Few,
+  newcomers: Few,
+  do_return: Bool,
+) with scenarios {
+  set_time_limit(120s)
+  cows = herd_of(leavers + stayers)
+  with_herd(cows, () => {
+    _ = start_command(watch_command)
+    wait(5s)
+    meanwhile = cows[leavers..] + [daisy, fern][..newcomers]
+    save(meanwhile)
+    wait(if leavers >= 10 or stayers == 0 { 299s } else { 4s })
+    expect entries_after(cows.size).size == 0
+    if do_return { save(cows + [maud]) }
+    wait(2500ms)
+    expect replayed()
+      == if do_return {
+        as_of(cows.size + 1, cows + [maud])
+      } else {
+        as_of(cows.size + leavers + newcomers, meanwhile)
+      }
+  })
+}
+
 type Tag = Int where 0 <= it <= 3
 type Step = add(Tag, weight: u16) | weigh(Tag, weight: u16) | delete(Tag) | pack | reverse | restart
 type Steps = List<Step> where it.size <= 12
