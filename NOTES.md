@@ -1,10 +1,6 @@
 # Notes
 
 ## Open questions about the spec
-- **How long can the herd program pause in the middle of a save?** A half-done save that agrees with
-  the header looks like a finished one, so only time tells them apart. The wait is an option, and
-  its default is a guess that should be checked against the real program. With the defaults, a
-  repack that stalls for 6 s on an empty file removes every cow and then adds her again.
 - **Is the file ever written every few seconds for long?** A removal needs 5 s with no write at all,
   and the other changes wait with it, so one sale could hold the feed up for a whole milking. The
   alternative is to time each cow's absence across writes, which would trust a slow repack sooner.
@@ -24,7 +20,8 @@
 - **What does the real file look like?** The spec gives no layout, so the user writes one.
 
 ## Rules that must always hold
-1. Repacking the file without changing any animal produces no entries.
+1. A repack that changes no animal makes no entries, unless it stalls for longer than the wait that
+   applies.
 2. Replaying the feed reproduces the last accepted table exactly.
 3. A slot reused for another cow is reported as a removal and an addition.
 4. A reading that didn't hold still, or that disagrees with the header, never reaches the feed.
@@ -38,6 +35,8 @@
 - The feed compares accepted readings. A change that's undone between two of them, or while the
   watcher is stopped, leaves no entry, and `at` is when a change was accepted, not when it was made.
 - While a removal is settling, other changes wait with it, and any write starts the wait again.
+- A herd has lost all of its animals if none of their tags is left, even if it has new ones. So the
+  last cow of a herd has the bulk wait too.
 - Bytes that no field covers, and the contents of deleted slots, never make an entry.
 - A missing or unreadable herd file isn't an empty herd. The watcher waits for it.
 - The reason for a delay is logged once, and so is its end. A file that's just busy is only

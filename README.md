@@ -36,7 +36,8 @@ for any other failure.
 The watcher reads the file after each write that inotify reports. It also does every `--recheck`
 (30s), for writes through a mapping or from another machine. It accepts a reading if:
 - **It holds still.** The bytes, times and inode are the same after `--settle` (1s), or after
-  `--removal-settle` (5s) if an animal has gone.
+  `--removal-settle` (5s) if an animal has gone, or after `--bulk-removal-settle` (5m) if ten or
+  more have, or all of them. The longest wait that applies counts.
 - **It agrees with the header,** in its constants, its counts and the file's size.
 - **Each live record can be read, and has a tag of its own.**
 

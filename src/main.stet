@@ -50,6 +50,7 @@ data Watch {
   feed: cli.File,                   // the feed's folder, which is made if it's missing
   settle: Wait = 1s,                // how long a reading has to hold still
   removal_settle: Wait = 5s,        // the same, for a reading that has lost an animal
+  bulk_removal_settle: Wait = 5m,   // the same, if it has lost ten or more animals, or all of them
   recheck: Wait = default_recheck,  // how often to read the file when no write is reported
   wait_for_close: Bool,             // accept nothing while a program has the file open for writing
   once: Bool,                       // take one reading, and exit with 1 unless it's accepted
@@ -78,6 +79,7 @@ Watch is cli.Cli {
   feed as "--feed FOLDER"
   settle as "--settle TIME"
   removal_settle as "--removal-settle TIME"
+  bulk_removal_settle as "--bulk-removal-settle TIME"
   recheck as "--recheck TIME"
 }
 
@@ -108,25 +110,31 @@ fn source_of(options: Watch) -> watcher.Source {
     layout: read_layout(options.layout),
     settle: options.settle,
     removal_settle: options.removal_settle,
+    bulk_removal_settle: options.bulk_removal_settle,
     must_be_closed: options.wait_for_close,
   }
 }
 
 fn watch(options: Watch) {
   // Each look is at the file that was named, with its layout and the waits that were asked for.
-  claim before watcher.look(source, _) {
+  claim before watcher.look(source, _, _) {
     source.path == options.herd.path()
       and (any read_layout(file) returned found {
         file.path() == options.layout.path() and identical(found, source.layout)
       })
       and source.settle == options.settle
       and source.removal_settle == options.removal_settle
+      and source.bulk_removal_settle == options.bulk_removal_settle
       and source.must_be_closed == options.wait_for_close
   }
 
   source = source_of(options)
   var writer = feed.Writer.open(options.feed.path())
-  if options.once { return watcher.look(source, edit writer) }
+  if options.once {
+    var status = watcher.Status()
+    return watcher.look(source, edit status, edit writer)
+  }
+
   Log.line("watching {options.herd}; the feed ends at {writer.accepted.number}")
   watcher.watch(source, options.recheck, edit writer)
 }

@@ -112,10 +112,13 @@ test "a scan records nothing if the file is written meanwhile, even with the sam
 }
 
 test "a reading is accepted after just the wait that it needs" with scenarios {
-  (options, cows, time) = each(
+  (options, cows, time) = each<(Str, List<Cow>, Duration)>(
     ("--settle 2s --removal-settle 7s", [daisy, maud], 7s),
     ("--settle 2s --removal-settle 1s", [daisy, maud], 2s),
     ("--settle 2s --removal-settle 7s", [fern, daisy], 2s),
+    ("--settle 2s --bulk-removal-settle 9s", [maud], 9s),
+    ("--removal-settle 7s --bulk-removal-settle 3s", [], 7s),
+    ("--settle 8s --bulk-removal-settle 3s", [maud], 8s),
   )
 
   with_herd([], () => {
@@ -126,6 +129,24 @@ test "a reading is accepted after just the wait that it needs" with scenarios {
     expect process.exit_code() is none
     expect process.wait_for_exit(200ms) == 0
     expect replayed().animals == table_of(cows)
+  })
+}
+
+test "a scan has the bulk wait for ten cows or more, and says so" with scenarios {
+  (gone, bulk_wait, notice) = each(
+    (9, "1h", ""),
+    (10, "200ms", "10 gone from a herd of 12; waiting 200ms in case of a repack\n"),
+    (12, "200ms", "12 gone from a herd of 12; waiting 200ms in case of a repack\n"),
+  )
+
+  with_herd([], () => {
+    save_and_scan(herd_of(12))
+    save(herd_of(12 - gone))
+    waits = "--settle 10ms --removal-settle 20ms --bulk-removal-settle {bulk_wait}"
+    process = start_command("{scan_command} {waits}")
+    expect process.wait_for_exit(1s) == 0
+    expect process.stderr()
+      == "{notice}{gone} removed, 0 edited, 0 added; the feed ends at {12 + gone}\n"
   })
 }
 
@@ -144,7 +165,9 @@ test "a write that leaves the times alone spoils a reading, even late in a remov
 
 test "a wait of no time is refused" with scenarios {
   with_herd([daisy], () => {
-    expect run_command("{scan_command} --settle 0s").exit_code == 2
+    option = each("--settle", "--removal-settle", "--bulk-removal-settle")
+    result = run_command("{scan_command} {option} 0s")
+    expect result.exit_code == 2 and result.stderr.contains("must be longer than 0s")
   })
 }
 
@@ -366,6 +389,24 @@ test "a repack that stalls for 8 s on an empty file makes no entries" with scena
   })
 }
 
+test "the log has the start and the end of each bulk wait" with scenarios {
+  with_herd(herd_of(300), () => {
+    process = start_command(watch_command)
+    for stayers in [300, 0, 300, 290, 291] {
+      save(herd_of(stayers))
+      wait(2m)
+    }
+
+    expect process.stderr().lines()[2..] == [
+      "300 gone from a herd of 300; waiting 300s in case of a repack",
+      "the herd file is accepted again",
+      "10 gone from a herd of 300; waiting 300s in case of a repack",
+      "9 removed, 0 edited, 0 added; the feed ends at 309",
+      "the herd file is accepted again",
+    ]
+  })
+}
+
 type Few = Int where 0 <= it <= 2
 type Leavers = Int where 1 <= it <= 12
 
@@ -449,12 +490,13 @@ fn save_slowly(cows: [Cow]) {
 test "the feed tells just what the herd program did, however slowly it saved" (steps: Steps)
     with scenarios {
   with_herd([], () => {
-    var process = start_command(watch_command), slots = List<Cow>(), expected = List<Text>()
+    command = "{watch_command} --bulk-removal-settle 5s"
+    var process = start_command(command), slots = List<Cow>(), expected = List<Text>()
     for step in steps {
       if step is :restart {
         process.signal(:kill)
         expect process.wait_for_exit(1s) == 137
-        process = start_command(watch_command)
+        process = start_command(command)
       }
 
       if play(step, edit slots) is some(entry) { expected.push("{expected.size + 1} {entry}") }
@@ -519,7 +561,7 @@ test "with --wait-for-close, a repack may pause for as long as it likes" with sc
       file = io.open_to_write("HERD.DAT")
       file.resize(0)
       file.write_at(0, file_of([]))
-      wait(2m)
+      wait(6m)
       file.write_at(0, file_of([daisy, maud, fern]))
       wait(10s)
       file.close()

@@ -17,6 +17,7 @@ pub data Source {
   layout: Layout,
   settle: Wait,
   removal_settle: Wait,
+  bulk_removal_settle: Wait,
   must_be_closed: Bool,
 }
 
@@ -42,31 +43,36 @@ pub Delay is Shown {
 // A save is usually over in a moment, so only a file that's been moving for this long is reported.
 const patience = 1m
 
+// The delay that was last logged, unless it has ended, and when the file last held still.
+pub type Status { reported: Text?, last_still: MonotonicTime }
+
+pub fn Status.new() -> Status { Status { reported: none, last_still: Clock.monotonic() } }
+
 // Looks after each write, and also every `recheck`, since the kernel doesn't report writes through
 // a mapping or from another machine. It ends only if the feed can't be written.
 pub fn watch(source: Source, recheck: Duration, edit writer: feed.Writer) {
-  var reported: Text? = none, last_still = Clock.monotonic()
+  var status = Status()
   while not tasks.is_canceled() {
     next_write = alarm.on(source.path)
     delay: Delay? = {
-      look(source, edit writer)
+      look(source, edit status, edit writer)
       none
     } catch Delay(found) {
       found
     }
 
     is_moving = delay is some(:moving)
-    if not is_moving or Clock.monotonic() - last_still >= patience { report(delay, edit reported) }
+    if not is_moving or Clock.monotonic() - status.last_still >= patience { status.report(delay) }
     next_write.wait(if is_moving { source.settle } else { recheck })
-    if not is_moving { last_still = Clock.monotonic() }
+    if not is_moving { status.last_still = Clock.monotonic() }
   }
 }
 
 // Logs a delay once, however many looks it lasts for, and then logs its end.
-fn report(delay: Delay?, edit reported: Text?) {
+fn Status.report(edit self, delay: Delay?) {
   message: Text? = delay.map(found => "{found}")
-  if message == reported { return }
-  reported = message
+  if message == @reported { return }
+  @reported = message
   if delay is some(found) {
     Log.line("{found}")
   } else {
@@ -74,21 +80,28 @@ fn report(delay: Delay?, edit reported: Text?) {
   }
 }
 
+// This is logged each time that it begins, since it may be for other animals.
+fn Status.report_bulk_wait(edit self, gone: Int, herd_size: Int, wait: Duration) {
+  message: LogLine = "{gone} gone from a herd of {herd_size}; waiting {wait} in case of a repack"
+  Log.line(message)
+  @reported = "{message}"
+}
+
 // Takes one reading, and records it if it holds still and agrees with its header.
-pub fn look(source: Source, edit writer: feed.Writer) {
+pub fn look(source: Source, edit status: Status, edit writer: feed.Writer) {
   claim before feed.Writer.accept(_, animals, _) { last settled_table returned animals }
-  claim before settled_table(from, accepted) {
+  claim before settled_table(from, accepted, _) {
     identical(from, source) and identical(accepted, old writer.accepted.animals)
   }
 
   // A table that has settled is never passed over.
   claim if succeeds {
-    any settled_table(_, _) returned animals { identical(writer.accepted.animals, animals) }
+    any settled_table(_, _, _) returned animals { identical(writer.accepted.animals, animals) }
   }
 
   claim if fails { settled_table failed _ or feed.Writer.accept failed _ }
 
-  animals = settled_table(source, writer.accepted.animals) catch e {
+  animals = settled_table(source, writer.accepted.animals, edit status) catch e {
     fail match e {
       Delay(delay) => delay
       reading.NotClosed(why) => Delay.not_closed(why)
@@ -104,8 +117,18 @@ pub fn look(source: Source, edit writer: feed.Writer) {
   log_batch(writer.accept(animals, Clock.now()))
 }
 
+// True if so many have gone that a stalled repack is likelier than a sale.
+fn is_bulk(gone: Size, herd_size: Size) -> Bool { gone >= 10 or 0 < gone == herd_size }
+
+// The longest of the waits that apply to a reading that lacks this many animals.
+fn Source.wait_for(self, gone: Size, herd_size: Size) -> Duration {
+  if gone == 0 { return @settle }
+  wait = max(@settle, @removal_settle)
+  if is_bulk(gone, herd_size) { max(wait, @bulk_removal_settle) } else { wait }
+}
+
 // Decoding comes after the wait, so that a save that's under way isn't reported as a fault.
-fn settled_table(source: Source, accepted: Herd) -> Herd {
+fn settled_table(source: Source, accepted: Herd, edit status: Status) -> Herd {
   // The table is that of a reading of the herd file, which held still and agrees with its header.
   claim if succeeds {
     any reading.take_reading(path) returned seen {
@@ -135,6 +158,14 @@ fn settled_table(source: Source, accepted: Herd) -> Herd {
     reading.time_slept() >= source.removal_settle.micros()
   }
 
+  // If ten have gone, or all of them, it held still for the bulk wait.
+  claim if succeeds {
+    gone = accepted.count((tag, _) => not result.has(tag))
+    if gone >= 10 or (gone > 0 and gone == accepted.size) {
+      reading.time_slept() >= source.bulk_removal_settle.micros()
+    }
+  }
+
   // Nothing is refused without a reason.
   claim before herd_file.decode(layout, _) { identical(layout, source.layout) }
   claim if fails {
@@ -154,19 +185,21 @@ fn settled_table(source: Source, accepted: Herd) -> Herd {
   // A repack that empties the file and fills it again can agree with its header all the way, and
   // then a pause looks like cows that have left. So that kind of reading has to last longer. It's
   // checked in steps, so that a write cuts the wait short.
-  if accepted.any((tag, _) => not animals.has(tag)) {
-    var left = source.removal_settle - source.settle
-    while left > 0s {
-      // What's been waited and what's left make up the longer wait.
-      invariant reading.time_slept() + left.micros() == source.removal_settle.micros()
+  gone = accepted.count((tag, _) => not animals.has(tag))
+  wait = source.wait_for(gone, accepted.size)
+  if is_bulk(gone, accepted.size) { status.report_bulk_wait(gone, accepted.size, wait) }
+  var left = wait - source.settle
+  while left > 0s {
+    // What's been waited and what's left make up the longer wait.
+    invariant reading.time_slept() + left.micros() == wait.micros()
 
-      step = min(left, source.settle)
-      if not reading.holds_still(source.path, first, step, source.must_be_closed) {
-        fail Delay.moving
-      }
-
-      left -= step
+    status.last_still = Clock.monotonic()
+    step = min(left, source.settle)
+    if not reading.holds_still(source.path, first, step, source.must_be_closed) {
+      fail Delay.moving
     }
+
+    left -= step
   }
 
   animals

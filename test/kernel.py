@@ -38,8 +38,8 @@ def running(*arguments, **streams):
 
 def watching(*options, recheck="1h"):
     """With a recheck of an hour, only inotify can wake the watcher."""
-    waits = ["--settle", "20ms", "--removal-settle", "40ms", "--recheck", recheck]
-    return running("watch", *SOURCE, "--feed", "feed", *waits, *options)
+    waits = ["--settle", "20ms", "--removal-settle", "40ms", "--bulk-removal-settle", "60ms"]
+    return running("watch", *SOURCE, "--feed", "feed", *waits, "--recheck", recheck, *options)
 
 
 def entries():
