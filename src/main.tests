@@ -407,6 +407,26 @@ test "the log has the start and the end of each bulk wait" with scenarios {
   })
 }
 
+test "a sale and an edit reach the feed in 10 s, though a yield is written every 3 s"
+    with scenarios {
+  with_herd([daisy, fern, maud], () => {
+    _ = start_command(watch_command)
+    wait(5s)
+    save([daisy, deleted(fern), maud])
+    wait(100ms)
+    withheld = Cow { ..maud, name: "Maud 12 Jan" }
+    save([daisy, deleted(fern), withheld])
+    for weight in 1..=3 {
+      wait(3s)
+      save([Cow { ..daisy, weight: u16(weight) }, deleted(fern), withheld])
+    }
+
+    wait(800ms)
+    expect entries_after(3).first_items(3)
+      == ["4 removed UK102", "5 edited UK101", "6 edited UK103"]
+  })
+}
+
 type Few = Int where 0 <= it <= 2
 type Leavers = Int where 1 <= it <= 12
 
