@@ -594,6 +594,68 @@ test "with --wait-for-close, a repack may pause for as long as it likes" with sc
   })
 }
 
+// Which of three cows the file has, or what else is going on.
+type State = holds([Bool; 3]) | is_held_open([Bool; 3]) | is_refused | is_missing
+type Beats = Int where 1 <= it <= 4
+
+// The file is written at each beat. If it flickers, it has every cow for a moment before that.
+data Spell { state: State, beats: Beats, flickers: Bool, has_new_watcher: Bool }
+type Spells = List<Spell> where it.size <= 6
+
+// The rule for the waits, in beats of 4 s. A removal needs two of them, and a bulk removal four.
+data Model { accepted: List<Cow>, gone: List<Text> = [], beats: Int = 0 }
+
+fn Model.beat(edit self, state: State, cows: [Cow]) {
+  gone = @accepted.map(cow => cow.tag).filter(tag => not cows.any(cow => cow.tag == tag))
+  if state is not :holds(_) | :is_held_open(_) or gone != @gone { @beats = 0 }
+  @gone = gone
+  if state is :holds(_) or @beats > 0 { @beats += 1 }
+  needed = if gone.is_empty() { 1 } else if gone.size == @accepted.size { 4 } else { 2 }
+  if state is :holds(_) and @beats >= needed { @accepted = cows }
+}
+
+fn cows_in(state: State, weight: u16) -> List<Cow> {
+  match state {
+    :holds(has) | :is_held_open(has) =>
+      [0, 1, 2].filter(at => has[at]).map(at => Cow { ..[daisy, fern, maud][at], weight })
+    :is_refused | :is_missing => [daisy, daisy]
+  }
+}
+
+test "a removal comes when its wait has run out and no sooner, whatever is written meanwhile" (
+  spells: Spells,
+) with scenarios {
+  set_time_limit(120s)
+  with_herd([daisy, fern, maud], () => {
+    var command = "{watch_command} --removal-settle 6s --bulk-removal-settle 14s"
+    if spells.any(spell => spell.state is :is_held_open(_)) { command.add(" --wait-for-close") }
+    write_file("/proc/self/status", "CapEff:\t000001ffffffffff\n")
+    show_descriptor("self", "0100000")
+    var process = start_command(command), model = Model { accepted: [daisy, fern, maud] }
+    wait(2s)
+    for index, spell in spells {
+      for beat in 0..spell.beats {
+        save([daisy, fern, maud])
+        show_descriptor("self", "0100000")
+        show_descriptor("70", if spell.state is :is_held_open(_) { "0100002" } else { "0100000" })
+        if spell.flickers { wait(300ms) }
+        cows = cows_in(spell.state, u16(4 * index + beat))
+        if spell.state is :is_missing { remove_file("HERD.DAT") } else { save(cows) }
+        if spell.has_new_watcher and beat == 0 {
+          process.signal(:kill)
+          expect process.wait_for_exit(1s) == 137
+          process = start_command(command)
+          model.beats = 0
+        }
+
+        wait(if spell.flickers { 3700ms } else { 4s })
+        model.beat(spell.state, cows)
+        expect replayed().animals == table_of(model.accepted)
+      }
+    }
+  })
+}
+
 test "followers get each entry once, across a restart of the watcher" with scenarios {
   with_herd([daisy, fern], () => {
     first = start_command(watch_command)
