@@ -1,9 +1,9 @@
 # Notes
 
 ## Open questions about the spec
-- **Is the file ever written every few seconds for long?** A removal needs 5 s with no write at all,
-  and the other changes wait with it, so one sale could hold the feed up for a whole milking. The
-  alternative is to time each cow's absence across writes, which would trust a slow repack sooner.
+- **Should a glimpse of the missing cows start their wait again?** As the ticket says, only a reading
+  that holds still does. So two stalls that lack the same cows count as one long one, if the file
+  never rests in between, and that could make entries though neither stall outlasts the wait.
 - **Will the feed ever be restored from a backup, or started afresh?** The next watcher then gives
   the lost numbers to other entries. A tool that was away until the feed had passed its `--after`
   isn't told, and its table is wrong from then on. So restart every tool from `table`. The
@@ -24,7 +24,8 @@
    applies.
 2. Replaying the feed reproduces the last accepted table exactly.
 3. A slot reused for another cow is reported as a removal and an addition.
-4. A reading that didn't hold still, or that disagrees with the header, never reaches the feed.
+4. A reading that didn't hold still, or that disagrees with the header, never reaches the feed, and
+   no animal is removed before her wait has run out.
 5. Entries are numbered 1, 2, 3 and so on, and one that a tool has been given never changes or
    disappears, even after a crash or a power cut.
 6. The watcher never writes to the herd file, and never locks the herd program out of it.
@@ -34,7 +35,9 @@
 - A batch has its removals, then its edits and then its additions, each sorted by tag as text.
 - The feed compares accepted readings. A change that's undone between two of them, or while the
   watcher is stopped, leaves no entry, and `at` is when a change was accepted, not when it was made.
-- While a removal is settling, other changes wait with it, and any write starts the wait again.
+- A removal's wait counts from the first reading that lacked those animals and then held still. With
+  `--wait-for-close`, a reading of an open file can end a wait, but the next begins once it's closed.
+- The bulk wait is logged each time that it starts again.
 - A herd has lost all of its animals if none of their tags is left, even if it has new ones. So the
   last cow of a herd has the bulk wait too.
 - Bytes that no field covers, and the contents of deleted slots, never make an entry.

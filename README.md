@@ -35,15 +35,25 @@ for any other failure.
 ## When a reading is accepted
 The watcher reads the file after each write that inotify reports. It also does every `--recheck`
 (30s), for writes through a mapping or from another machine. It accepts a reading if:
-- **It holds still.** The bytes, times and inode are the same after `--settle` (1s), or after
-  `--removal-settle` (5s) if an animal has gone, or after `--bulk-removal-settle` (5m) if ten or
-  more have, or all of them. The longest wait that applies counts.
+- **It holds still.** The bytes, times and inode are the same after `--settle` (1s).
 - **It agrees with the header,** in its constants, its counts and the file's size.
 - **Each live record can be read, and has a tag of its own.**
+- **Any animals that it lacks have been gone for long enough.** That's `--removal-settle` (5s), or
+  `--bulk-removal-settle` (5m) for ten or more of the last accepted animals, or for all of them. The
+  longest wait that applies counts, and the reading's other changes wait with it.
 
-Otherwise it logs why, and waits for a better one. A save that stalls for longer than those waits,
-in a state that agrees with the header, looks finished. If the herd program closes the file after
-each save, `--wait-for-close` rules that out. It looks for writers in /proc, and takes no lock or
+Otherwise it waits for a better one, and logs why unless it's an ordinary removal's wait.
+
+A removal's wait runs on across writes. It starts again only when a reading that held still lacks a
+different set of animals or is refused, or when the file can't be read. So if they come back, the
+feed carries on at once. The watcher may miss a state that lasts for less than twice `--settle`. A
+new watcher starts its waits afresh, and any write spoils the one reading that `--once` takes.
+
+**The limit:** a save that stalls for longer than the wait that applies, in a state that agrees with
+the header, looks finished. With the defaults, a repack that stalls for over 5 minutes on an empty
+file, or for over 5 s with up to nine cows left out, removes them and then adds them again.
+
+If the herd program closes the file after each save, `--wait-for-close` rules that out. It looks for writers in /proc, and takes no lock or
 lease. That needs Linux 5.14 and a local disk, and the watcher has to be root with CAP_SYS_PTRACE
 (which Docker drops), or else the file's owner with nobody else allowed to write it. Otherwise it
 says so, and accepts nothing. Only the waits guard against a writer that it can't see:
@@ -101,13 +111,17 @@ The rules are numbered as in [NOTES.md](NOTES.md). The proofs hold for any layou
 **Proved about a reading** (rule 4):
 - A table is accepted only if it was decoded, by the layout that was named, from a reading of the
   file that was named, which a second reading matched after `--settle`.
-- If an animal has gone, the waits add up to `--removal-settle` at least, and the reading matched
-  after each of them.
+- If an animal has gone, the reading still matched when `--removal-settle` had passed since those
+  same animals were found missing. For ten or more, or all, so had `--bulk-removal-settle`.
+- A wait starts again if a still reading of a closed file lacks other animals, or if the file is
+  refused or can't be read. A write that comes before a reading has held still leaves it as it was.
 - With `--wait-for-close`, a search for writers came between the readings and found none.
 - A look that passes those checks is recorded, unless the save fails or the check that the feed is
   still in its place does. That check comes before each save.
 - *It's only tested that a look happens after each write, that a reading has the file's times and
-  inode, that the search of /proc finds a writer, and that a replaced feed is noticed.*
+  inode, that the search of /proc finds a writer, and that a replaced feed is noticed. So is that
+  a wait is carried from one look to the next, that it lasts no longer than it has to, and what an
+  open file does to it.*
 
 **Proved about the feed** (rules 2 and 5), as src/history.stet defines it:
 - There's one change for each animal that differs, with just the values that differ. They're saved

@@ -4,6 +4,7 @@ import io
 import json
 import tasks
 import unix { FileControl, FileInfo }
+import ./absence { Absence }
 import ./alarm
 import ./batch
 import ./feed
@@ -49,8 +50,8 @@ data Watch {
   herd: cli.File,                   // the herd program's file, which is only read
   feed: cli.File,                   // the feed's folder, which is made if it's missing
   settle: Wait = 1s,                // how long a reading has to hold still
-  removal_settle: Wait = 5s,        // the same, for a reading that has lost an animal
-  bulk_removal_settle: Wait = 5m,   // the same, if it has lost ten or more animals, or all of them
+  removal_settle: Wait = 5s,        // how long an animal has to be gone before she's removed
+  bulk_removal_settle: Wait = 5m,   // the same, if ten or more have gone, or all of them
   recheck: Wait = default_recheck,  // how often to read the file when no write is reported
   wait_for_close: Bool,             // accept nothing while a program has the file open for writing
   once: Bool,                       // take one reading, and exit with 1 unless it's accepted
@@ -117,7 +118,7 @@ fn source_of(options: Watch) -> watcher.Source {
 
 fn watch(options: Watch) {
   // Each look is at the file that was named, with its layout and the waits that were asked for.
-  claim before watcher.look(source, _, _) {
+  claim before watcher.look(source, _, _, _) {
     source.path == options.herd.path()
       and (any read_layout(file) returned found {
         file.path() == options.layout.path() and identical(found, source.layout)
@@ -131,8 +132,8 @@ fn watch(options: Watch) {
   source = source_of(options)
   var writer = feed.Writer.open(options.feed.path())
   if options.once {
-    var status = watcher.Status()
-    return watcher.look(source, edit status, edit writer)
+    var absent = Absence(), status = watcher.Status()
+    return watcher.look(source, edit absent, edit status, edit writer)
   }
 
   Log.line("watching {options.herd}; the feed ends at {writer.accepted.number}")

@@ -163,6 +163,20 @@ test "a write that leaves the times alone spoils a reading, even late in a remov
   })
 }
 
+test "a write spoils a scan's wait, even if the same cows are still missing" with scenarios {
+  with_herd([], () => {
+    save_and_scan([daisy, fern])
+    cows = each<List<Cow>>([daisy], [])
+    save(cows)
+    process = start_command(scan_command)
+    wait(3500ms)
+    save(cows)
+    expect process.wait_for_exit(1s) == 1
+    expect process.stderr().ends_with("herdwatch: the herd file is still being written\n")
+    expect replayed() == as_of(2, [daisy, fern])
+  })
+}
+
 test "a wait of no time is refused" with scenarios {
   with_herd([daisy], () => {
     option = each("--settle", "--removal-settle", "--bulk-removal-settle")
@@ -424,6 +438,41 @@ test "a sale and an edit reach the feed in 10 s, though a yield is written every
     wait(800ms)
     expect entries_after(3).first_items(3)
       == ["4 removed UK102", "5 edited UK101", "6 edited UK103"]
+  })
+}
+
+test "a bulk wait runs on through a milking, and is logged once" with scenarios {
+  with_herd(herd_of(10) + [daisy], () => {
+    process = start_command(watch_command)
+    wait(5s)
+    for weight in 1..=99 {
+      save([Cow { ..daisy, weight: u16(weight) }])
+      wait(3s)
+    }
+
+    expect entries_after(11).is_empty()
+    save([daisy, fern])
+    wait(4500ms)
+    expect process.stderr().lines()[2..] == [
+      "10 gone from a herd of 11; waiting 300s in case of a repack",
+      "10 removed, 0 edited, 1 added; the feed ends at 22",
+      "the herd file is accepted again",
+    ]
+  })
+}
+
+test "a repack that puts a cow back every 3 s makes no entries, however long it takes"
+    with scenarios {
+  with_herd(herd_of(120), () => {
+    _ = start_command(watch_command)
+    wait(5s)
+    for so_far in 0..=120 {
+      save(herd_of(so_far))
+      wait(3s)
+    }
+
+    wait(10m)
+    expect entries_after(120).size == 0
   })
 }
 

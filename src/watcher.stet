@@ -1,6 +1,7 @@
 // Decides which readings of the herd file reach the feed.
 import io
 import tasks
+import ./absence { Absence, missing_tags }
 import ./alarm
 import ./batch { Entry }
 import ./feed
@@ -8,7 +9,7 @@ import ./file_rules { agrees_with_header, is_table_of_file }
 import ./herd { Herd }
 import ./herd_file
 import ./layout { Layout }
-import ./reading
+import ./reading { Reading }
 
 pub type Wait = Duration where it > 0s, "must be longer than 0s"
 
@@ -51,11 +52,11 @@ pub fn Status.new() -> Status { Status { reported: none, last_still: Clock.monot
 // Looks after each write, and also every `recheck`, since the kernel doesn't report writes through
 // a mapping or from another machine. It ends only if the feed can't be written.
 pub fn watch(source: Source, recheck: Duration, edit writer: feed.Writer) {
-  var status = Status()
+  var absent = Absence(), status = Status()
   while not tasks.is_canceled() {
     next_write = alarm.on(source.path)
     delay: Delay? = {
-      look(source, edit status, edit writer)
+      look(source, edit absent, edit status, edit writer)
       none
     } catch Delay(found) {
       found
@@ -88,22 +89,27 @@ fn Status.report_bulk_wait(edit self, gone: Int, herd_size: Int, wait: Duration)
 }
 
 // Takes one reading, and records it if it holds still and agrees with its header.
-pub fn look(source: Source, edit status: Status, edit writer: feed.Writer) {
+pub fn look(source: Source, edit absent: Absence, edit status: Status, edit writer: feed.Writer) {
   claim before feed.Writer.accept(_, animals, _) { last settled_table returned animals }
-  claim before settled_table(from, accepted, _) {
-    identical(from, source) and identical(accepted, old writer.accepted.animals)
+  claim before settled_table(from, accepted, so_far, _) {
+    identical(from, source)
+      and identical(accepted, old writer.accepted.animals)
+      and so_far == old absent
   }
 
   // A table that has settled is never passed over.
   claim if succeeds {
-    any settled_table(_, _, _) returned animals { identical(writer.accepted.animals, animals) }
+    any settled_table(_, _, _, _) returned animals { identical(writer.accepted.animals, animals) }
   }
 
   claim if fails { settled_table failed _ or feed.Writer.accept failed _ }
 
-  animals = settled_table(source, writer.accepted.animals, edit status) catch e {
-    fail match e {
-      Delay(delay) => delay
+  // A file that's refused or can't be read ends any wait.
+  claim if fails Delay.refused(_) or fails Delay.unreadable(_) { absent.tags.is_empty() }
+
+  animals = settled_table(source, writer.accepted.animals, edit absent, edit status) catch e {
+    delay = match e {
+      Delay(found) => found
       reading.NotClosed(why) => Delay.not_closed(why)
       herd_file.Refusal(refusal) => Delay.refused(refusal)
       io.Error(error) => if error.reason is :changed {
@@ -112,6 +118,9 @@ pub fn look(source: Source, edit status: Status, edit writer: feed.Writer) {
         Delay.unreadable(error)
       }
     }
+
+    if delay is :refused(_) | :unreadable(_) { absent = Absence() }
+    fail delay
   }
 
   log_batch(writer.accept(animals, Clock.now()))
@@ -120,15 +129,44 @@ pub fn look(source: Source, edit status: Status, edit writer: feed.Writer) {
 // True if so many have gone that a stalled repack is likelier than a sale.
 fn is_bulk(gone: Size, herd_size: Size) -> Bool { gone >= 10 or 0 < gone == herd_size }
 
-// The longest of the waits that apply to a reading that lacks this many animals.
+// The longest of the waits that apply once this many animals have gone.
 fn Source.wait_for(self, gone: Size, herd_size: Size) -> Duration {
-  if gone == 0 { return @settle }
   wait = max(@settle, @removal_settle)
   if is_bulk(gone, herd_size) { max(wait, @bulk_removal_settle) } else { wait }
 }
 
+// Fails unless the file reads the same after this long, and returns the time that it lasted until.
+fn confirm(source: Source, seen: Reading, time: Duration) -> MonotonicTime {
+  claim if succeeds {
+    reading.holds_still(source.path, seen, time, source.must_be_closed) returned true
+      and any Clock.monotonic() returned start { result == start + time }
+  }
+
+  // The clock is read first, so that a hold-up can't make an old reading pass for a later one.
+  claim before Clock.monotonic() { reading.holds_still never called }
+  claim if fails {
+    reading.holds_still failed _ or reading.holds_still returned false
+  }
+
+  start = Clock.monotonic()
+  if not reading.holds_still(source.path, seen, time, source.must_be_closed) { fail Delay.moving }
+  start + time
+}
+
+// True if the file still reads as it did, and is refused or lacks other animals than these.
+fn ends_absence(source: Source, accepted: Herd, seen: Reading, absent: Absence) -> Bool {
+  if absent.tags.is_empty() or reading.take_reading(source.path) != seen { return false }
+  animals = herd_file.decode(source.layout, seen.bytes) catch _ { return true }
+  missing_tags(accepted, animals) != absent.tags
+}
+
 // Decoding comes after the wait, so that a save that's under way isn't reported as a fault.
-fn settled_table(source: Source, accepted: Herd, edit status: Status) -> Herd {
+fn settled_table(
+  source: Source,
+  accepted: Herd,
+  edit absent: Absence,
+  edit status: Status,
+) -> Herd {
   // The table is that of a reading of the herd file, which held still and agrees with its header.
   claim if succeeds {
     any reading.take_reading(path) returned seen {
@@ -153,16 +191,35 @@ fn settled_table(source: Source, accepted: Herd, edit status: Status) -> Herd {
     reading.holds_still never returned false and reading.holds_still never failed
   }
 
-  // If an animal has gone, it held still for the longer wait.
-  claim if succeeds and any tag, _ in accepted { not result.has(tag) } {
-    reading.time_slept() >= source.removal_settle.micros()
+  // The wait is for just the animals that have gone. It runs on if they're the same ones as before,
+  // and otherwise begins with this reading.
+  claim if succeeds {
+    every tag: Text {
+      absent.tags.has(tag) == (accepted.has(tag) and not result.has(tag))
+    }
   }
 
-  // If ten have gone, or all of them, it held still for the bulk wait.
+  claim if absent.tags == old absent.tags {
+    absent.tags.is_empty() or absent.since == old absent.since
+  } else {
+    absent.tags.is_empty() or any confirm(_, _, time) returned until {
+      time == source.settle and absent.since == until - time
+    }
+  }
+
+  // A write that comes before a reading has held still leaves the wait as it was.
+  claim if fails Delay.moving and confirm never returned _ { absent == old absent }
+
+  // If an animal has gone, the reading lasted until her wait had run out.
+  claim if succeeds and any tag, _ in accepted { not result.has(tag) } {
+    any confirm(_, _, _) returned until { until >= absent.since + source.removal_settle }
+  }
+
+  // If ten have gone, or all of them, it lasted until the bulk wait had.
   claim if succeeds {
     gone = accepted.count((tag, _) => not result.has(tag))
     if gone >= 10 or (gone > 0 and gone == accepted.size) {
-      reading.time_slept() >= source.bulk_removal_settle.micros()
+      any confirm(_, _, _) returned until { until >= absent.since + source.bulk_removal_settle }
     }
   }
 
@@ -176,30 +233,27 @@ fn settled_table(source: Source, accepted: Herd, edit status: Status) -> Herd {
   }
 
   first = reading.take_reading(source.path)
-  if not reading.holds_still(source.path, first, source.settle, source.must_be_closed) {
-    fail Delay.moving
+  var still_until = confirm(source, first, source.settle) catch reading.NotClosed(why) {
+    // An open file begins no wait. But cows that come back to it mustn't go on counting as gone.
+    if ends_absence(source, accepted, first, absent) { absent = Absence() }
+    fail why
   }
 
+  status.last_still = still_until
   animals = herd_file.decode(source.layout, first.bytes)
+  is_new = absent.note(missing_tags(accepted, animals), still_until - source.settle)
+  gone = absent.tags.size
+  if gone == 0 { return animals }
 
   // A repack that empties the file and fills it again can agree with its header all the way, and
-  // then a pause looks like cows that have left. So that kind of reading has to last longer. It's
-  // checked in steps, so that a write cuts the wait short.
-  gone = accepted.count((tag, _) => not animals.has(tag))
+  // then a pause looks like cows that have left. So they have to stay away for longer. The file is
+  // checked in steps, so that after a write the next look can see whether they're back.
   wait = source.wait_for(gone, accepted.size)
-  if is_bulk(gone, accepted.size) { status.report_bulk_wait(gone, accepted.size, wait) }
-  var left = wait - source.settle
-  while left > 0s {
-    // What's been waited and what's left make up the longer wait.
-    invariant reading.time_slept() + left.micros() == wait.micros()
-
-    status.last_still = Clock.monotonic()
-    step = min(left, source.settle)
-    if not reading.holds_still(source.path, first, step, source.must_be_closed) {
-      fail Delay.moving
-    }
-
-    left -= step
+  if is_new and is_bulk(gone, accepted.size) { status.report_bulk_wait(gone, accepted.size, wait) }
+  deadline = absent.since + wait
+  while still_until < deadline {
+    still_until = confirm(source, first, min(deadline - still_until, source.settle))
+    status.last_still = still_until
   }
 
   animals
