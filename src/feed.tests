@@ -78,3 +78,26 @@ test "a reader is given what's added while it reads" {
 
   expect last == 3 and tags == ["UK102", "UK103"]
 }
+
+test "a reader that's held up through a restore is given nothing from the new feed" {
+  record([[daisy], [daisy, fern]])
+  var tags = List<Text>()
+  did_stop = {
+    _ = read_after("feed", 0, entries => {
+      for entry in entries { tags.push(entry.tag) }
+      if tags.size == 2 {
+        io.remove("feed/000000000002.jsonl")
+        var writer = Writer.open("feed")
+        for cows in [[daisy, maud], [fern, maud]] {
+          _ = writer.accept(table_of(cows), Moment.from_ms(1))
+        }
+      }
+    })
+
+    false
+  } catch Problem(_) {
+    true
+  }
+
+  expect tags == ["UK101", "UK102"] and did_stop
+}

@@ -736,6 +736,45 @@ test "a follower stops if the feed goes back" with scenarios {
   })
 }
 
+// The time of this entry, as `feed` prints it.
+fn time_of(number: Int) -> Text {
+  line = run_command(feed_command).stdout.lines()[number - 1]
+  line.split('"').get(7) else panic("an entry's third member is its time")
+}
+
+// Gives a tool's entry 3 to another change, as a restore from a backup and a new watcher would.
+fn restore_and_carry_on() {
+  remove_file("feed/000000000003.jsonl")
+  save_and_scan([Cow { ..daisy, weight: 615 }, fern, maud])
+}
+
+test "a tool that gives its last entry's time gets nothing from a restored feed" with scenarios {
+  with_herd([], () => {
+    save_and_scan([daisy, fern])
+    save_and_scan([daisy, fern, maud])
+    command = "{feed_command} --after 3 --at {time_of(3)}"
+    restore_and_carry_on()
+    result = run_command(command)
+    expect result.exit_code == 1 and result.stdout == ""
+    expect result.stderr.contains("start again from `table`")
+  })
+}
+
+test "a follower that sleeps through a restore prints nothing from the new feed" with scenarios {
+  with_herd([], () => {
+    save_and_scan([daisy, fern])
+    save_and_scan([daisy, fern, maud])
+    follower = start_command("{feed_command} --follow")
+    wait(1s)
+    follower.signal(:stop)
+    restore_and_carry_on()
+    follower.signal(:cont)
+    exit_code = follower.wait_for_exit(1m)
+    expect summary(follower.stdout()) == ["1 added UK101", "2 added UK102", "3 added UK103"]
+    expect exit_code == 1 and follower.stderr().contains("start again from `table`")
+  })
+}
+
 // Moves the feed to `aside`, and puts a copy in its place.
 fn swap_feed(aside: Str) {
   main_host().run_function(() => {
