@@ -775,6 +775,49 @@ test "a follower that sleeps through a restore prints nothing from the new feed"
   })
 }
 
+// While a tool is away, the feed loses some batches, and then the watcher adds some.
+data Interval { lost_batches: Few, new_batches: Few, has_two_entries_each: Bool }
+type Intervals = List<Interval> where it.size <= 3
+
+test "a tool has the feed's own entries, or is stopped just when its last one has changed" (
+  intervals: Intervals,
+  is_follower: Bool,
+) with scenarios {
+  set_time_limit(120s)
+  with_herd([], () => {
+    save_and_scan([daisy, fern])
+    follower = start_command("{feed_command} --follow")
+    wait(1s)
+    var has = follower.stdout(), weight: u16 = 0
+    for interval in intervals {
+      follower.signal(:stop)
+      names = main_host().run_function(() => io.list_names("feed"))
+      for name in names.last_items(interval.lost_batches) { remove_file("feed/{name}") }
+      for _ in 0..interval.new_batches {
+        weight += 1
+        other = if interval.has_two_entries_each { Cow { ..fern, weight } } else { fern }
+        save_and_scan([Cow { ..daisy, weight }, other])
+      }
+
+      var exit_code = 0, had = has
+      if is_follower {
+        follower.signal(:cont)
+        exit_code = follower.wait_for_exit(1s) else 0
+        has = follower.stdout()
+      } else {
+        last = json.decode<batch.Entry>(has.lines()[has.lines().size - 1])
+        result = run_command("{feed_command} --after {last.number} --at {last.at}")
+        exit_code = result.exit_code
+        has.add(result.stdout)
+      }
+
+      whole = run_command(feed_command).stdout
+      expect (exit_code, has) == if whole.starts_with(had) { (0, whole) } else { (1, had) }
+      if exit_code == 1 { break }
+    }
+  })
+}
+
 // Moves the feed to `aside`, and puts a copy in its place.
 fn swap_feed(aside: Str) {
   main_host().run_function(() => {
