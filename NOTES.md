@@ -4,11 +4,6 @@
 - **Should a glimpse of the missing cows start their wait again?** As the ticket says, only a reading
   that holds still does. So two stalls that lack the same cows count as one long one, if the file
   never rests in between, and that could make entries though neither stall outlasts the wait.
-- **Will the feed ever be restored from a backup, or started afresh?** The next watcher then gives
-  the lost numbers to other entries. A tool that was away until the feed had passed its `--after`
-  isn't told, and its table is wrong from then on. So restart every tool from `table`. The
-  alternative is a checksum in each entry, of all the entries so far, for tools to pass back. That
-  would also catch an altered value, but it changes the feed's format.
 - **Who writes the file, and from where?** `--wait-for-close` sees only the writers that /proc shows
   it. A lease would also see an NFS client or another container, but it can make the herd program's
   open fail, so rule 6 forbids one.
@@ -29,6 +24,7 @@
 5. Entries are numbered 1, 2, 3 and so on, and one that a tool has been given never changes or
    disappears, even after a crash or a power cut.
 6. The watcher never writes to the herd file, and never locks the herd program out of it.
+7. A tool that gives `--at` gets no entries if its last entry's time has changed.
 
 ## Other rules
 - The first accepted reading adds every animal, so a replay starts from an empty table.
@@ -52,6 +48,9 @@
 - A feed with a damaged batch or a gap is refused, and never repaired. Batches that are lost from
   its very end are noticed only by a watcher that's running, and by a tool whose `--after` is then
   past the end, which fails.
+- `--at` is compared as a time, to the microsecond, so any RFC 3339 spelling of it will do.
+- A follower without `--at` that has printed nothing yet goes by the time that entry `--after` had
+  when it started.
 - Batches have no checksum. A value that's altered in one is noticed only if a later entry starts
   from it. Otherwise the next watcher to start mends it with an edit.
 - The feed is never trimmed. Other files in its folder are ignored.

@@ -26,8 +26,8 @@ Maud took Fern's slot, and the feed says:
 |-|-|
 | `check --layout FILE --herd FILE` | Prints the animals in the file right now, or why it's refused. Use it to try out a layout. |
 | `watch --layout FILE --herd FILE --feed FOLDER` | Keeps the feed up to date. With `--once` it takes one reading. It's safe to kill at any time. |
-| `feed --feed FOLDER [--after N] [--follow]` | Prints the entries after number N, and with `--follow` new ones as they come. |
-| `table --feed FOLDER` | Replays the feed, and prints the animals and the last entry's number. |
+| `feed --feed FOLDER [--after N] [--at TIME] [--follow]` | Prints the entries after number N, whose `at` has to be TIME, and with `--follow` new ones as they come. |
+| `table --feed FOLDER` | Replays the feed, and prints the animals and the last entry's `number` and `at`, which are 0 and null in an empty feed. |
 
 The exit code is 2 for a bad option or layout, 141 if the output is a pipe that was closed, and 1
 for any other failure.
@@ -66,11 +66,16 @@ says so, and accepts nothing. Only the waits guard against a writer that it can'
 To replay an entry, take the `from` values off that tag's animal and put the `to` values on, and
 drop the animal if it's `removed`. Every value is a string. A reading's entries form a batch, and
 your table is one that was accepted whenever `number` equals `batch_end`. A new tool can start from
-`table`, and follow on from its number.
+`table`, and follow on from its `number` and `at`.
 
 The folder has a file of JSON lines for each batch, and is all the state that there is. Read it
-through `feed`, which makes sure that an entry is on the disk before it prints it. If you restore it
-from a backup, start every tool again from `table`, since the lost entries' numbers are used again.
+through `feed`, which makes sure that an entry is on the disk before it prints it.
+
+If you restore the folder from a backup, the lost entries' numbers are used again. So have each tool
+pass its last entry's `at` as `--at`, with any `--after` above 0. If that entry has gone, or now has
+another time, `feed` prints no entries and exits with 1, and the tool has to start again from
+`table`. A running `--follow` stops in the same way, with or without `--at`. Any other tool that
+leaves out `--at` can be misled.
 
 ## The layout
 It's a JSON file like [example/layout.json](example/layout.json). Offsets count bytes from the start
@@ -123,13 +128,16 @@ The rules are numbered as in [NOTES.md](NOTES.md). The proofs hold for any layou
   a wait is carried from one look to the next, that it lasts no longer than it has to, and what an
   open file does to it.*
 
-**Proved about the feed** (rules 2 and 5), as src/history.stet defines it:
+**Proved about the feed** (rules 2, 5 and 7), as src/history.stet defines it:
 - There's one change for each animal that differs, with just the values that differ. They're saved
   as one new file, a line for each, numbered on from the last entry and named after the first.
-- Replaying a whole feed gives the last accepted table exactly, and a new watcher starts from that.
+- Replaying a whole feed gives the last accepted table exactly, with the last entry's number and
+  time, and a new watcher starts from that.
 - Reading after entry N gives all the later entries, each once and in order, and `--follow` carries
   on from where it was. The folder is synced before they're given.
-- *The last two suppose that the folder gives back the files that were saved, and no others with
+- If entry N has gone, or its time isn't `--at`, reading gives nothing and fails. Each round of
+  `--follow` makes that check on the entry that the last round ended at.
+- *The last three suppose that the folder gives back the files that were saved, and no others with
   such names, and that reading doesn't fail. Even in a damaged folder, no number is skipped or
   repeated. What a crash or a power cut leaves there is only tested, and so are the order within a
   batch and the last step from these answers to what `feed` and `table` print.*

@@ -12,6 +12,7 @@ pub type Problem =
   | missing(number: Int)
   | does_not_fit(tag: Text, file: Text)
   | beyond_end(asked: Int, end: Int)
+  | restored(number: Int)
   | in_use
   | replaced
 
@@ -23,18 +24,28 @@ pub Problem is Shown {
       :does_not_fit(tag, file) =>
         "the change to tag {tag} in {file} doesn't follow from the feed before it"
       :beyond_end(asked, end) => "there's no entry {asked}, since the feed ends at {end}"
+      :restored(number) =>
+        "entry {number} has changed, so the feed was restored or replaced; start again from `table`"
       :in_use => "another watcher is using this feed"
       :replaced => "the feed's folder was moved, removed or replaced while it was in use"
     }
   }
 }
 
-// The animals as of entry `number`, which is 0 in an empty feed.
-pub data Table { number: Size, animals: Herd }
-pub Table is Json
+// The animals as of entry `number`, and that entry's time. An empty feed has 0 and none.
+pub data Table { number: Size, at: Moment?, animals: Herd }
+pub Table is Json { writes_null = true }
 
 pub spec fn Table.ends(self, past: History) -> Bool {
-  @number == past.entries.size and @animals == past.last_table()
+  @number == past.entries.size and @at == past.time_at(@number) and @animals == past.last_table()
+}
+
+// A tool's last entry, and its time if that's known. A restored feed uses its lost numbers again,
+// so only the time tells that entry from a newer one.
+pub data Place { number: Size, at: Moment? = none }
+
+pub spec fn Place.is_in(self, past: History) -> Bool {
+  @number <= past.entries.size and (@at is none or @at == past.time_at(@number))
 }
 
 const digits = 12
@@ -178,11 +189,13 @@ pub fn replay(path: Path) -> Table {
   claim before io.Folder.open_to_read(opened) { opened == path }
   claim never uses files except [files.read, io.Folder.sync]
 
-  var reader = Reader.open(path, 1), animals = Herd()
+  var reader = Reader.open(path, 1), animals = Herd(), at: Moment? = none
   loop {
     invariant every past: History {
       if folder_holds(past) {
-        reader.is_in_step(past) and animals == past.table_at(reader.position)
+        reader.is_in_step(past)
+          and animals == past.table_at(reader.position)
+          and at == past.time_at(reader.position)
       }
     }
 
@@ -205,56 +218,80 @@ pub fn replay(path: Path) -> Table {
     herd.replay(edit animals, entries.map(entry => entry.change())) catch e {
       fail Problem.does_not_fit(e.tag, file_after(reader.position - entries.size))
     }
+
+    at = entries.last()?.at
   }
 
-  Table { number: reader.position, animals }
+  Table { number: reader.position, at, animals }
 }
 
-// Passes on the entries that come after this one, a batch at a time, and returns the last number.
-// A tool that's ahead of the feed has entries from some other feed, or from before a restore, so it
-// mustn't be told that all is well.
+// Passes on the entries that come after this one, a batch at a time, and returns the new place. A
+// tool whose last entry isn't in the feed has entries from some other feed, or from before a
+// restore, so it mustn't be told that all is well.
 pub fn read_after<E>(
   path: Path,
-  after: Size,
+  after: Place,
   give: fn([Entry]) fails E | io.Error | Problem,
-) -> Size {
+) -> Place {
   // Whatever the folder holds, no number is skipped, repeated or out of order.
-  claim every i, entry in given() { entry.number == after + i + 1 }
-  claim if succeeds { result == after + given().size }
+  claim every i, entry in given() { entry.number == after.number + i + 1 }
+  claim if succeeds { result.number == after.number + given().size }
 
   // They're the feed's own entries, up to its end, unless the disk or the taker fails.
   claim every past: History {
-    if folder_holds(past) and after <= past.entries.size {
-      fails io.Error or pass_on failed _ or (succeeds and identical(given(), past.entries[after..]))
+    if folder_holds(past) and after.is_in(past) {
+      fails io.Error
+        or pass_on failed _
+        or (succeeds and identical(given(), past.entries[after.number..]))
     }
   }
 
   claim every past: History {
-    if succeeds and folder_holds(past) { result == past.entries.size }
+    if succeeds and folder_holds(past) {
+      result.number == past.entries.size
+        and (result.number == 0 or result.at == past.time_at(result.number))
+    }
+  }
+
+  // A tool whose last entry has gone, or has another time, is given nothing and is told so.
+  claim every past: History {
+    if folder_holds(past) and after.number > 0 and not after.is_in(past) {
+      fails and given().size == 0
+    }
   }
 
   claim before io.Folder.open_to_read(opened) { opened == path }
   claim never uses files except [files.read, io.Folder.sync, give]
 
-  var reader = Reader.open(path, after)
+  var reader = Reader.open(path, after.number), at: Moment? = none
   loop {
-    invariant given().size == max(reader.position - after, 0)
-    invariant every i, entry in given() { entry.number == after + i + 1 }
+    invariant given().size == max(reader.position - after.number, 0)
+    invariant every i, entry in given() { entry.number == after.number + i + 1 }
     invariant every past: History {
       if folder_holds(past) {
         reader.is_in_step(past)
-          and every i, entry in given() { identical(entry, past.entries[after + i]) }
+          and every i, entry in given() { identical(entry, past.entries[after.number + i]) }
+          and if reader.position >= after.number and reader.position > 0 {
+            at == past.time_at(reader.position) and (after.number == 0 or after.is_in(past))
+          }
       }
     }
 
     previous = reader.position
     entries = reader.next() else break
-    seen = (after - previous).clamp(0, entries.size)
+    seen = (after.number - previous).clamp(0, entries.size)
+    if previous < after.number <= reader.position
+        and after.at is some(had)
+        and entries[seen - 1].at != had {
+      fail Problem.restored(after.number)
+    }
+
     _ = pass_on(entries[seen..], give)
+    at = entries.last()?.at
   }
 
-  if reader.position < after { fail Problem.beyond_end(after, reader.position) }
-  reader.position
+  if reader.position < after.number { fail Problem.beyond_end(after.number, reader.position) }
+  Place { number: reader.position, at }
 }
 
 // A claim can't name a callback's calls, so they all go through here.
@@ -382,7 +419,8 @@ pub fn Writer.accept(edit self, take animals: Herd, now: Moment) -> List<Entry> 
     @newest = @accepted.number + 1
   }
 
-  @accepted = Table { number: @accepted.number + entries.size, animals }
+  at = entries.last()?.at else @accepted.at
+  @accepted = Table { number: @accepted.number + entries.size, at, animals }
   entries
 }
 

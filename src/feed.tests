@@ -13,13 +13,13 @@ test "numbers carry on across runs, and a table that hasn't changed adds no file
   record([[], [daisy, fern], [fern, daisy]])
   record([[daisy, fern], [daisy, maud]])
   expect io.list_names("feed") == ["000000000001.jsonl", "000000000003.jsonl"]
-  expect replay("feed") == Table { number: 4, animals: table_of([daisy, maud]) }
+  expect replay("feed") == Table { number: 4, at: Moment.epoch(), animals: table_of([daisy, maud]) }
 }
 
 test "other files in the folder are left alone" {
   record([[daisy]])
   for name in ["notes.txt", "7.jsonl", "000000000000.jsonl"] { io.save("feed/{name}", "x") }
-  expect replay("feed") == Table { number: 1, animals: table_of([daisy]) }
+  expect replay("feed") == Table { number: 1, at: Moment.epoch(), animals: table_of([daisy]) }
 }
 
 test "a second writer is kept out" {
@@ -58,32 +58,36 @@ test "any history replays, and can be picked up after any entry" (herds: Herds) 
 
     var writer = Writer.open("feed")
     all.append(writer.accept(table_of(cows), Moment.from_ms(all.size)))
-    expect replay("feed") == Table { number: all.size, animals: table_of(cows) }
+    expect replay("feed") == Table { number: all.size, at: all.last()?.at, animals: table_of(cows) }
+    expect writer.accepted == replay("feed")
   }
 
   for after in 0..=all.size {
-    var taken = List<Entry>()
-    expect read_after("feed", after, entries => taken.extend(entries)) == all.size
-    expect taken == all[after..]
+    for at in [none, all.get(after - 1)?.at] {
+      var taken = List<Entry>()
+      end = read_after("feed", Place { number: after, at }, entries => taken.extend(entries))
+      expect end == Place { number: all.size, at: all.last()?.at }
+      expect taken == all[after..]
+    }
   }
 }
 
 test "a reader is given what's added while it reads" {
   record([[daisy, fern]])
   var tags = List<Text>()
-  last = read_after("feed", 1, entries => {
+  last = read_after("feed", Place { number: 1 }, entries => {
     if tags.is_empty() { record([[daisy, fern, maud]]) }
     for entry in entries { tags.push(entry.tag) }
   })
 
-  expect last == 3 and tags == ["UK102", "UK103"]
+  expect last.number == 3 and tags == ["UK102", "UK103"]
 }
 
 test "a reader that's held up through a restore is given nothing from the new feed" {
   record([[daisy], [daisy, fern]])
   var tags = List<Text>()
   did_stop = {
-    _ = read_after("feed", 0, entries => {
+    _ = read_after("feed", Place { number: 0 }, entries => {
       for entry in entries { tags.push(entry.tag) }
       if tags.size == 2 {
         io.remove("feed/000000000002.jsonl")

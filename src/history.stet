@@ -22,6 +22,10 @@ pub spec fn History.table_at(self, number: Int) -> Herd {
   if 0 < number <= @tables.size { @tables[number - 1] } else { Herd() }
 }
 
+pub spec fn History.time_at(self, number: Int) -> Moment? {
+  if 0 < number <= @entries.size { @entries[number - 1].at } else { none }
+}
+
 pub spec fn History.last_table(self) -> Herd { @table_at(@entries.size) }
 
 // True if these entries, numbered on from `previous`, are the changes from one table to the other.

@@ -60,8 +60,9 @@ data Watch {
 data Feed {
   feed: cli.File,   // the feed's folder
   after: Size = 0,  // the last entry that you already have
+  at: Moment?,      // that entry's "at", to make sure that the feed hasn't been restored since
   follow: Bool,     // keep running, and print new entries as they come
-}
+} where at is none or after > 0, "--at needs an --after above 0"
 
 data Table {
   feed: cli.File,  // the feed's folder
@@ -71,7 +72,11 @@ const default_recheck = 30s
 
 Command is cli.Cli
 Check is cli.Cli { layout as "--layout FILE", herd as "--herd FILE" }
-Feed is cli.Cli { feed as "--feed FOLDER", after as "--after NUMBER" }
+
+Feed is cli.Cli {
+  feed as "--feed FOLDER", after as "--after NUMBER", at as "--at TIME"
+}
+
 Table is cli.Cli { feed as "--feed FOLDER" }
 
 Watch is cli.Cli {
@@ -140,7 +145,7 @@ fn watch(options: Watch) {
   watcher.watch(source, options.recheck, edit writer)
 }
 
-fn print_entries(folder: Path, after: Size) -> Size {
+fn print_entries(folder: Path, after: feed.Place) -> feed.Place {
   feed.read_after(folder, after, entries => print_batch(entries))
 }
 
@@ -152,7 +157,7 @@ fn print_batch(entries: [batch.Entry]) {
 }
 
 // The folder is opened anew each time, so a follower notices if it's removed or restored.
-fn follow(folder: Path, after: Size) {
+fn follow(folder: Path, after: feed.Place) {
   // Each round carries on from where the last one ended.
   claim before feed.read_after(path, from, _) {
     path == folder
@@ -168,13 +173,19 @@ fn follow(folder: Path, after: Size) {
 }
 
 fn print_feed(options: Feed) {
-  if options.follow { return follow(options.feed.path(), options.after) }
-  _ = print_entries(options.feed.path(), options.after)
+  // The first read is checked against the entry that the tool named.
+  claim before feed.read_after(_, from, _) {
+    feed.read_after called or (from.number == options.after and from.at == options.at)
+  }
+
+  after = feed.Place { number: options.after, at: options.at }
+  if options.follow { return follow(options.feed.path(), after) }
+  _ = print_entries(options.feed.path(), after)
 }
 
 fn print_table(options: Table) {
-  feed.Table { number, animals } = feed.replay(options.feed.path())
-  print_json(json.encode(feed.Table { number, animals: sorted_by_tag(animals) }))
+  feed.Table { number, at, animals } = feed.replay(options.feed.path())
+  print_json(json.encode(feed.Table { number, at, animals: sorted_by_tag(animals) }))
 }
 
 fn run(command: Command) {

@@ -32,7 +32,11 @@ fn save(cows: [Cow]) { write_file("HERD.DAT", file_of(cows)) }
 
 fn replayed() -> feed.Table { json.decode<feed.Table>(run_command(table_command).stdout) }
 
-fn as_of(number: Size, cows: [Cow]) -> feed.Table { feed.Table { number, animals: table_of(cows) } }
+fn as_of(number: Size, cows: [Cow]) -> feed.Table {
+  lines = run_command(feed_command).stdout
+  at = lines.lines().last().map(line => json.decode<batch.Entry>(line).at)
+  feed.Table { number, at, animals: table_of(cows) }
+}
 
 // Returns a few words for each line of a feed, such as "3 removed UK102".
 fn summary(lines: Str) -> List<Text> {
@@ -733,6 +737,75 @@ test "a follower stops if the feed goes back" with scenarios {
     remove_file("feed/000000000001.jsonl")
     expect follower.wait_for_exit(1m) == 1
     expect follower.stderr() == "herdwatch: there's no entry 1, since the feed ends at 0\n"
+  })
+}
+
+const first_at = "2027-01-04T06:00:00.123456Z"
+const second_at = "2027-01-06T07:30:00.654321Z"
+
+const first_batch = `{"number":1,"batch_end":2,"at":"2027-01-04T06:00:00.123456Z","change":"added","tag":"01","from":{},"to":{"kg":"600"}}`
+  + "\n"
+  + `{"number":2,"batch_end":2,"at":"2027-01-04T06:00:00.123456Z","change":"added","tag":"02","from":{},"to":{"kg":"480"}}`
+  + "\n"
+
+const second_batch = `{"number":3,"batch_end":4,"at":"2027-01-06T07:30:00.654321Z","change":"edited","tag":"01","from":{"kg":"600"},"to":{"kg":"615"}}`
+  + "\n"
+  + `{"number":4,"batch_end":4,"at":"2027-01-06T07:30:00.654321Z","change":"added","tag":"03","from":{},"to":{"kg":"500"}}`
+  + "\n"
+
+fn with_two_batches(scene: fn()) {
+  with_herd([], () => {
+    write_file("feed/000000000001.jsonl", first_batch)
+    write_file("feed/000000000003.jsonl", second_batch)
+    scene()
+  })
+}
+
+test "table prints its last entry's time, or null if there's none" with scenarios {
+  with_two_batches(() => {
+    animals = `{"01":{"kg":"615"},"02":{"kg":"480"},"03":{"kg":"500"}}`
+    expected = json.pretty("\{\"number\":4,\"at\":\"{second_at}\",\"animals\":{animals}}")
+    expect run_command(table_command) == CommandResult { stdout: "{expected}\n" }
+
+    write_file("empty/note.txt", "not a batch\n")
+    expect run_command("table --feed empty")
+      == CommandResult { stdout: "\{\n  \"number\": 0,\n  \"at\": null,\n  \"animals\": \{}\n}\n" }
+  })
+}
+
+test "--at has to be the time of entry --after, to the microsecond" with scenarios {
+  with_two_batches(() => {
+    expect run_command("{feed_command} --after 2 --at {first_at}")
+      == CommandResult { stdout: second_batch }
+    expect run_command("{feed_command} --after 4 --at {second_at}") == CommandResult {}
+
+    (after, at) = each(
+      (3, "2027-01-05T09:15:00.111111Z"),
+      (1, "2027-01-04T06:00:00.123457Z"),
+      (2, second_at),
+      (3, first_at),
+      (4, first_at),
+    )
+
+    expect run_command("{feed_command} --after {after} --at {at} {each("", "--follow")}")
+      == failure(
+        1,
+        "entry {after} has changed, so the feed was restored or replaced; start again from `table`",
+      )
+  })
+}
+
+test "--at needs a time, and an --after above 0" with scenarios {
+  (options, complaint) = each<(Text, Str)>(
+    ("--at {first_at}", "--at needs an --after above 0"),
+    ("--after 0 --at {first_at}", "--at needs an --after above 0"),
+    ("--after 2 --at yesterday", "--at has to be a time"),
+    ("--after 2 --at null", "--at has to be a time"),
+  )
+
+  with_two_batches(() => {
+    result = run_command("{feed_command} {options}")
+    expect result.exit_code == 2 and result.stdout == "" and result.stderr.contains(complaint)
   })
 }
 

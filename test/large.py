@@ -48,5 +48,6 @@ for step in range(BATCHES):
 assert json.loads(output("feed", "--feed", "feed", "--after", str(end - 1))) == entry
 save_and_scan([(tag + 1, 501) for tag in range(COWS)])
 table = json.loads(output("table", "--feed", "feed"))
-assert table == {"number": end + 1, "animals": json.loads(output("check", *SOURCE))}
+last = json.loads(output("feed", "--feed", "feed", "--after", str(end), "--at", entry["at"]))
+assert table == {"number": end + 1, "at": last["at"], "animals": json.loads(output("check", *SOURCE))}
 assert len(table["animals"]) == COWS
