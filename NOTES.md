@@ -51,6 +51,7 @@
 - `--at` is compared as a time, to the microsecond, so any RFC 3339 spelling of it will do.
 - A follower without `--at` that has printed nothing yet goes by the time that entry `--after` had
   when it started.
+- Any `feed` stops with 1 if a restore changes the last entry that it printed while it's reading.
 - Batches have no checksum. A value that's altered in one is noticed only if a later entry starts
   from it. Otherwise the next watcher to start mends it with an edit.
 - The feed is never trimmed. Other files in its folder are ignored.

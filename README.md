@@ -140,7 +140,8 @@ The rules are numbered as in [NOTES.md](NOTES.md). The proofs hold for any layou
 - *The last three suppose that the folder gives back the files that were saved, and no others with
   such names, and that reading doesn't fail. Even in a damaged folder, no number is skipped or
   repeated. What a crash or a power cut leaves there is only tested, and so are the order within a
-  batch and the last step from these answers to what `feed` and `table` print.*
+  batch and the last step from these answers to what `feed` and `table` print. So is noticing a
+  restore that comes in the middle of a read.*
 
 **Checked by the compiler** (rules 5 and 6): no command overwrites, renames or removes a file, or
 takes a lease. The only locks are on a folder and on the draft of a batch.

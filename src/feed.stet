@@ -107,7 +107,12 @@ fn first_number_in(name: Str) -> Size? {
 
 // Gives the batches in order. `newest` is the first entry of the last file that was there at the
 // start, so one that's missing before it is a gap, and not the end.
-type Reader { folder: io.Folder, position: Size, newest: Size }
+type Reader {
+  folder: io.Folder,
+  position: Size,
+  newest: Size,
+  lines: List<u8> = [],  // the file that it read last
+}
 
 // True if it's between two batches or at an end, and expects no file that the history lacks.
 spec fn Reader.is_in_step(self, past: History) -> Bool {
@@ -177,7 +182,25 @@ fn Reader.next(edit self) -> List<Entry>? {
   entries = batch.decode(lines, @position) catch e { fail Problem.damaged(name, e.line) }
   if @position >= @newest { @folder.sync() }
   @position += entries.size
+  @lines = lines
   entries
+}
+
+// A batch as it was read: the entry before it, its last entry and its file's bytes.
+data Taken { previous: Size, end: Place, lines: List<u8> }
+
+// Fails unless that batch's file still has its last entry. It's only decoded if it has changed.
+fn Reader.check_still_has(self, taken: Taken?) {
+  Taken { previous, end, lines } = taken else return
+  now = @folder.read(file_after(previous)) catch io.Error { reason: :missing, .. } {
+    fail Problem.restored(end.number)
+  }
+
+  if now == lines { return }
+  entries = batch.decode(now, previous) catch _ { fail Problem.restored(end.number) }
+  if not entries.any(entry => entry.number == end.number and entry.at == end.at) {
+    fail Problem.restored(end.number)
+  }
 }
 
 pub fn replay(path: Path) -> Table {
@@ -263,7 +286,7 @@ pub fn read_after<E>(
   claim before io.Folder.open_to_read(opened) { opened == path }
   claim never uses files except [files.read, io.Folder.sync, give]
 
-  var reader = Reader.open(path, after.number), at: Moment? = none
+  var reader = Reader.open(path, after.number), last: Taken? = none
   loop {
     invariant given().size == max(reader.position - after.number, 0)
     invariant every i, entry in given() { entry.number == after.number + i + 1 }
@@ -272,13 +295,24 @@ pub fn read_after<E>(
         reader.is_in_step(past)
           and every i, entry in given() { identical(entry, past.entries[after.number + i]) }
           and if reader.position >= after.number and reader.position > 0 {
-            at == past.time_at(reader.position) and (after.number == 0 or after.is_in(past))
+            last is not none and (after.number == 0 or after.is_in(past))
+          }
+          and if last is some(taken) {
+            past.has_batch_after(taken.previous)
+              and past.entries[taken.previous].batch_end == reader.position
+              and taken.end.number == reader.position
+              and taken.end.at == past.time_at(reader.position)
           }
       }
     }
 
     previous = reader.position
-    entries = reader.next() else break
+    next = reader.next() catch Problem(problem) {
+      reader.check_still_has(last)  // A restore can look like a gap.
+      fail problem
+    }
+
+    entries = next else break
     seen = (after.number - previous).clamp(0, entries.size)
     if previous < after.number <= reader.position
         and after.at is some(had)
@@ -286,12 +320,16 @@ pub fn read_after<E>(
       fail Problem.restored(after.number)
     }
 
+    // A slow taker can hold us up for hours, and then this batch may belong to a restored feed.
+    reader.check_still_has(last)
+
     _ = pass_on(entries[seen..], give)
-    at = entries.last()?.at
+    end = Place { number: reader.position, at: entries.last()?.at }
+    last = Taken { previous, end, lines: replace(edit reader.lines, []) }
   }
 
   if reader.position < after.number { fail Problem.beyond_end(after.number, reader.position) }
-  Place { number: reader.position, at }
+  Place { number: reader.position, at: last?.end.at }
 }
 
 // A claim can't name a callback's calls, so they all go through here.

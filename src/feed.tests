@@ -84,24 +84,25 @@ test "a reader is given what's added while it reads" {
 }
 
 test "a reader that's held up through a restore is given nothing from the new feed" {
-  record([[daisy], [daisy, fern]])
+  record([[daisy], [daisy, fern], [daisy, fern, maud]])
+
+  // The new feed's batches may begin at other entries than the old one's did.
+  (lost_from, herds) = each<(Size, List<List<Cow>>)>(
+    (2, [[daisy, maud], [fern, maud]]),
+    (2, [[maud]]),
+    (1, [[fern, maud], [maud]]),
+    (1, [[daisy, fern, maud]]),
+  )
+
   var tags = List<Text>()
-  did_stop = {
-    _ = read_after("feed", Place { number: 0 }, entries => {
-      for entry in entries { tags.push(entry.tag) }
-      if tags.size == 2 {
-        io.remove("feed/000000000002.jsonl")
-        var writer = Writer.open("feed")
-        for cows in [[daisy, maud], [fern, maud]] {
-          _ = writer.accept(table_of(cows), Moment.from_ms(1))
-        }
-      }
-    })
+  expect read_after("feed", Place { number: 0 }, entries => {
+    for entry in entries { tags.push(entry.tag) }
+    if tags.size == 2 {
+      for number in lost_from..=3 { io.remove("feed/{file_after(number - 1)}") }
+      var writer = Writer.open("feed")
+      for cows in herds { _ = writer.accept(table_of(cows), Moment.from_ms(1)) }
+    }
+  }) fails Problem.restored(2)
 
-    false
-  } catch Problem(_) {
-    true
-  }
-
-  expect tags == ["UK101", "UK102"] and did_stop
+  expect tags == ["UK101", "UK102"]
 }
