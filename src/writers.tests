@@ -107,6 +107,15 @@ test "a hidden process is passed over, but one that can't be read for another re
   expect has_writer("HERD.DAT") fails io.Error { reason: :is_folder, .. }
 }
 
+test "the file's owner can't rule out a writer of root's" {
+  show_descriptor("70", read_write, 32, herd_on(32))
+  Fs.denied.push("/proc/70/fdinfo")
+  file_details.chmod("HERD.DAT", 0o644)
+  file_details.chown("HERD.DAT", owner_id, none)
+  run_as(:owner)
+  expect has_writer("HERD.DAT") is none
+}
+
 type Account = root | confined_root | owner | stranger
 type Hold = nothing | reading | writing | mapping
 data Program { is_roots: Bool, hold: Hold, has_lost_first_thread: Bool }
