@@ -116,7 +116,9 @@ test "the file's owner can't rule out a writer of root's" {
   expect has_writer("HERD.DAT") is none
 }
 
-type Account = root | confined_root | owner | stranger
+// The last two kinds of root are only root in a user namespace. A container shows just its own
+// programs, but the owner as root, as after `unshare -r`, is still among the machine's.
+type Account = root | confined_root | container_root | owner_as_root | owner | stranger
 type Hold = nothing | reading | writing | mapping
 data Program { is_roots: Bool, hold: Hold, has_lost_first_thread: Bool }
 type Programs = List<Program> where it.size <= 4
@@ -125,7 +127,7 @@ const owner_id = 7
 
 fn run_as(account: Account) {
   (user, capabilities) = match account {
-    :root => (0, "000001ffffffffff")
+    :root | :container_root | :owner_as_root => (0, "000001ffffffffff")
     :confined_root => (0, "00000000a80425fb")  // These are Docker's.
     :owner => (owner_id, "0000000000000000")
     :stranger => (owner_id + 1, "0000000000000000")
@@ -133,6 +135,11 @@ fn run_as(account: Account) {
 
   Process.user.answer_next(user)
   Fs.write_file("/proc/self/status", "CapEff:\t{capabilities}\nCapBnd:\t000001ffffffffff\n")
+  Fs.write_file("/proc/self/uid_map", match account {
+    :container_root => "         0     100000      65536\n"
+    :owner_as_root => "         0          7          1\n"
+    else => "         0          0 4294967295\n"
+  })
 }
 
 // Shows a program with two threads as Linux would. One that has ended has no files or mappings.
@@ -157,24 +164,25 @@ fn show_program(program: Program, id: Int, inode: Int, is_hidden: Bool) {
   }
 }
 
-test "a writer is found or there's no telling, unless it's root's and the watcher isn't" (
+test "a writer is found or there's no telling, whoever runs it and whoever runs the watcher" (
   account: Account,
   programs: Programs,
 ) {
   inode = herd_on(32)
   file_details.chmod("HERD.DAT", 0o644)
   file_details.chown("HERD.DAT", owner_id, none)
-  for at, program in programs {
-    is_visible = account is :root or (account is :owner and not program.is_roots)
-    show_program(program, 70 + 2 * at, inode, not is_visible)
+  init = Program { is_roots: true, hold: :nothing, has_lost_first_thread: false }
+  for at, program in [init] + programs {
+    is_visible = account is :root | :container_root
+      or (account is :owner | :owner_as_root and not program.is_roots)
+    show_program(program, 1 + 2 * at, inode, not is_visible)
   }
 
   run_as(account)
   writing = programs.filter(program => program.hold is :writing | :mapping)
   expected: Bool? = match account {
-    :root => not writing.is_empty()
-    :owner => writing.any(program => not program.is_roots)
-    :confined_root | :stranger => none
+    :root | :container_root => not writing.is_empty()
+    :confined_root | :owner_as_root | :owner | :stranger => none
   }
 
   expect has_writer("HERD.DAT") == expected
