@@ -4,15 +4,6 @@
 - **Should a glimpse of the missing cows start their wait again?** As the ticket says, only a reading
   that holds still does. So two stalls that lack the same cows count as one long one, if the file
   never rests in between, and that could make entries though neither stall outlasts the wait.
-- **Who writes the file, and from where?** `--wait-for-close` sees only the writers that /proc shows
-  it. A lease would also see an NFS client or another container, but it can make the herd program's
-  open fail, so rule 6 forbids one.
-- **Is a tag ever changed, or given to a second cow?** The tag is taken to be the animal. A retagged
-  cow is a removal and an addition, and a tag that passes to another cow between two readings is an
-  edit.
-- **Can two live records share a tag, or can one have none?** Such a file is refused, since its
-  animals can't be followed. The feed then stands still until someone mends the record.
-- **What does the real file look like?** The spec gives no layout, so the user writes one.
 
 ## Rules that must always hold
 1. A repack that changes no animal makes no entries, unless it stalls for longer than the wait that
@@ -36,6 +27,9 @@
 - The bulk wait is logged each time that it starts again.
 - A herd has lost all of its animals if none of their tags is left, even if it has new ones. So the
   last cow of a herd has the bulk wait too.
+- The tag is the animal. A retagged cow is a removal and an addition, and a tag that passes to
+  another cow between two readings is an edit.
+- A file with a blank or shared tag is refused, so the feed stands still until the record is mended.
 - Bytes that no field covers, and the contents of deleted slots, never make an entry.
 - A missing or unreadable herd file isn't an empty herd. The watcher waits for it.
 - The reason for a delay is logged once, and so is its end. A file that's just busy is only

@@ -53,12 +53,12 @@ new watcher starts its waits afresh, and any write spoils the one reading that `
 the header, looks finished. With the defaults, a repack that stalls for over 5 minutes on an empty
 file, or for over 5 s with up to nine cows left out, removes them and then adds them again.
 
-If the herd program closes the file after each save, `--wait-for-close` rules that out. It looks for writers in /proc, and takes no lock or
-lease. That needs Linux 5.14 and a local disk, and the watcher has to be root with CAP_SYS_PTRACE
-(which Docker drops), or else the file's owner with nobody else allowed to write it. Otherwise it
-says so, and accepts nothing. Only the waits guard against a writer that it can't see:
+If the herd program closes the file after each save, `--wait-for-close` rules that out. It looks for
+writers in /proc, and takes no lock or lease. That needs Linux 5.14 and a local disk, and the watcher
+has to be root with CAP_SYS_PTRACE (which Docker drops), since nobody else can see root's programs,
+such as Samba. Root in a user namespace will only do inside a container. Otherwise it says so, and
+accepts nothing. Only the waits guard against a writer that it can't see:
 - one outside the watcher's container, one that a security module hides, or the kernel's NFS server
-- unless the watcher is root, one of root's, such as Samba, or a set-ID program
 - one that has the file only in a thread with descriptors of its own, or only in a mapping that's
   read-only for the moment.
 
@@ -154,5 +154,6 @@ nothing else can be read but the layout, the herd file and /proc.
 some with slow saves or a feed that's moved or cut back. Simulated kills, power cuts and disk faults
 test that a batch is whole or absent, and that a printed entry never changes. test/kernel.py uses
 the real kernel, where it also keeps opening and locking the herd file while the watcher reads it.
+Its tests of `--wait-for-close` need root, and other accounts are only tested on a simulated /proc.
 test/large.py has 65,535 cows and 20,000 batches, on which each command took under a second apart
 from its waits.

@@ -53,8 +53,10 @@ data Watch {
   removal_settle: Wait = 5s,        // how long an animal has to be gone before she's removed
   bulk_removal_settle: Wait = 5m,   // the same, if ten or more have gone, or all of them
   recheck: Wait = default_recheck,  // how often to read the file when no write is reported
-  wait_for_close: Bool,             // accept nothing while a program has the file open for writing
-  once: Bool,                       // take one reading, and exit with 1 unless it's accepted
+  // accept nothing while a program has the file open for writing; needs root, and README.md lists
+  // the writers that it can't see
+  wait_for_close: Bool,
+  once: Bool,  // take one reading, and exit with 1 unless it's accepted
 }
 
 data Feed {

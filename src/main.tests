@@ -623,6 +623,13 @@ test "with --wait-for-close, nothing is accepted if there's no telling" with sce
   })
 }
 
+test "the help says where --wait-for-close's limits are" with scenarios {
+  with_herd([], () => {
+    help = run_command("watch --help").stdout.words().list().join(" ")
+    expect help.contains("README.md lists the writers that it can't see")
+  })
+}
+
 test "with --wait-for-close, a repack may pause for as long as it likes" with scenarios {
   with_herd([daisy, deleted(fern), maud], () => {
     show_descriptor("self", "0100000")

@@ -34,7 +34,7 @@ pub Delay is Shown {
     match self {
       :moving => "the herd file is still being written"
       :not_closed(:open) => "the herd file is still open for writing"
-      :not_closed(:unknown) => "--wait-for-close needs Linux 5.14, a local disk, and root with CAP_SYS_PTRACE or the only user who may write"
+      :not_closed(:unknown) => "--wait-for-close needs Linux 5.14, a local disk, and root with CAP_SYS_PTRACE, so nothing is accepted"
       :refused(refusal) => "the herd file was refused: {refusal}"
       :unreadable(error) => "the herd file can't be read: {error}"
     }

@@ -4,11 +4,11 @@ import file_details
 import io
 import unix { FileInfo, Process }
 
-// Returns none if there's no telling. Programs that /proc hides from this one aren't counted.
+// Returns none if there's no telling. Programs that /proc hides even from root aren't counted.
 pub fn has_writer(path: Path) -> Bool? {
   file = io.open(path)
   details = file_details.metadata_of(file)
-  if not can_see_writers(Process.user(), details.user, details.mode) { return none }
+  if not can_see_writers() { return none }
 
   // Our own descriptor shows how /proc names the file's disk, which may not be as stat does.
   var own = descriptors("/proc/self", details.inode).map(descriptor => descriptor.mount)
@@ -46,15 +46,22 @@ fn unless_ended(process: Path, search: fn() -> Bool fails io.Error) -> Bool {
   }
 }
 
-// Only root sees other users' programs, so anyone else has to be the only one who may write. Root
+// Root's programs can write any file, whatever its owner and mode, and only root sees them. It
 // needs CAP_SYS_PTRACE for that, and without it can't even see most of its own.
-fn can_see_writers(user: Int, owner: Int, mode: Int) -> Bool {
-  if user != 0 { return user == owner and (mode & 0o022) == 0 }
+fn can_see_writers() -> Bool {
+  if Process.user() != 0 or is_root_in_name_only() { return false }
   capabilities = value_in(text_of("/proc/self/status"), "CapEff:", 16) else return false
   (capabilities & cap_sys_ptrace) != 0
 }
 
 const cap_sys_ptrace = 1 << 19
+
+// Anyone can be root in a user namespace. That's enough in a container, where it sees every program
+// down to the first, but not among the real root's programs.
+fn is_root_in_name_only() -> Bool {
+  [_, _, user_count, ..] = text_of("/proc/self/uid_map").words().list() else return false
+  user_count != "4294967295" and text_of("/proc/1/maps").is_empty()
+}
 
 // Other kinds of file system may be written from another machine.
 const local_kinds: List<Text> = [

@@ -82,11 +82,11 @@ test "there's no telling on a kernel that doesn't show inodes" {
   expect has_writer("HERD.DAT") is none
 }
 
-test "there's no telling if a user whose programs are hidden may write" {
+test "there's no telling unless we're root, whoever may write the file" {
   _ = herd_on(32)
   (user, owner, mode, expected) = each(
     (0, 7, 0o666, some(false)),
-    (7, 7, 0o644, some(false)),
+    (7, 7, 0o644, none),
     (7, 7, 0o664, none),
     (7, 7, 0o646, none),
     (8, 7, 0o644, none),

@@ -67,6 +67,11 @@ def read(path):
         return file.read()
 
 
+def needs_root(test):
+    """For anyone else, --wait-for-close accepts nothing."""
+    return test if os.geteuid() == 0 else lambda: print("  skipped, since it needs root")
+
+
 def test_a_file_that_is_late_written_in_place_and_replaced():
     with watching():
         time.sleep(0.2)
@@ -114,6 +119,7 @@ def test_output_to_a_full_disk():
         assert result.returncode == 1 and b"the disk is full" in result.stderr, result
 
 
+@needs_root
 def test_a_repack_that_stalls_with_the_file_open():
     add("A")
     saved = read("HERD.DAT")
@@ -137,6 +143,7 @@ def complaint_about_closing(**start):
 STILL_OPEN = "herdwatch: the herd file is still open for writing\n"
 
 
+@needs_root
 def test_a_writer_that_came_before_the_watcher_by_any_name():
     add("A", path="REAL.DAT")
     os.link("REAL.DAT", "ALIAS.DAT")
@@ -149,6 +156,7 @@ def test_a_writer_that_came_before_the_watcher_by_any_name():
     assert summary() == ["added A"]
 
 
+@needs_root
 def test_a_writer_that_has_kept_only_a_mapping():
     add("A")
     # Python's own mmap keeps a descriptor open.
@@ -170,6 +178,7 @@ ctypes.CDLL(None).pthread_exit(None)
 """
 
 
+@needs_root
 def test_a_writer_whose_first_thread_has_ended():
     add("A")
     with subprocess.Popen([sys.executable, "-c", ONLY_A_THREAD], stdin=subprocess.PIPE) as writer:
@@ -189,12 +198,14 @@ def drop_the_right_to_trace():
 
 def test_a_watcher_that_may_not_look_into_other_programs():
     add("A")
-    os.chmod("HERD.DAT", 0o666)
-    with open("HERD.DAT", "r+b"):
-        complaint = complaint_about_closing(preexec_fn=drop_the_right_to_trace)
-    assert complaint and "--wait-for-close needs" in complaint, complaint
+    for mode in [0o666, 0o644]:
+        os.chmod("HERD.DAT", mode)
+        with open("HERD.DAT", "r+b"):
+            complaint = complaint_about_closing(preexec_fn=drop_the_right_to_trace)
+        assert complaint and "--wait-for-close needs" in complaint, complaint
 
 
+@needs_root
 def test_programs_that_come_and_go_do_not_hold_up_a_reading():
     add("A")
     churn = subprocess.Popen(["sh", "-c", "for i in $(seq 3000); do env true; done"])
