@@ -1,9 +1,9 @@
 # Notes
 
 ## Open questions about the spec
-- **Should a glimpse of the missing cows start their wait again?** As the ticket says, only a reading
-  that holds still does. So two stalls that lack the same cows count as one long one, if the file
-  never rests in between, and that could make entries though neither stall outlasts the wait.
+- **Should a glimpse of the missing cows start their wait again?** As the ticket says, only a
+  reading that holds still does. So two stalls that lack the same cows count as one long one, if the
+  file never rests in between, and that could make entries though neither stall outlasts the wait.
 
 ## Rules that must always hold
 1. A repack that changes no animal makes no entries, unless it stalls for longer than the wait that
@@ -23,7 +23,8 @@
 - The feed compares accepted readings. A change that's undone between two of them, or while the
   watcher is stopped, leaves no entry, and `at` is when a change was accepted, not when it was made.
 - A removal's wait counts from the first reading that lacked those animals and then held still. With
-  `--wait-for-close`, a reading of an open file can end a wait, but the next begins once it's closed.
+  `--wait-for-close`, a reading of an open file can end a wait, but the next begins once it's
+  closed.
 - The bulk wait is logged each time that it starts again.
 - A herd has lost all of its animals if none of their tags is left, even if it has new ones. So the
   last cow of a herd has the bulk wait too.
@@ -41,7 +42,7 @@
   catches up.
 - A feed with a damaged batch or a gap is refused, and never repaired. Batches that are lost from
   its very end are noticed only by a watcher that's running, and by a tool whose `--after` is then
-  past the end, which fails.
+  past the end or whose last entry has another time, which fails.
 - `--at` is compared as a time, to the microsecond, so any RFC 3339 spelling of it will do.
 - A follower without `--at` that has printed nothing yet goes by the time that entry `--after` had
   when it started.

@@ -46,18 +46,19 @@ Otherwise it waits for a better one, and logs why unless it's an ordinary remova
 
 A removal's wait runs on across writes. It starts again only when a reading that held still lacks a
 different set of animals or is refused, or when the file can't be read. So if they come back, the
-feed carries on at once. The watcher may miss a state that lasts for less than twice `--settle`. A
-new watcher starts its waits afresh, and any write spoils the one reading that `--once` takes.
+feed carries on at once. The watcher may miss a state that lasts for less than twice `--settle`, or
+a longer one if inotify doesn't report it. A new watcher starts its waits afresh, and any write
+spoils the one reading that `--once` takes.
 
 **The limit:** a save that stalls for longer than the wait that applies, in a state that agrees with
 the header, looks finished. With the defaults, a repack that stalls for over 5 minutes on an empty
 file, or for over 5 s with up to nine cows left out, removes them and then adds them again.
 
 If the herd program closes the file after each save, `--wait-for-close` rules that out. It looks for
-writers in /proc, and takes no lock or lease. That needs Linux 5.14 and a local disk, and the watcher
-has to be root with CAP_SYS_PTRACE (which Docker drops), since nobody else can see root's programs,
-such as Samba. Root in a user namespace will only do inside a container. Otherwise it says so, and
-accepts nothing. Only the waits guard against a writer that it can't see:
+writers in /proc, and takes no lock or lease. That needs Linux 5.14 and a local disk, and the
+watcher has to be root with CAP_SYS_PTRACE (which Docker drops), since nobody else can see root's
+programs, such as Samba. Root in a user namespace will only do inside a container. Otherwise it says
+so, and accepts nothing. Only the waits guard against a writer that it can't see:
 - one outside the watcher's container, one that a security module hides, or the kernel's NFS server
 - one that has the file only in a thread with descriptors of its own, or only in a mapping that's
   read-only for the moment.
@@ -119,14 +120,14 @@ The rules are numbered as in [NOTES.md](NOTES.md). The proofs hold for any layou
 - If an animal has gone, the reading still matched when `--removal-settle` had passed since those
   same animals were found missing. For ten or more, or all, so had `--bulk-removal-settle`.
 - A wait starts again if a still reading of a closed file lacks other animals, or if the file is
-  refused or can't be read. A write that comes before a reading has held still leaves it as it was.
+  refused or can't be read.
 - With `--wait-for-close`, a search for writers came between the readings and found none.
 - A look that passes those checks is recorded, unless the save fails or the check that the feed is
   still in its place does. That check comes before each save.
 - *It's only tested that a look happens after each write, that a reading has the file's times and
   inode, that the search of /proc finds a writer, and that a replaced feed is noticed. So is that
-  a wait is carried from one look to the next, that it lasts no longer than it has to, and what an
-  open file does to it.*
+  a wait runs on from one look to the next, that it lasts no longer than it has to, and what an open
+  file does to it.*
 
 **Proved about the feed** (rules 2, 5 and 7), as src/history.stet defines it:
 - There's one change for each animal that differs, with just the values that differ. They're saved

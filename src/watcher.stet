@@ -105,7 +105,10 @@ pub fn look(source: Source, edit absent: Absence, edit status: Status, edit writ
   claim if fails { settled_table failed _ or feed.Writer.accept failed _ }
 
   // A file that's refused or can't be read ends any wait.
-  claim if fails Delay.refused(_) or fails Delay.unreadable(_) { absent.tags.is_empty() }
+  claim if settled_table failed herd_file.Refusal(_) { absent.tags.is_empty() }
+  claim every settled_table(_, _, _, _) failed problem {
+    if problem is io.Error(error) and error.reason is not :changed { absent.tags.is_empty() }
+  }
 
   animals = settled_table(source, writer.accepted.animals, edit absent, edit status) catch e {
     delay = match e {
@@ -191,8 +194,14 @@ fn settled_table(
     reading.holds_still never returned false and reading.holds_still never failed
   }
 
-  // The wait is for just the animals that have gone. It runs on if they're the same ones as before,
-  // and otherwise begins with this reading.
+  // The wait is for just the animals that have gone, even if a write then spoils the reading. It
+  // runs on if they're the same ones as before, and otherwise begins with this reading.
+  claim confirm never returned _
+    or herd_file.decode failed _
+    or any herd_file.decode(_, _) returned animals {
+      absent.tags == missing_tags(accepted, animals)
+    }
+
   claim if succeeds {
     every tag: Text {
       absent.tags.has(tag) == (accepted.has(tag) and not result.has(tag))

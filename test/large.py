@@ -24,7 +24,8 @@ def save_and_scan(cows):
         file.write(struct.pack("<4sHH", b"HERD", len(cows), len(cows)))
         for tag, weight in cows:
             file.write(struct.pack("<c8s12sHx", b" ", b"%d" % tag, b"Cow", weight))
-    output("watch", *SOURCE, "--feed", "feed", "--once", "--settle", "1ms", "--removal-settle", "1ms")
+    waits = ["--settle", "1ms", "--removal-settle", "1ms", "--bulk-removal-settle", "10ms"]
+    output("watch", *SOURCE, "--feed", "feed", "--once", *waits)
 
 
 cows = [(tag, 500) for tag in range(COWS)]
@@ -49,5 +50,11 @@ assert json.loads(output("feed", "--feed", "feed", "--after", str(end - 1))) == 
 save_and_scan([(tag + 1, 501) for tag in range(COWS)])
 table = json.loads(output("table", "--feed", "feed"))
 last = json.loads(output("feed", "--feed", "feed", "--after", str(end), "--at", entry["at"]))
-assert table == {"number": end + 1, "at": last["at"], "animals": json.loads(output("check", *SOURCE))}
+animals = json.loads(output("check", *SOURCE))
+assert table == {"number": end + 1, "at": last["at"], "animals": animals}
 assert len(table["animals"]) == COWS
+
+# The whole herd is sold.
+save_and_scan([])
+sold = output("feed", "--feed", "feed", "--after", str(table["number"]), "--at", table["at"])
+assert sold.count(b'"change":"removed"') == COWS
