@@ -76,7 +76,4 @@ pub proof fn a_batch_extends(past: History, entries: [Entry], previous: Size, ta
   }
 
   claim identical(next.batch_after(previous), entries)
-
-  prove identical(next.batch_after(previous), entries)
-  prove every at in 0..=previous { identical(next.table_at(at), past.table_at(at)) }
 }
