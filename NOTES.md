@@ -1,41 +1,56 @@
 # Notes
 
 ## Open questions about the spec
-- **Should a glimpse of the missing cows start their wait again?** As the ticket says, only a
-  reading that holds still does. So two stalls that lack the same cows count as one long one, if the
-  file never rests in between, and that could make entries though neither stall outlasts the wait.
+- **Should a tag that stops being shared have a wait too?** The ticket gives it none. So if a repack
+  stalls for longer than `--settle` with only one of a shared tag's records left out, that looks
+  like a mend, and the other record's values reach the feed.
 
 ## Rules that must always hold
 1. A repack that changes no animal makes no entries, unless it stalls for longer than the wait that
    applies.
 2. Replaying the feed reproduces the last accepted table exactly.
-3. A slot reused for another cow is reported as a removal and an addition.
+3. A slot reused for another cow is reported as a removal and an addition. While a tag is shared,
+   the removal is held back.
 4. A reading that didn't hold still, or that disagrees with the header, never reaches the feed, and
    no animal is removed before her wait has run out.
 5. Entries are numbered 1, 2, 3 and so on, and one that a tool has been given never changes or
    disappears, even after a crash or a power cut.
 6. The watcher never writes to the herd file, and never locks the herd program out of it.
 7. A tool that gives `--at` gets no entries if its last entry's time has changed.
+8. A reading with a shared tag removes no animal, makes no entry for that tag, and isn't accepted
+   before that tag's wait has run out.
+9. No value from a record that's set aside reaches the feed.
+10. `status` exits with 0 only if the feed's table is exactly the file's tagged animals.
 
 ## Other rules
 - The first accepted reading adds every animal, so a replay starts from an empty table.
 - A batch has its removals, then its edits and then its additions, each sorted by tag as text.
 - The feed compares accepted readings. A change that's undone between two of them, or while the
   watcher is stopped, leaves no entry, and `at` is when a change was accepted, not when it was made.
-- A removal's wait counts from the first reading that lacked those animals and then held still. With
-  `--wait-for-close`, a reading of an open file can end a wait, but the next begins once it's
-  closed.
-- The bulk wait is logged each time that it starts again.
+- A wait counts from the first reading that lacked those animals, or shared that tag, and then held
+  still. With `--wait-for-close`, a reading of an open file can end a wait, but the next begins once
+  it's closed.
+- A shared tag's wait belongs to the tag, whichever slots have it. Even one that has run out starts
+  again after a refusal, an unreadable file or a still reading that doesn't share the tag.
+- The bulk wait and a shared tag's wait are logged each time that they start again.
 - A herd has lost all of its animals if none of their tags is left, even if it has new ones. So the
   last cow of a herd has the bulk wait too.
 - The tag is the animal. A retagged cow is a removal and an addition, and a tag that passes to
   another cow between two readings is an edit.
-- A file with a blank or shared tag is refused, so the feed stands still until the record is mended.
+- Without `--set-aside`, a file with a blank or shared tag is refused, so the feed stands still
+  until the record is mended.
+- A tag is blank if it reads as an empty text, so a number, even 0, never is. Several blank tags
+  aren't a shared tag, and nor is a tag that's in one live slot and some deleted ones.
+- The watcher logs what's set aside as soon as a reading holds still, before any wait. It does so
+  again if just the slots change, and says when nothing is left.
+- `status` takes the file as it is at that moment, so a save that's under way can give 1 or 3. A
+  feed's folder that's missing can't be read, but an empty one is a feed that ends at 0.
 - Bytes that no field covers, and the contents of deleted slots, never make an entry.
 - A missing or unreadable herd file isn't an empty herd. The watcher waits for it.
 - The reason for a delay is logged once, and so is its end. A file that's just busy is only
   reported after a minute.
-- If the layout's fields change between runs, each animal gets an edit that drops or adds them.
+- If the layout's fields change between runs, each animal gets an edit that drops or adds them. One
+  that's being kept gets it once she has a record of her own again.
 - A feed has one watcher at a time, and a second one exits with 1.
 - A watcher that can't write the feed exits with 1. So does one whose folder has been moved or
   replaced, or has lost its newest batch, at the next reading that it would accept. The next watcher

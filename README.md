@@ -53,6 +53,9 @@ spoils the one reading that `--once` takes.
 **The limit:** a save that stalls for longer than the wait that applies, in a state that agrees with
 the header, looks finished. With the defaults, a repack that stalls for over 5 minutes on an empty
 file, or for over 5 s with up to nine cows left out, removes them and then adds them again.
+A glimpse of the missing cows, in a reading that doesn't hold still, starts no wait again. So two
+stalls that lack the same cows count as one long one if the file never rests in between, and can
+make entries though neither outlasts the wait.
 
 If the herd program closes the file after each save, `--wait-for-close` rules that out. It looks for
 writers in /proc, and takes no lock or lease. That needs Linux 5.14 and a local disk, and the
