@@ -24,7 +24,7 @@ Maud took Fern's slot, and the feed says:
 
 | Command | What it does |
 |-|-|
-| `check --layout FILE --herd FILE` | Prints the animals in the file right now, or why it's refused. Use it to try out a layout. |
+| `check --layout FILE --herd FILE` | Prints the animals in the file right now, or why it's refused. Use it to try out a layout. With `--set-aside` it leaves out records with a blank or shared tag, and logs their slots. |
 | `watch --layout FILE --herd FILE --feed FOLDER` | Keeps the feed up to date. With `--once` it takes one reading. It's safe to kill at any time. |
 | `feed --feed FOLDER [--after N] [--at TIME] [--follow]` | Prints the entries after number N, whose `at` has to be TIME, and with `--follow` new ones as they come. |
 | `table --feed FOLDER` | Replays the feed, and prints the animals and the last entry's `number` and `at`, which are 0 and null in an empty feed. |

@@ -82,17 +82,17 @@ pub spec fn agrees_with_header(layout: Layout, file: [u8]) -> Bool {
 }
 
 // True if the slot is clearly live or deleted, and a live one has a tag and a value for each field.
-pub spec fn is_readable(layout: Layout, record: [u8]) -> Bool {
+pub spec fn is_readable(layout: Layout, record: [u8], may_be_untagged: Bool) -> Bool {
   (if layout.record.deleted is some(mark) { has_mark(record, mark) != is_live(layout, record) })
     and if is_live(layout, record) {
-      (tag_of(layout, record) is some(tag) and tag.size > 0)
+      (tag_of(layout, record) is some(tag) and (tag.size > 0 or may_be_untagged))
         and every _, place in layout.record.fields { value_of(layout, record, place) is not none }
     }
 }
 
 pub spec fn can_be_followed(layout: Layout, file: [u8]) -> Bool {
   records = records_in(layout, file)
-  (every record in records { is_readable(layout, record) }) and every i in 0..records.size {
+  (every record in records { is_readable(layout, record, false) }) and every i in 0..records.size {
     every j in 0..i {
       if is_live(layout, records[i]) and is_live(layout, records[j]) {
         tag_of(layout, records[i]) != tag_of(layout, records[j])

@@ -1,4 +1,5 @@
 // Decodes the bytes of a herd file, and refuses them unless they agree with their own header.
+import ./bad_tags { Aside }
 import ./field { Field }
 import ./file_rules {
   agrees_with_header, can_be_followed, has_fields_of, has_whole_slots, is_live, is_readable,
@@ -7,6 +8,9 @@ import ./file_rules {
 import ./herd { Fields, Herd }
 import ./layout { Layout }
 import ./slots { Animal, Slot }
+
+// The animals that have a tag of their own, and where the other live records are.
+pub data Contents { animals: Herd, aside: Aside }
 
 pub type Counted = slots | live | deleted
 
@@ -22,6 +26,7 @@ pub type Refusal =
   | no_tag(slot: Int)
   | unreadable_field(slot: Int, name: Text)
   | shared_tag(Text)
+  | no_own_tag
 
 table noun(counted: Counted) -> LogLine {
   :slots   => "slots"
@@ -43,22 +48,29 @@ pub Refusal is Shown {
       :no_tag(slot) => "slot {slot} has no tag"
       :unreadable_field(slot, name) => "slot {slot} has an unreadable {name}"
       :shared_tag(tag) => "tag {tag} is in more than one slot"
+      :no_own_tag => "no live record has a tag of its own, so the layout may be wrong"
     }
   }
 }
 
-pub fn decode(layout: Layout, file: [u8]) -> Herd {
+// A blank or shared tag refuses the file, unless it `sets_aside` such records.
+pub fn decode(layout: Layout, file: [u8], sets_aside: Bool = false) -> Contents {
   // A file is refused just when the rules say so, and otherwise the table is the file's own.
-  claim succeeds == (agrees_with_header(layout, file) and can_be_followed(layout, file))
-  claim if succeeds { is_table_of_file(layout, file, result) }
+  claim if not sets_aside {
+    succeeds == (agrees_with_header(layout, file) and can_be_followed(layout, file))
+  }
+
+  claim if succeeds and not sets_aside {
+    is_table_of_file(layout, file, result.animals) and result.aside.is_empty()
+  }
 
   // The header's constants are there, and there are as many animals as it says.
   claim if succeeds {
     every constant in layout.header.constants { constant.is_in(file) }
   }
 
-  claim if succeeds and layout.header.live_count is some(place) {
-    place.read(file, layout.encoding)?.to_int() == result.size
+  claim if succeeds and not sets_aside and layout.header.live_count is some(place) {
+    place.read(file, layout.encoding)?.to_int() == result.animals.size
   }
 
   header = layout.header
@@ -72,16 +84,18 @@ pub fn decode(layout: Layout, file: [u8]) -> Herd {
     fail Refusal.no_end_mark
   }
 
-  found = decode_slots(layout, file, total)
+  var found = decode_slots(layout, file, total, sets_aside)
   prove found.count(slot => slot is not none)
     == records_in(layout, file).count(record => is_live(layout, record))
   prove found.count(slot => slot is none) == total - found.count(slot => slot is not none)
   check_count(layout, file, :live, found.count(slot => slot is not none))
   check_count(layout, file, :deleted, found.count(slot => slot is none))
   proof followed_unless_a_tag_is_shared(layout, file, found)
-  table = slots.by_tag(found) catch e { fail Refusal.shared_tag(e.tag) }
-  proof the_slots_give_the_table(layout, file, found, table)
-  table
+  aside = if sets_aside { bad_tags.set_aside(edit found) } else { Aside {} }
+  animals = slots.by_tag(found) catch e { fail Refusal.shared_tag(e.tag) }
+  proof the_slots_give_the_table(layout, file, found, animals)
+  if animals.is_empty() and not aside.is_empty() { fail Refusal.no_own_tag }
+  Contents { animals, aside }
 }
 
 fn end_mark(layout: Layout) -> [u8] {
@@ -152,9 +166,10 @@ proof fn the_slots_give_the_table(layout: Layout, file: [u8], found: [Slot], tab
   prove every at in 0..found.size { is_slot_of(layout, records_in(layout, file)[at], found[at]) }
 }
 
-fn decode_slots(layout: Layout, file: [u8], total: Size) -> List<Slot> {
+fn decode_slots(layout: Layout, file: [u8], total: Size, sets_aside: Bool) -> List<Slot> {
   require layout.header.size + total * layout.record.size <= file.size
-  claim succeeds == every at in 0..total { is_readable(layout, record_at(layout, file, at)) }
+  claim succeeds
+    == every at in 0..total { is_readable(layout, record_at(layout, file, at), sets_aside) }
   claim if succeeds {
     result.size == total
       and every at in 0..total { is_slot_of(layout, record_at(layout, file, at), result[at]) }
@@ -163,16 +178,16 @@ fn decode_slots(layout: Layout, file: [u8], total: Size) -> List<Slot> {
   var found = List<Slot>()
   for at in 0..total {
     start = layout.header.size + at * layout.record.size
-    found.push(decode_slot(layout, file[start..start + layout.record.size], at + 1))
+    found.push(decode_slot(layout, file[start..start + layout.record.size], at + 1, sets_aside))
   }
 
   found
 }
 
 // Only the mark of a deleted slot is read, since the rest of it may be anything.
-fn decode_slot(layout: Layout, record: [u8], number: Int) -> Slot {
+fn decode_slot(layout: Layout, record: [u8], number: Int, sets_aside: Bool) -> Slot {
   require record.size == layout.record.size
-  claim succeeds == is_readable(layout, record)
+  claim succeeds == is_readable(layout, record, sets_aside)
   claim if succeeds { is_slot_of(layout, record, result) }
 
   marked_live = layout.record.live?.is_in(record)
@@ -181,7 +196,7 @@ fn decode_slot(layout: Layout, record: [u8], number: Int) -> Slot {
   if marked_deleted == true or marked_live == false { return none }
 
   tag = layout.record.tag.read(record, layout.encoding) else fail Refusal.no_tag(number)
-  if tag.is_empty() { fail Refusal.no_tag(number) }
+  if tag.is_empty() and not sets_aside { fail Refusal.no_tag(number) }
   var fields = Fields()
   for name, place in layout.record.fields {
     fields[name] =

@@ -43,6 +43,7 @@ type Command =
 data Check {
   layout: cli.File,  // the JSON file that describes the records
   herd: cli.File,    // the herd program's file, which is only read
+  set_aside: Bool,   // leave out records with a blank or shared tag, and don't refuse the file
 }
 
 data Watch {
@@ -108,8 +109,10 @@ fn sorted_by_tag(take animals: Herd) -> Herd {
 fn print_json(text: Str) { io.with_stdout(add => add("{json.pretty(text)}\n")) }
 
 fn check(options: Check) {
-  animals = herd_file.decode(read_layout(options.layout), io.read(options.herd.path()))
-  print_json(json.encode(sorted_by_tag(animals)))
+  layout = read_layout(options.layout)
+  contents = herd_file.decode(layout, io.read(options.herd.path()), options.set_aside)
+  if not contents.aside.is_empty() { Log.line("{contents.aside}") }
+  print_json(json.encode(sorted_by_tag(contents.animals)))
 }
 
 fn source_of(options: Watch) -> watcher.Source {

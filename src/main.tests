@@ -5,7 +5,9 @@ import server/scenarios {
   set_disk_fault, run_command, start_command, wait, write_file,
 }
 import ./formats { Format }
-import ./samples { Cow, daisy, deleted, example_layout, fern, file_of, herd_of, maud, table_of }
+import ./samples {
+  Cow, calf, daisy, deleted, example_layout, fern, file_of, herd_of, maud, table_of,
+}
 
 const check_command = "check --layout layout.json --herd HERD.DAT"
 const watch_command = "watch --layout layout.json --herd HERD.DAT --feed feed"
@@ -75,6 +77,24 @@ test "check says what's wrong with the file or the layout" with scenarios {
     write_file("layout.json", example_layout.replace(`"offset": 21`, `"offset": 23`))
     expect run_command(check_command)
       == failure(2, `layout.json: "record": a field runs past the record's end`)
+  })
+}
+
+test "check --set-aside prints the animals with a tag of their own, and logs the rest"
+    with scenarios {
+  (cows, stderr) = each<(List<Cow>, Text)>(
+    ([daisy], ""),
+    ([calf, daisy], "set aside: no tag in slot 1\n"),
+    (
+      [fern, maud, calf, daisy, deleted(daisy), maud, fern, calf],
+      "set aside: tag UK102 in slots 1, 7; tag UK103 in slots 2, 6; no tag in slots 3, 8\n",
+    ),
+  )
+
+  with_herd(cows, () => {
+    expected = json.pretty(json.encode(table_of([daisy])))
+    expect run_command("{check_command} --set-aside")
+      == CommandResult { stdout: "{expected}\n", stderr }
   })
 }
 

@@ -6,6 +6,7 @@ pub data Cow { tag: Text, name: Text, weight: u16, is_deleted: Bool = false }
 pub const daisy = Cow { tag: "UK101", name: "Daisy", weight: 612 }
 pub const fern = Cow { tag: "UK102", name: "Fern", weight: 480 }
 pub const maud = Cow { tag: "UK103", name: "Maud", weight: 655 }
+pub const calf = Cow { tag: "", name: "Calf", weight: 40 }
 
 pub fn herd_of(count: Int) -> List<Cow> {
   List.filled_by(count, at => Cow { tag: "UK{at}", name: "Cow {at}", weight: 500 })

@@ -159,8 +159,8 @@ fn confirm(source: Source, seen: Reading, time: Duration) -> MonotonicTime {
 // True if the file still reads as it did, and is refused or lacks other animals than these.
 fn ends_absence(source: Source, accepted: Herd, seen: Reading, absent: Absence) -> Bool {
   if absent.tags.is_empty() or reading.take_reading(source.path) != seen { return false }
-  animals = herd_file.decode(source.layout, seen.bytes) catch _ { return true }
-  missing_tags(accepted, animals) != absent.tags
+  contents = herd_file.decode(source.layout, seen.bytes) catch _ { return true }
+  missing_tags(accepted, contents.animals) != absent.tags
 }
 
 // Decoding comes after the wait, so that a save that's under way isn't reported as a fault.
@@ -177,7 +177,9 @@ fn settled_table(
         and reading.holds_still(
           source.path, seen, source.settle, source.must_be_closed,
         ) returned true
-        and herd_file.decode(_, seen.bytes) returned result
+        and (any herd_file.decode(_, bytes, _) returned contents {
+          bytes == seen.bytes and contents.animals == result
+        })
         and agrees_with_header(source.layout, seen.bytes)
         and is_table_of_file(source.layout, seen.bytes, result)
     }
@@ -198,8 +200,8 @@ fn settled_table(
   // runs on if they're the same ones as before, and otherwise begins with this reading.
   claim confirm never returned _
     or herd_file.decode failed _
-    or any herd_file.decode(_, _) returned animals {
-      absent.tags == missing_tags(accepted, animals)
+    or any herd_file.decode(_, _, _) returned contents {
+      absent.tags == missing_tags(accepted, contents.animals)
     }
 
   claim if succeeds {
@@ -233,7 +235,7 @@ fn settled_table(
   }
 
   // Nothing is refused without a reason.
-  claim before herd_file.decode(layout, _) { identical(layout, source.layout) }
+  claim before herd_file.decode(layout, _, _) { identical(layout, source.layout) }
   claim if fails {
     reading.take_reading(source.path) failed _
       or reading.holds_still failed _
@@ -249,7 +251,7 @@ fn settled_table(
   }
 
   status.last_still = still_until
-  animals = herd_file.decode(source.layout, first.bytes)
+  animals = herd_file.decode(source.layout, first.bytes).animals
   is_new = absent.note(missing_tags(accepted, animals), still_until - source.settle)
   gone = absent.tags.size
   if gone == 0 { return animals }
