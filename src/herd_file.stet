@@ -12,6 +12,18 @@ import ./slots { Animal, Slot }
 // The animals that have a tag of their own, and where the other live records are.
 pub data Contents { animals: Herd, aside: Aside }
 
+// The table that a reading leads to. A shared tag may be a missing cow's, mistyped, so while there
+// is one, each accepted animal that has no record of her own keeps her values.
+pub fn Contents.table_after(take self, accepted: Herd) -> Herd {
+  var table = take @animals
+  if @aside.shared.is_empty() { return table }
+  for tag, fields in accepted {
+    if not table.has(tag) { table[tag] = fields }
+  }
+
+  table
+}
+
 pub type Counted = slots | live | deleted
 
 // Slots are numbered from 1 here, as the people who read the messages would number them.

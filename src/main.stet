@@ -11,6 +11,7 @@ import ./feed
 import ./herd { Herd }
 import ./herd_file
 import ./layout { Layout }
+import ./sharing { Sharing }
 import ./watcher { Wait }
 
 // No command overwrites, renames or removes a file, whether it's the herd's or the feed's.
@@ -57,6 +58,9 @@ data Watch {
   // accept nothing while a program has the file open for writing; needs root, and README.md lists
   // the writers that it can't see
   wait_for_close: Bool,
+  // carry on past records with a blank or shared tag; a shared tag has the bulk wait, and holds
+  // back all removals
+  set_aside: Bool,
   once: Bool,  // take one reading, and exit with 1 unless it's accepted
 }
 
@@ -123,12 +127,13 @@ fn source_of(options: Watch) -> watcher.Source {
     removal_settle: options.removal_settle,
     bulk_removal_settle: options.bulk_removal_settle,
     must_be_closed: options.wait_for_close,
+    sets_aside: options.set_aside,
   }
 }
 
 fn watch(options: Watch) {
   // Each look is at the file that was named, with its layout and the waits that were asked for.
-  claim before watcher.look(source, _, _, _) {
+  claim before watcher.look(source, _, _, _, _) {
     source.path == options.herd.path()
       and (any read_layout(file) returned found {
         file.path() == options.layout.path() and identical(found, source.layout)
@@ -137,13 +142,14 @@ fn watch(options: Watch) {
       and source.removal_settle == options.removal_settle
       and source.bulk_removal_settle == options.bulk_removal_settle
       and source.must_be_closed == options.wait_for_close
+      and source.sets_aside == options.set_aside
   }
 
   source = source_of(options)
   var writer = feed.Writer.open(options.feed.path())
   if options.once {
-    var absent = Absence(), status = watcher.Status()
-    return watcher.look(source, edit absent, edit status, edit writer)
+    var absent = Absence(), sharing = Sharing(), status = watcher.Status()
+    return watcher.look(source, edit absent, edit sharing, edit status, edit writer)
   }
 
   Log.line("watching {options.herd}; the feed ends at {writer.accepted.number}")

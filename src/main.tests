@@ -736,6 +736,103 @@ test "a removal comes when its wait has run out and no sooner, whatever is writt
   })
 }
 
+const lenient_watch_command = "{watch_command} --set-aside"
+
+fn weighing(cow: Cow, weight: Int) -> Cow { Cow { ..cow, weight: u16(weight) } }
+fn tagged(cow: Cow, tag: Str) -> Cow { Cow { ..cow, tag } }
+
+test "an untagged calf holds nothing back, and is added when she gets her tag" with scenarios {
+  with_herd(herd_of(100) + [daisy], () => {
+    _ = start_command(lenient_watch_command)
+    wait(5s)
+    save(herd_of(100) + [weighing(daisy, 615), calf])
+    wait(1100ms)
+    expect entries_after(101) == ["102 edited UK101"]
+    save(herd_of(100) + [weighing(daisy, 615), tagged(calf, "NEW")])
+    wait(1100ms)
+    expect entries_after(102) == ["103 added NEW"]
+  })
+}
+
+test "a cow whose tag is wiped is removed after the usual wait" with scenarios {
+  with_herd([daisy, fern], () => {
+    _ = start_command(lenient_watch_command)
+    wait(5s)
+    save([daisy, tagged(fern, "")])
+    wait(4900ms)
+    expect entries_after(2).is_empty()
+    wait(200ms)
+    expect entries_after(2) == ["3 removed UK102"]
+  })
+}
+
+test "a mistyped tag holds the feed for one bulk wait, and its mend makes no entries"
+    with scenarios {
+  with_herd([daisy, fern, maud], () => {
+    _ = start_command(lenient_watch_command)
+    wait(5s)
+    for weight in 1..=99 {
+      save([weighing(daisy, weight), fern, tagged(maud, fern.tag)])
+      wait(3s)
+    }
+
+    expect entries_after(3).is_empty()
+    wait(3100ms)
+    expect replayed() == as_of(4, [weighing(daisy, 99), fern, maud])
+    save([daisy, tagged(maud, fern.tag), fern])
+    wait(1100ms)
+    expect replayed() == as_of(5, [daisy, fern, maud])
+    save([daisy, maud, fern])
+    wait(10m)
+    expect entries_after(5).is_empty()
+  })
+}
+
+test "a sale's wait begins once no tag is shared, though the slot's new cow is added before"
+    with scenarios {
+  with_herd([daisy, fern], () => {
+    _ = start_command(lenient_watch_command)
+    wait(5s)
+    twin = tagged(calf, "TWIN")
+    save([daisy, maud, twin, twin])
+    wait(1h)
+    expect entries_after(2) == ["3 added UK103"]
+    save([daisy, maud, twin, calf])
+    wait(4900ms)
+    expect entries_after(3).is_empty()
+    wait(200ms)
+    expect entries_after(3) == ["4 removed UK102", "5 added TWIN"]
+  })
+}
+
+test "each shared tag has a wait of its own" with scenarios {
+  with_herd([daisy, fern, maud], () => {
+    _ = start_command(lenient_watch_command)
+    wait(5s)
+    heavier = weighing(daisy, 615)
+    save([heavier, fern, fern, maud])
+    wait(4m)
+    save([heavier, fern, fern, maud, maud])
+    wait(2m)
+    expect entries_after(3).is_empty()
+    save([heavier, fern, fern, maud])
+    wait(2100ms)
+    expect entries_after(3) == ["4 edited UK101"]
+  })
+}
+
+test "a scan has a shared tag's whole wait, and a write spoils it" with scenarios {
+  with_herd([daisy, fern, fern], () => {
+    process = start_command("{scan_command} --set-aside --removal-settle 1h")
+    wait(299s)
+    expect process.exit_code() is none
+    is_spoiled = each(false, true)
+    if is_spoiled { save([daisy, fern, fern]) }
+    expect process.wait_for_exit(1100ms) == if is_spoiled { 1 } else { 0 }
+    expect replayed() == if is_spoiled { as_of(0, []) } else { as_of(1, [daisy]) }
+  })
+}
+
 test "followers get each entry once, across a restart of the watcher" with scenarios {
   with_herd([daisy, fern], () => {
     first = start_command(watch_command)

@@ -10,6 +10,7 @@ import ./herd { Herd }
 import ./herd_file
 import ./layout { Layout }
 import ./reading { Reading }
+import ./sharing { Sharing }
 
 pub type Wait = Duration where it > 0s, "must be longer than 0s"
 
@@ -20,6 +21,7 @@ pub data Source {
   removal_settle: Wait,
   bulk_removal_settle: Wait,
   must_be_closed: Bool,
+  sets_aside: Bool,
 }
 
 // Why a look at the file came to nothing. None of these is final.
@@ -52,11 +54,11 @@ pub fn Status.new() -> Status { Status { reported: none, last_still: Clock.monot
 // Looks after each write, and also every `recheck`, since the kernel doesn't report writes through
 // a mapping or from another machine. It ends only if the feed can't be written.
 pub fn watch(source: Source, recheck: Duration, edit writer: feed.Writer) {
-  var absent = Absence(), status = Status()
+  var absent = Absence(), sharing = Sharing(), status = Status()
   while not tasks.is_canceled() {
     next_write = alarm.on(source.path)
     delay: Delay? = {
-      look(source, edit absent, edit status, edit writer)
+      look(source, edit absent, edit sharing, edit status, edit writer)
       none
     } catch Delay(found) {
       found
@@ -89,28 +91,48 @@ fn Status.report_bulk_wait(edit self, gone: Int, herd_size: Int, wait: Duration)
 }
 
 // Takes one reading, and records it if it holds still and agrees with its header.
-pub fn look(source: Source, edit absent: Absence, edit status: Status, edit writer: feed.Writer) {
+pub fn look(
+  source: Source,
+  edit absent: Absence,
+  edit sharing: Sharing,
+  edit status: Status,
+  edit writer: feed.Writer,
+) {
   claim before feed.Writer.accept(_, animals, _) { last settled_table returned animals }
-  claim before settled_table(from, accepted, so_far, _) {
+  claim before settled_table(from, accepted, so_far, shared_so_far, _) {
     identical(from, source)
       and identical(accepted, old writer.accepted.animals)
       and so_far == old absent
+      and shared_so_far == old sharing
   }
 
   // A table that has settled is never passed over.
   claim if succeeds {
-    any settled_table(_, _, _, _) returned animals { identical(writer.accepted.animals, animals) }
+    any settled_table(_, _, _, _, _) returned animals {
+      identical(writer.accepted.animals, animals)
+    }
   }
 
   claim if fails { settled_table failed _ or feed.Writer.accept failed _ }
 
   // A file that's refused or can't be read ends any wait.
-  claim if settled_table failed herd_file.Refusal(_) { absent.tags.is_empty() }
-  claim every settled_table(_, _, _, _) failed problem {
-    if problem is io.Error(error) and error.reason is not :changed { absent.tags.is_empty() }
+  claim if settled_table failed herd_file.Refusal(_) {
+    absent.tags.is_empty() and sharing.since.is_empty()
   }
 
-  animals = settled_table(source, writer.accepted.animals, edit absent, edit status) catch e {
+  claim every settled_table(_, _, _, _, _) failed problem {
+    if problem is io.Error(error) and error.reason is not :changed {
+      absent.tags.is_empty() and sharing.since.is_empty()
+    }
+  }
+
+  animals = settled_table(
+    source,
+    writer.accepted.animals,
+    edit absent,
+    edit sharing,
+    edit status,
+  ) catch e {
     delay = match e {
       Delay(found) => found
       reading.NotClosed(why) => Delay.not_closed(why)
@@ -122,7 +144,11 @@ pub fn look(source: Source, edit absent: Absence, edit status: Status, edit writ
       }
     }
 
-    if delay is :refused(_) | :unreadable(_) { absent = Absence() }
+    if delay is :refused(_) | :unreadable(_) {
+      absent = Absence()
+      sharing = Sharing()
+    }
+
     fail delay
   }
 
@@ -156,11 +182,24 @@ fn confirm(source: Source, seen: Reading, time: Duration) -> MonotonicTime {
   start + time
 }
 
-// True if the file still reads as it did, and is refused or lacks other animals than these.
-fn ends_absence(source: Source, accepted: Herd, seen: Reading, absent: Absence) -> Bool {
-  if absent.tags.is_empty() or reading.take_reading(source.path) != seen { return false }
-  contents = herd_file.decode(source.layout, seen.bytes) catch _ { return true }
-  missing_tags(accepted, contents.animals) != absent.tags
+// If the file still reads as it did, this ends the waits that it doesn't bear out, and begins none.
+fn end_waits(
+  source: Source,
+  accepted: Herd,
+  seen: Reading,
+  edit absent: Absence,
+  edit sharing: Sharing,
+) {
+  if absent.tags.is_empty() and sharing.since.is_empty() { return }
+  if reading.take_reading(source.path) != seen { return }
+  contents = herd_file.decode(source.layout, seen.bytes, source.sets_aside) catch _ {
+    absent = Absence()
+    sharing = Sharing()
+    return
+  }
+
+  sharing.forget_mended(contents.aside)
+  if missing_tags(accepted, contents.table_after(accepted)) != absent.tags { absent = Absence() }
 }
 
 // Decoding comes after the wait, so that a save that's under way isn't reported as a fault.
@@ -168,6 +207,7 @@ fn settled_table(
   source: Source,
   accepted: Herd,
   edit absent: Absence,
+  edit sharing: Sharing,
   edit status: Status,
 ) -> Herd {
   // The table is that of a reading of the herd file, which held still and agrees with its header.
@@ -245,23 +285,36 @@ fn settled_table(
 
   first = reading.take_reading(source.path)
   var still_until = confirm(source, first, source.settle) catch reading.NotClosed(why) {
-    // An open file begins no wait. But cows that come back to it mustn't go on counting as gone.
-    if ends_absence(source, accepted, first, absent) { absent = Absence() }
+    // An open file begins no wait. But cows that come back to it mustn't go on counting as gone,
+    // nor a mended tag as shared.
+    end_waits(source, accepted, first, edit absent, edit sharing)
     fail why
   }
 
   status.last_still = still_until
-  animals = herd_file.decode(source.layout, first.bytes).animals
-  is_new = absent.note(missing_tags(accepted, animals), still_until - source.settle)
+  read_at = still_until - source.settle
+  contents = herd_file.decode(source.layout, first.bytes, source.sets_aside)
+  _ = sharing.note(contents.aside, read_at)
+  animals = contents.table_after(accepted)
+  is_new = absent.note(missing_tags(accepted, animals), read_at)
   gone = absent.tags.size
-  if gone == 0 { return animals }
 
-  // A repack that empties the file and fills it again can agree with its header all the way, and
-  // then a pause looks like cows that have left. So they have to stay away for longer. The file is
-  // checked in steps, so that after a write the next look can see whether they're back.
-  wait = source.wait_for(gone, accepted.size)
-  if is_new and is_bulk(gone, accepted.size) { status.report_bulk_wait(gone, accepted.size, wait) }
-  deadline = absent.since + wait
+  // A repack can agree with its header all the way, and then a pause looks like a tag that's shared
+  // or cows that have left. So those have to last for longer. The file is checked in steps, so that
+  // after a write the next look can see whether they still do.
+  deadline = if sharing.latest() is some(since) {
+    since + source.bulk_removal_settle
+  } else if gone > 0 {
+    wait = source.wait_for(gone, accepted.size)
+    if is_new and is_bulk(gone, accepted.size) {
+      status.report_bulk_wait(gone, accepted.size, wait)
+    }
+
+    absent.since + wait
+  } else {
+    return animals
+  }
+
   while still_until < deadline {
     still_until = confirm(source, first, min(deadline - still_until, source.settle))
     status.last_still = still_until
