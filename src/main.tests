@@ -833,6 +833,36 @@ test "a scan has a shared tag's whole wait, and a write spoils it" with scenario
   })
 }
 
+test "what's set aside is logged when it changes, and so is each wait for a shared tag"
+    with scenarios {
+  saves: List<List<Cow>> = [
+    [daisy, fern, calf],
+    [daisy, fern, weighing(calf, 41)],
+    [calf, daisy, fern],
+    [calf, daisy, fern, fern],
+    [calf, daisy, fern, weighing(fern, 1)],
+    [daisy, fern],
+  ]
+
+  with_herd([daisy, fern], () => {
+    process = start_command(lenient_watch_command)
+    for cows in saves {
+      wait(3m)
+      save(cows)
+    }
+
+    wait(3m)
+    expect process.stderr().lines()[2..] == [
+      "set aside: no tag in slot 3",
+      "set aside: no tag in slot 1",
+      "set aside: tag UK102 in slots 3, 4; no tag in slot 1",
+      "a tag is newly shared; waiting 300s in case of a repack",
+      "the herd file is accepted again",
+      "nothing is set aside",
+    ]
+  })
+}
+
 test "followers get each entry once, across a restart of the watcher" with scenarios {
   with_herd([daisy, fern], () => {
     first = start_command(watch_command)

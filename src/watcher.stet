@@ -3,6 +3,7 @@ import io
 import tasks
 import ./absence { Absence, missing_tags }
 import ./alarm
+import ./bad_tags { Aside }
 import ./batch { Entry }
 import ./feed
 import ./file_rules { agrees_with_header, is_table_of_file }
@@ -46,10 +47,13 @@ pub Delay is Shown {
 // A save is usually over in a moment, so only a file that's been moving for this long is reported.
 const patience = 1m
 
-// The delay that was last logged, unless it has ended, and when the file last held still.
-pub type Status { reported: Text?, last_still: MonotonicTime }
+// The delay that was last logged, unless it has ended, what was last logged as set aside, and when
+// the file last held still.
+pub type Status { reported: Text?, aside: Aside, last_still: MonotonicTime }
 
-pub fn Status.new() -> Status { Status { reported: none, last_still: Clock.monotonic() } }
+pub fn Status.new() -> Status {
+  Status { reported: none, aside: Aside {}, last_still: Clock.monotonic() }
+}
 
 // Looks after each write, and also every `recheck`, since the kernel doesn't report writes through
 // a mapping or from another machine. It ends only if the feed can't be written.
@@ -83,11 +87,17 @@ fn Status.report(edit self, delay: Delay?) {
   }
 }
 
-// This is logged each time that it begins, since it may be for other animals.
-fn Status.report_bulk_wait(edit self, gone: Int, herd_size: Int, wait: Duration) {
-  message: LogLine = "{gone} gone from a herd of {herd_size}; waiting {wait} in case of a repack"
+// A long wait is logged each time that it begins, since it may be for other animals.
+fn Status.report_wait(edit self, cause: LogLine, wait: Duration) {
+  message: LogLine = "{cause}; waiting {wait} in case of a repack"
   Log.line(message)
   @reported = "{message}"
+}
+
+fn Status.report_aside(edit self, aside: Aside) {
+  if aside == @aside { return }
+  Log.line("{aside}")
+  @aside = aside
 }
 
 // Takes one reading, and records it if it holds still and agrees with its header.
@@ -294,7 +304,11 @@ fn settled_table(
   status.last_still = still_until
   read_at = still_until - source.settle
   contents = herd_file.decode(source.layout, first.bytes, source.sets_aside)
-  _ = sharing.note(contents.aside, read_at)
+  status.report_aside(contents.aside)
+  if sharing.note(contents.aside, read_at) {
+    status.report_wait("a tag is newly shared", source.bulk_removal_settle)
+  }
+
   animals = contents.table_after(accepted)
   is_new = absent.note(missing_tags(accepted, animals), read_at)
   gone = absent.tags.size
@@ -307,7 +321,7 @@ fn settled_table(
   } else if gone > 0 {
     wait = source.wait_for(gone, accepted.size)
     if is_new and is_bulk(gone, accepted.size) {
-      status.report_bulk_wait(gone, accepted.size, wait)
+      status.report_wait("{gone} gone from a herd of {accepted.size}", wait)
     }
 
     absent.since + wait
