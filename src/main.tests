@@ -863,6 +863,150 @@ test "what's set aside is logged when it changes, and so is each wait for a shar
   })
 }
 
+test "a shared tag's wait starts again after a still mend, a refusal or a lost file, and nothing else"
+    with scenarios {
+  (meanwhile, starts_again) = each(
+    ("a glimpse of a mend", false),
+    ("other slots", false),
+    ("an open file", false),
+    ("a mend", true),
+    ("a mend in an open file", true),
+    ("a refusal", true),
+    ("a refusal of an open file", true),
+    ("no file", true),
+  )
+
+  with_herd([daisy, fern, fern], () => {
+    write_file("/proc/self/status", "CapEff:\t000001ffffffffff\n")
+    show_descriptor("self", "0100000")
+    _ = start_command("{lenient_watch_command} --wait-for-close --bulk-removal-settle 20s")
+    wait(each(10s, 1m))  // The wait may have run out already.
+    if meanwhile.contains("open") { show_descriptor("70", "0100002") }
+    if meanwhile == "no file" {
+      remove_file("HERD.DAT")
+    } else if meanwhile.contains("mend") {
+      save([daisy, fern])
+    } else {
+      save(if meanwhile.contains("refusal") { [fern, fern] } else { [fern, fern, daisy, fern] })
+    }
+
+    wait(if meanwhile.contains("glimpse") { 300ms } else { 3s })
+    save([daisy, fern, fern, maud])
+    show_descriptor("self", "0100000")
+    show_descriptor("70", "0100000")
+    wait(12s)
+    expect replayed().animals.has(maud.tag) == not starts_again
+    wait(10s)
+    expect replayed().animals.has(maud.tag)
+  })
+}
+
+// How many records have each of three tags, and how many have none.
+type Copies = [Few; 4]
+type Tagging = closed(Copies) | held_open(Copies) | cut_short | no_file
+data Phase { tagging: Tagging, beats: Beats, flickers: Bool, has_new_watcher: Bool }
+type Phases = List<Phase> where it.size <= 6
+
+const drawn_tags: List<Text> = ["UK101", "UK102", "UK103", ""]
+
+// No two records have the same weight, so a value that leaks from any of them shows.
+fn records_with(copies: Copies, first_weight: Int) -> List<Cow> {
+  var cows = List<Cow>()
+  for round in 0..2 {
+    for at, tag in drawn_tags {
+      if round < copies[at] {
+        cows.push(weighing(tagged(daisy, tag), first_weight + cows.size))
+      }
+    }
+  }
+
+  cows
+}
+
+fn with_own_tags(cows: [Cow]) -> List<Cow> {
+  cows.filter(cow => cow.tag != "" and cows.count(other => other.tag == cow.tag) == 1)
+}
+
+// The rules for --set-aside, in the same beats as Model. A shared tag needs four of them.
+data LenientModel {
+  accepted: List<Cow>,
+  gone: List<Text> = [],
+  gone_beats: Int = 0,
+  shared_beats: [Int; 3] = [0; 3],
+}
+
+fn LenientModel.restart(edit self) { self = LenientModel { accepted: @accepted } }
+
+fn LenientModel.beat(edit self, tagging: Tagging, cows: [Cow]) {
+  (:closed(copies) | :held_open(copies)) = tagging else return @restart()
+  own = with_own_tags(cows)
+  if own.is_empty() and not cows.is_empty() { return @restart() }
+  is_closed = tagging is :closed(_)
+  for at in 0..3 {
+    runs = copies[at] > 1 and (is_closed or @shared_beats[at] > 0)
+    @shared_beats[at] = if runs { @shared_beats[at] + 1 } else { 0 }
+  }
+
+  lacking = @accepted.filter(cow => not own.any(other => other.tag == cow.tag))
+  if copies[..3].has(2) {
+    @gone_beats = 0
+    if is_closed and @shared_beats.all(beats => beats == 0 or beats >= 4) {
+      @accepted = own + lacking
+    }
+
+    return
+  }
+
+  gone = lacking.map(cow => cow.tag)
+  if gone != @gone { @gone_beats = 0 }
+  @gone = gone
+  if is_closed or @gone_beats > 0 { @gone_beats += 1 }
+  needed = if gone.is_empty() { 1 } else if gone.size == @accepted.size { 4 } else { 2 }
+  if is_closed and @gone_beats >= needed { @accepted = own }
+}
+
+test "with --set-aside, the feed has what the rules say and when, whatever is done to the tags" (
+  phases: Phases,
+) with scenarios {
+  set_time_limit(120s)
+  with_herd([daisy, fern], () => {
+    var command = "{lenient_watch_command} --removal-settle 6s --bulk-removal-settle 14s"
+    if phases.any(phase => phase.tagging is :held_open(_)) { command.add(" --wait-for-close") }
+    write_file("/proc/self/status", "CapEff:\t000001ffffffffff\n")
+    show_descriptor("self", "0100000")
+    var process = start_command(command), model = LenientModel { accepted: [daisy, fern] }
+    wait(2s)
+    for index, phase in phases {
+      for beat in 0..phase.beats {
+        save([daisy, fern, maud])
+        show_descriptor("self", "0100000")
+        show_descriptor("70", if phase.tagging is :held_open(_) { "0100002" } else { "0100000" })
+        if phase.flickers { wait(300ms) }
+        var cows = List<Cow>()
+        match phase.tagging {
+          :closed(copies) | :held_open(copies) => {
+            cows = records_with(copies, 8 * (4 * index + beat))
+            save(cows)
+          }
+          :cut_short => write_file("HERD.DAT", file_of([daisy])[..20])
+          :no_file => remove_file("HERD.DAT")
+        }
+
+        if phase.has_new_watcher and beat == 0 {
+          process.signal(:kill)
+          expect process.wait_for_exit(1s) == 137
+          process = start_command(command)
+          model.restart()
+        }
+
+        wait(if phase.flickers { 3700ms } else { 4s })
+        model.beat(phase.tagging, cows)
+        expect replayed().animals == table_of(model.accepted)
+      }
+    }
+  })
+}
+
 test "followers get each entry once, across a restart of the watcher" with scenarios {
   with_herd([daisy, fern], () => {
     first = start_command(watch_command)
