@@ -28,6 +28,7 @@ Maud took Fern's slot, and the feed says:
 | `watch --layout FILE --herd FILE --feed FOLDER` | Keeps the feed up to date. With `--once` it takes one reading. It's safe to kill at any time. |
 | `feed --feed FOLDER [--after N] [--at TIME] [--follow]` | Prints the entries after number N, whose `at` has to be TIME, and with `--follow` new ones as they come. |
 | `table --feed FOLDER` | Replays the feed, and prints the animals and the last entry's `number` and `at`, which are 0 and null in an empty feed. |
+| `status --layout FILE --herd FILE --feed FOLDER` | Prints what the feed lacks right now, and exits with 3 unless it's up to date. |
 
 The exit code is 2 for a bad option or layout, 141 if the output is a pipe that was closed, and 1
 for any other failure.
@@ -37,7 +38,7 @@ The watcher reads the file after each write that inotify reports. It also does e
 (30s), for writes through a mapping or from another machine. It accepts a reading if:
 - **It holds still.** The bytes, times and inode are the same after `--settle` (1s).
 - **It agrees with the header,** in its constants, its counts and the file's size.
-- **Each live record can be read, and has a tag of its own.**
+- **Each live record can be read, and has a tag of its own,** unless [bad tags are set aside](#bad-tags).
 - **Any animals that it lacks have been gone for long enough.** That's `--removal-settle` (5s), or
   `--bulk-removal-settle` (5m) for ten or more of the last accepted animals, or for all of them. The
   longest wait that applies counts, and the reading's other changes wait with it.
@@ -65,6 +66,33 @@ so, and accepts nothing. Only the waits guard against a writer that it can't see
 - one outside the watcher's container, one that a security module hides, or the kernel's NFS server
 - one that has the file only in a thread with descriptors of its own, or only in a mapping that's
   read-only for the moment.
+
+## Bad tags
+With `--set-aside`, `watch` and `check` carry on past records whose tag is blank or shared, and log
+their slots. Those records still count as live for the header, and still have to be readable. A file
+that has live records, but none with a tag of its own, is refused, since its layout may be wrong.
+- **An untagged record** is no animal, and causes no wait. A cow whose tag is wiped is missing.
+- **A shared tag** may be a stalled repack, so readings wait until it has been shared for
+  `--bulk-removal-settle`, also with `--once`. Each tag has its own wait, which runs on across
+  writes. It starts again only when a reading that held still doesn't share that tag or is refused,
+  when the file can't be read, or with a new watcher.
+- **While any tag is shared,** an animal with that tag keeps her last accepted values, and isn't
+  added if she's new. Missing animals keep theirs too, since the mistyped tag may be one of theirs,
+  and their wait begins once no tag is shared. Everyone else's edits and additions come out as usual.
+
+**The limit:** a tag that's no longer shared has no wait but `--settle`. So a repack that stalls with
+just one of its two records left out looks like a mend, and the other's values reach the feed.
+
+`status` tells a tool whether it can trust the feed. It reads the herd file once, as
+`check --set-aside` does, and compares it with the feed's table. It doesn't wait, write or lock.
+
+    {"number":3,"behind":["01","03"],"shared":{"02":[2,3]},"untagged":[5]}
+
+`number` is the feed's last entry. `behind` has each tag, other than the shared ones, that only one
+side has or whose values differ. `shared` and `untagged` give the slots that are set aside, which
+count from 1, deleted ones included. It exits with 0 if `behind` and `shared` are empty, and
+otherwise with 3. If the file is refused, or it or the feed can't be read, it prints nothing and
+exits with 1. A save that's under way can give either, so ask again before you raise an alarm.
 
 ## The feed
 To replay an entry, take the `from` values off that tag's animal and put the `to` values on, and

@@ -8,6 +8,12 @@ pub type Fields = Map<Text, Text>
 // Each animal's fields, by its tag.
 pub type Herd = Map<Text, Fields>
 
+pub fn sorted_by_tag<T>(take by_tag: Map<Text, T>) -> Map<Text, T> {
+  var pairs = by_tag.into_list()
+  pairs.sort_by(pair => pair.0[..])
+  Map.of_pairs(pairs)
+}
+
 pub type Kind = removed | edited | added
 pub Kind is Json
 

@@ -7,8 +7,9 @@ import unix { FileControl, FileInfo }
 import ./absence { Absence }
 import ./alarm
 import ./batch
+import ./comparison
 import ./feed
-import ./herd { Herd }
+import ./herd { sorted_by_tag }
 import ./herd_file
 import ./layout { Layout }
 import ./sharing { Sharing }
@@ -36,10 +37,11 @@ claim never uses watcher.look except [watch]
 
 // Turns a herd program's record file into a numbered feed of changes.
 type Command =
-  | check(Check)  // print the animals in the herd file, to try out a layout
-  | watch(Watch)  // keep the feed up to date
-  | feed(Feed)    // print the feed's entries, as a line of JSON each
-  | table(Table)  // replay the feed, and print the animals
+  | check(Check)    // print the animals in the herd file, to try out a layout
+  | watch(Watch)    // keep the feed up to date
+  | feed(Feed)      // print the feed's entries, as a line of JSON each
+  | table(Table)    // replay the feed, and print the animals
+  | status(Status)  // print what the feed lacks, and exit with 3 unless it's up to date
 
 data Check {
   layout: cli.File,  // the JSON file that describes the records
@@ -75,6 +77,12 @@ data Table {
   feed: cli.File,  // the feed's folder
 }
 
+data Status {
+  layout: cli.File,  // the JSON file that describes the records
+  herd: cli.File,    // the herd program's file, which is only read
+  feed: cli.File,    // the feed's folder, which is only read
+}
+
 const default_recheck = 30s
 
 Command is cli.Cli
@@ -85,6 +93,10 @@ Feed is cli.Cli {
 }
 
 Table is cli.Cli { feed as "--feed FOLDER" }
+
+Status is cli.Cli {
+  layout as "--layout FILE", herd as "--herd FILE", feed as "--feed FOLDER"
+}
 
 Watch is cli.Cli {
   layout as "--layout FILE"
@@ -101,12 +113,6 @@ data BadLayout { message: LogLine }
 fn read_layout(file: cli.File) -> Layout {
   source = io.read(file.path()) catch e { fail BadLayout { message: "{e}" } }
   layout.parse(source) catch e { fail BadLayout { message: "{file}: {e}" } }
-}
-
-fn sorted_by_tag(take animals: Herd) -> Herd {
-  var pairs = animals.into_list()
-  pairs.sort_by(pair => pair.0[..])
-  Map.of_pairs(pairs)
 }
 
 // Unlike `Console.print`, this fails if the output is lost.
@@ -199,21 +205,35 @@ fn print_table(options: Table) {
   print_json(json.encode(feed.Table { number, at, animals: sorted_by_tag(animals) }))
 }
 
-fn run(command: Command) {
+// Returns the exit code.
+fn print_status(options: Status) -> u8 {
+  // It takes no lock and writes nothing, so it can't disturb a watcher.
+  claim never uses files except [files.read, io.Folder.sync]
+
+  layout = read_layout(options.layout)
+  contents = herd_file.decode(layout, io.read(options.herd.path()), sets_aside: true)
+  found = comparison.compare(feed.replay(options.feed.path()), contents)
+  line = json.encode(found)
+  io.with_stdout(add => add("{line}\n"))
+  if found.is_up_to_date() { 0 } else { 3 }
+}
+
+fn run(command: Command) -> u8 {
   match command {
     :check(options) => check(options)
     :watch(options) => watch(options)
     :feed(options) => print_feed(options)
     :table(options) => print_table(options)
+    :status(options) => return print_status(options)
   }
+
+  0
 }
 
 fn main() -> u8 {
   command = cli.read<Command>("herdwatch") catch e { return cli.report(e) }
   run(command) catch e {
     if e is BadLayout(bad) { return io.report(2, "herdwatch: {bad.message}") }
-    return io.report(1, "herdwatch: {e}")
+    io.report(1, "herdwatch: {e}")
   }
-
-  0
 }

@@ -14,6 +14,7 @@ const watch_command = "watch --layout layout.json --herd HERD.DAT --feed feed"
 const scan_command = "{watch_command} --once"
 const feed_command = "feed --feed feed"
 const table_command = "table --feed feed"
+const status_command = "status --layout layout.json --herd HERD.DAT --feed feed"
 
 // Runs a scene on a machine whose herd file starts with these slots.
 fn with_herd(cows: [Cow], scene: fn()) {
@@ -228,6 +229,8 @@ test "two commands at once act as if one ran after the other" with scenarios {
       (scan_command, scan_command),
       (scan_command, table_command),
       (table_command, scan_command),
+      (scan_command, status_command),
+      (status_command, scan_command),
     )
     check_concurrent(first, second, reads: [table_command], busy: ["another watcher"])
   })
@@ -965,6 +968,31 @@ fn LenientModel.beat(edit self, tagging: Tagging, cows: [Cow]) {
   if is_closed and @gone_beats >= needed { @accepted = own }
 }
 
+fn expect_status(accepted: [Cow], cows: [Cow]) {
+  result = run_command(status_command)
+  own = with_own_tags(cows)
+  if own.is_empty() and not cows.is_empty() {
+    expect (result.exit_code, result.stdout) == (1, "")
+    return
+  }
+
+  numbers = Map.of(drawn_tags, tag => {
+    (
+      copy tag,
+      List.filled_by(cows.size, at => at + 1).filter(number => cows[number - 1].tag == tag),
+    )
+  })
+
+  shared = numbers.filter((tag, slots) => tag != "" and slots.size > 1)
+  behind = drawn_tags.filter(tag => {
+    not shared.has(tag) and table_of(accepted).get(tag) != table_of(own).get(tag)
+  })
+
+  expect result.exit_code == if behind.is_empty() and shared.is_empty() { 0 } else { 3 }
+  expect json.decode<comparison.Comparison>(result.stdout)
+    == comparison.Comparison { number: replayed().number, behind, shared, untagged: numbers[""] }
+}
+
 test "with --set-aside, the feed has what the rules say and when, whatever is done to the tags" (
   phases: Phases,
 ) with scenarios {
@@ -1002,8 +1030,106 @@ test "with --set-aside, the feed has what the rules say and when, whatever is do
         wait(if phase.flickers { 3700ms } else { 4s })
         model.beat(phase.tagging, cows)
         expect replayed().animals == table_of(model.accepted)
+        if phase.tagging is :closed(_) | :held_open(_) { expect_status(model.accepted, cows) }
       }
     }
+  })
+}
+
+fn status_line(exit_code: Int, line: Str) -> CommandResult {
+  CommandResult { exit_code, stdout: "{line}\n" }
+}
+
+test "status sorts tags as text, and numbers slots from 1" with scenarios {
+  with_herd([], () => {
+    save_and_scan([tagged(daisy, "9"), tagged(fern, "8")])
+    cows = ["70", "6", "", "100", "70", "100", "10", "9"].map(tag => tagged(fern, tag))
+    save([deleted(calf)] + cows)
+    expect run_command(status_command) == status_line(
+      3,
+      `{"number":2,"behind":["10","6","8","9"],"shared":{"100":[5,7],"70":[2,6]},"untagged":[4]}`,
+    )
+  })
+}
+
+test "status prints nothing if the herd file or the feed can't be read" with scenarios {
+  with_herd([daisy], () => {
+    expect run_command(status_command) == failure(1, `"feed": no such file or folder`)
+    expect not main_host().run_function(() => io.exists("feed"))
+    write_file("feed/notes.txt", "")
+    expect run_command(status_command)
+      == status_line(3, `{"number":0,"behind":["UK101"],"shared":{},"untagged":[]}`)
+    write_file("feed/000000000001.jsonl", "?")
+    expect run_command(status_command)
+      == failure(1, "the feed is damaged at line 1 of 000000000001.jsonl")
+    remove_file("HERD.DAT")
+    expect run_command(status_command) == failure(1, `"HERD.DAT": no such file or folder`)
+  })
+}
+
+test "status doesn't wait for a watcher, or spoil its wait" with scenarios {
+  with_herd([daisy, fern], () => {
+    expect run_command(scan_command).exit_code == 0
+    save([daisy])
+    process = start_command(scan_command)
+    for _ in 0..4 {
+      wait(1s)
+      expect run_command(status_command)
+        == status_line(3, `{"number":2,"behind":["UK102"],"shared":{},"untagged":[]}`)
+    }
+
+    expect process.wait_for_exit(1100ms) == 0
+    expect run_command(status_command).exit_code == 0
+  })
+}
+
+const ticket_layout = `{"header": {"size": 6, "slot_count": {"offset": 0, "size": 2, "type": "text"}, "live_count": {"offset": 3, "size": 2, "type": "text"}}, "record": {"size": 7, "live": {"offset": 0, "hex": "20"}, "deleted": {"offset": 0, "hex": "2a"}, "tag": {"offset": 1, "size": 2, "type": "text"}, "fields": {"kg": {"offset": 3, "size": 3, "type": "text"}}}}`
+
+test "bad tags are set aside and then mended, and status follows along" with scenarios {
+  scan = "{scan_command} --settle 10ms --removal-settle 20ms --bulk-removal-settle"
+  with_herd([], () => {
+    write_file("layout.json", ticket_layout)
+    write_file("HERD.DAT", "03 03\n 01600\n 02480\n 03500\n")
+    expect run_command(scan_command).exit_code == 0
+
+    write_file(
+      "HERD.DAT",
+      "08 07\n 01615\n 02485\n 02500\n*09700\n   040\n 04350\n 05300\n 05300\n",
+    )
+    expect run_command(status_command) == status_line(
+      3,
+      `{"number":3,"behind":["01","03","04"],"shared":{"02":[2,3],"05":[7,8]},"untagged":[5]}`,
+    )
+    expect run_command("{check_command} --set-aside").stdout
+      == json.pretty(`{"01":{"kg":"615"},"04":{"kg":"350"}}`) + "\n"
+    expect run_command("{scan} 200ms --set-aside") == CommandResult {
+      stderr: "set aside: tag 02 in slots 2, 3; tag 05 in slots 7, 8; no tag in slot 5\n"
+        + "a tag is newly shared; waiting 200ms in case of a repack\n"
+        + "0 removed, 1 edited, 1 added; the feed ends at 5\n",
+    }
+
+    write_file(
+      "HERD.DAT",
+      "08 06\n 01615\n 02485\n 03500\n*09700\n   040\n 04350\n 05300\n*05300\n",
+    )
+    expect run_command(status_command)
+      == status_line(3, `{"number":5,"behind":["02","05"],"shared":{},"untagged":[5]}`)
+
+    write_file(
+      "HERD.DAT",
+      "08 06\n 01615\n 02485\n   038\n*09700\n 06040\n 04350\n 05300\n*05300\n",
+    )
+    process = start_command("{scan} 1h --set-aside")
+    expect process.wait_for_exit(1s) == 0
+    expect process.stderr()
+      == "set aside: no tag in slot 3\n1 removed, 1 edited, 2 added; the feed ends at 9\n"
+    expect run_command(status_command)
+      == status_line(0, `{"number":9,"behind":[],"shared":{},"untagged":[3]}`)
+    expect run_command("{scan} 200ms") == failure(1, "the herd file was refused: slot 3 has no tag")
+
+    write_file("HERD.DAT", "03 03\n   600\n 02480\n 02500\n")
+    expect run_command(status_command)
+      == failure(1, "no live record has a tag of its own, so the layout may be wrong")
   })
 }
 
