@@ -19,6 +19,7 @@ from herd import HEADER, LIVE, HerdFile
 
 PROGRAM = os.environ["PROGRAM"]
 SOURCE = ["--layout", os.path.join(EXAMPLE, "layout.json"), "--herd", "HERD.DAT"]
+STATUS = ["status", *SOURCE, "--feed", "feed"]
 
 
 def output(*arguments):
@@ -110,10 +111,28 @@ def test_a_write_through_a_mapping():
             wait_for(summary, ["added A", "edited A"])
 
 
+def test_bad_tags_with_a_watcher_and_a_tool_that_keeps_asking_for_the_status():
+    def status():
+        result = subprocess.run([PROGRAM, *STATUS], stdout=subprocess.PIPE)
+        return result.returncode, json.loads(result.stdout)
+
+    add("A")
+    add("B")
+    with watching("--set-aside"):
+        wait_for(status, (0, {"number": 2, "behind": [], "shared": {}, "untagged": []}))
+        for tag in ["", "B", "C"]:
+            add(tag)
+        wait_for(status, (3, {"number": 3, "behind": [], "shared": {"B": [2, 4]}, "untagged": [3]}))
+        with HerdFile("HERD.DAT") as herd:
+            herd.delete("B")
+        wait_for(status, (0, {"number": 3, "behind": [], "shared": {}, "untagged": [3]}))
+    assert summary() == ["added A", "added B", "added C"]
+
+
 def test_output_to_a_full_disk():
     add("A")
     output("watch", *SOURCE, "--feed", "feed", "--once", "--settle", "1ms")
-    for command in [["feed", "--feed", "feed"], ["table", "--feed", "feed"], ["check", *SOURCE]]:
+    for command in [["feed", "--feed", "feed"], ["table", "--feed", "feed"], ["check", *SOURCE], STATUS]:
         with open("/dev/full", "wb") as full:
             result = subprocess.run([PROGRAM, *command], stdout=full, stderr=subprocess.PIPE)
         assert result.returncode == 1 and b"the disk is full" in result.stderr, result

@@ -12,20 +12,21 @@ COWS = 65535
 BATCHES = 20000
 
 
-def output(*arguments):
+def output(*arguments, exit_code=0):
     start = time.monotonic()
-    result = subprocess.run([os.environ["PROGRAM"], *arguments], check=True, stdout=subprocess.PIPE)
+    result = subprocess.run([os.environ["PROGRAM"], *arguments], capture_output=True)
+    assert result.returncode == exit_code, (result.returncode, result.stderr[-1000:])
     print(f"{arguments[0]}: {time.monotonic() - start:.2f} s")
     return result.stdout
 
 
-def save_and_scan(cows):
+def save_and_scan(cows, *options):
     with open("HERD.DAT", "wb") as file:
         file.write(struct.pack("<4sHH", b"HERD", len(cows), len(cows)))
         for tag, weight in cows:
-            file.write(struct.pack("<c8s12sHx", b" ", b"%d" % tag, b"Cow", weight))
+            file.write(struct.pack("<c8s12sHx", b" ", str(tag).encode(), b"Cow", weight))
     waits = ["--settle", "1ms", "--removal-settle", "1ms", "--bulk-removal-settle", "10ms"]
-    output("watch", *SOURCE, "--feed", "feed", "--once", *waits)
+    output("watch", *SOURCE, "--feed", "feed", "--once", *waits, *options)
 
 
 cows = [(tag, 500) for tag in range(COWS)]
@@ -53,6 +54,22 @@ last = json.loads(output("feed", "--feed", "feed", "--after", str(end), "--at", 
 animals = json.loads(output("check", *SOURCE))
 assert table == {"number": end + 1, "at": last["at"], "animals": animals}
 assert len(table["animals"]) == COWS
+
+# All but one of the records are set aside, half with no tag and half in pairs, and then mended.
+pairs = COWS // 4
+bad = [(2 + at // 2, 600) for at in range(2 * pairs)] + [("", 600)] * (COWS - 2 * pairs - 1)
+save_and_scan([(1, 501)] + bad, "--set-aside")
+status = json.loads(output("status", *SOURCE, "--feed", "feed", exit_code=3))
+assert status == {
+    "number": table["number"],
+    "behind": sorted(str(tag) for tag in range(2 + pairs, COWS + 1)),
+    "shared": {str(2 + at): [2 + 2 * at, 3 + 2 * at] for at in range(pairs)},
+    "untagged": list(range(2 + 2 * pairs, COWS + 1)),
+}
+assert json.loads(output("check", "--set-aside", *SOURCE)) == {"1": animals["1"]}
+save_and_scan([(tag + 1, 501) for tag in range(COWS)], "--set-aside")
+status = json.loads(output("status", *SOURCE, "--feed", "feed"))
+assert status == {"number": table["number"], "behind": [], "shared": {}, "untagged": []}
 
 # The whole herd is sold.
 save_and_scan([])
