@@ -38,7 +38,8 @@ The watcher reads the file after each write that inotify reports. It also does e
 (30s), for writes through a mapping or from another machine. It accepts a reading if:
 - **It holds still.** The bytes, times and inode are the same after `--settle` (1s).
 - **It agrees with the header,** in its constants, its counts and the file's size.
-- **Each live record can be read, and has a tag of its own,** unless [bad tags are set aside](#bad-tags).
+- **Each live record can be read, and has a tag of its own,** unless [bad tags](#bad-tags) are set
+  aside.
 - **Any animals that it lacks have been gone for long enough.** That's `--removal-settle` (5s), or
   `--bulk-removal-settle` (5m) for ten or more of the last accepted animals, or for all of them. The
   longest wait that applies counts, and the reading's other changes wait with it.
@@ -78,10 +79,11 @@ that has live records, but none with a tag of its own, is refused, since its lay
   when the file can't be read, or with a new watcher.
 - **While any tag is shared,** an animal with that tag keeps her last accepted values, and isn't
   added if she's new. Missing animals keep theirs too, since the mistyped tag may be one of theirs,
-  and their wait begins once no tag is shared. Everyone else's edits and additions come out as usual.
+  and their wait begins once no tag is shared. Everyone else's edits and additions come out as
+  usual.
 
-**The limit:** a tag that's no longer shared has no wait but `--settle`. So a repack that stalls with
-just one of its two records left out looks like a mend, and the other's values reach the feed.
+**The limit:** a tag that's no longer shared has no wait but `--settle`. So a repack that stalls
+with just one of its two records left out looks like a mend, and the other's values reach the feed.
 
 `status` tells a tool whether it can trust the feed. It reads the herd file once, as
 `check --set-aside` does, and compares it with the feed's table. It doesn't wait, write or lock.
@@ -134,7 +136,8 @@ A mark has an `offset` and its bytes in `hex`. A field has an `offset`, a `size`
 ## How sure it is
 The rules are numbered as in [NOTES.md](NOTES.md). The proofs hold for any layout.
 
-**Proved about the herd file** (rules 1, 3 and 4), as src/file_rules.stet defines it:
+**Proved about the herd file** (rules 1, 3 and 4), as src/file_rules.stet defines it, without
+`--set-aside`:
 - A file decodes just when it agrees with its header, in its constants, its three counts, its size
   and its end mark, and each slot is clearly deleted or is a readable cow with a tag of her own.
 - Its table has the cow of each live record, with all of the layout's fields, and no other cow.
@@ -145,13 +148,29 @@ The rules are numbered as in [NOTES.md](NOTES.md). The proofs hold for any layou
 - A field's value depends on its own bytes alone, and integers and hex are read exactly. *What text
   and floats read as is only tested, and so is reading the layout's JSON.*
 
-**Proved about a reading** (rule 4):
-- A table is accepted only if it was decoded, by the layout that was named, from a reading of the
-  file that was named, which a second reading matched after `--settle`.
+**Proved about bad tags** (rules 1 and 8 to 10), with `--set-aside` and for `status`:
+- A file decodes just when it agrees with its header, each slot is clearly deleted or is readable,
+  and some record has a tag of its own if any is live. What's set aside is just the live records
+  with a blank or shared tag, each under its slot's number.
+- The accepted table has each cow with a tag of her own, with her record's values. While a tag is
+  shared, it has the other accepted animals as they were, and it has nobody else.
+- A reading with a shared tag removes no animal, and makes no entry for that tag.
+- Each value that an entry brings is from the one live record with that tag, which isn't blank.
+- A repack that keeps the same records, and so shares the same tags, makes no changes.
+- `status` exits with 0 only if the file shares no tag, and the table that it replayed is exactly
+  the file's tagged animals. `behind` has just the unshared tags that differ. It prints that
+  comparison, and exits with 3 if `behind` or `shared` isn't empty. *The order of its tags, the exit
+  code of a failure and what's logged are only tested.*
+
+**Proved about a reading** (rules 4 and 8):
+- A table is accepted only if it comes, by the layout that was named, from a reading of the file
+  that was named, which a second reading matched after `--settle`.
 - If an animal has gone, the reading still matched when `--removal-settle` had passed since those
   same animals were found missing. For ten or more, or all, so had `--bulk-removal-settle`.
-- A wait starts again if a still reading of a closed file lacks other animals, or if the file is
-  refused or can't be read.
+- If a tag is shared, the reading still matched when `--bulk-removal-settle` had passed since that
+  tag was found to be shared. Meanwhile no removal's wait runs.
+- A wait starts again if a still reading of a closed file lacks other animals or doesn't share that
+  tag, or if the file is refused or can't be read.
 - With `--wait-for-close`, a search for writers came between the readings and found none.
 - A look that passes those checks is recorded, unless the save fails or the check that the feed is
   still in its place does. That check comes before each save.
@@ -176,16 +195,18 @@ The rules are numbered as in [NOTES.md](NOTES.md). The proofs hold for any layou
   restore that comes in the middle of a read.*
 
 **Checked by the compiler** (rules 5 and 6): no command overwrites, renames or removes a file, or
-takes a lease. The only locks are on a folder and on the draft of a batch.
+takes a lease. The only locks are on a folder and on the draft of a batch. `status` only reads, and
+syncs the feed's folder as `table` does.
 
 **Checked as it runs:** a batch that's read has to be whole and numbered in sequence, and a replayed
 change has to start from the values in the table. Only the `--feed` folder can be written to, and
 nothing else can be read but the layout, the herd file and /proc.
 
 **How the rest is tested:** drawn histories run through the whole program, some in drawn formats and
-some with slow saves or a feed that's moved or cut back. Simulated kills, power cuts and disk faults
-test that a batch is whole or absent, and that a printed entry never changes. test/kernel.py uses
-the real kernel, where it also keeps opening and locking the herd file while the watcher reads it.
+some with slow saves, bad tags or a feed that's moved or cut back. Simulated kills, power cuts and
+disk faults test that a batch is whole or absent, and that a printed entry never changes.
+test/kernel.py uses the real kernel, where it also keeps opening and locking the herd file while the
+watcher reads it.
 Its tests of `--wait-for-close` need root, and other accounts are only tested on a simulated /proc.
 test/large.py has 65,535 cows and 20,000 batches, on which each command took under a second apart
 from its waits.

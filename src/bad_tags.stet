@@ -1,5 +1,5 @@
 // Sets aside the records that can't be followed, since their tag is blank or shared.
-import ./slots { Slot }
+import ./slots { Slot, has_tag }
 
 // Slots are numbered from 1, deleted ones included, and each list ascends.
 pub data Aside { shared: Map<Text, List<Int>> = Map(), untagged: List<Int> = [] }
@@ -29,21 +29,102 @@ fn slot_list(numbers: [Int]) -> LogLine {
   line
 }
 
+pub spec fn carries(slot: Slot, tag: Text) -> Bool { slot is some(animal) and animal.tag == tag }
+
+pub spec fn is_repeated(slots: [Slot], tag: Text) -> Bool {
+  any i in 0..slots.size {
+    any j in 0..i { carries(slots[i], tag) and carries(slots[j], tag) }
+  }
+}
+
+// True if these are the numbers of just the slots that have this tag, in order.
+pub spec fn lists_slots(slots: [Slot], tag: Text, numbers: [Int]) -> Bool {
+  (every number in numbers {
+    1 <= number <= slots.size and carries(slots[number - 1], tag)
+  })
+    and (every at in 0..slots.size {
+      if carries(slots[at], tag) { numbers.has(at + 1) }
+    })
+    and every i in 0..numbers.size {
+      every j in 0..i { numbers[j] < numbers[i] }
+    }
+}
+
+// True if it has the slots of each shared tag and of the blank one, and nothing else.
+pub spec fn Aside.describes(self, slots: [Slot]) -> Bool {
+  (every tag: Text {
+    @shared.has(tag) == (tag.size > 0 and is_repeated(slots, tag))
+  })
+    and (every tag, numbers in @shared { lists_slots(slots, tag, numbers) })
+    and lists_slots(slots, "", @untagged)
+}
+
+// True if `rest` is these slots, with just those emptied that are set aside.
+pub spec fn Aside.leaves(self, slots: [Slot], rest: [Slot]) -> Bool {
+  rest.size == slots.size and every at in 0..slots.size {
+    if slots[at] is some(animal) and (animal.tag.size == 0 or @shared.has(animal.tag)) {
+      rest[at] is none
+    } else {
+      identical(rest[at], slots[at])
+    }
+  }
+}
+
 // Empties the slots whose tag is blank or shared, so that their values go no further.
 pub fn set_aside(edit slots: List<Slot>) -> Aside {
-  var shared = numbers_by_tag(slots)
-  untagged = shared.swap_remove("") else []
-  shared.retain((_, numbers) => numbers.size > 1)
-  for edit slot in slots {
-    if slot is some(animal) and (animal.tag.is_empty() or shared.has(animal.tag)) { slot = none }
+  claim result.describes(old slots) and result.leaves(old slots, slots)
+
+  aside = find_in(slots)
+  for at in 0..slots.size {
+    invariant aside.leaves((old slots)[..at], slots[..at])
+      and identical(slots[at..], (old slots)[at..])
+
+    if slots[at] is some(animal) and (animal.tag.is_empty() or aside.shared.has(animal.tag)) {
+      slots[at] = none
+    }
   }
 
+  aside
+}
+
+pub proof fn the_rest_share_no_tag(slots: [Slot], rest: [Slot], aside: Aside) {
+  require aside.describes(slots), aside.leaves(slots, rest)
+  claim every i in 0..rest.size {
+    if rest[i] is some(animal) { not has_tag(rest[..i], animal.tag) }
+  }
+}
+
+fn find_in(slots: [Slot]) -> Aside {
+  claim result.describes(slots)
+
+  var shared = numbers_by_tag(slots)
+  prove every tag: Text {
+    is_repeated(slots, tag) == (shared.get(tag) is some(numbers) and numbers.size > 1)
+  } by {
+    repeated_if_listed_twice(slots, tag, shared.get(tag) else [])
+  }
+
+  untagged = shared.swap_remove("") else []
+  shared.retain((_, numbers) => numbers.size > 1)
   Aside { shared, untagged }
 }
 
+proof fn repeated_if_listed_twice(slots: [Slot], tag: Text, numbers: [Int]) {
+  require lists_slots(slots, tag, numbers)
+  claim is_repeated(slots, tag) == (numbers.size > 1)
+
+  if numbers.size > 1 {
+    prove carries(slots[numbers[0] - 1], tag) and carries(slots[numbers[1] - 1], tag)
+  }
+}
+
 fn numbers_by_tag(slots: [Slot]) -> Map<Text, List<Int>> {
+  claim every tag: Text { lists_slots(slots, tag, result.get(tag) else []) }
+
   var numbers = Map<Text, List<Int>>()
   for at, slot in slots {
+    invariant every tag: Text { lists_slots(slots[..at], tag, numbers.get(tag) else []) }
+
     if slot is some(animal) { numbers.get_or_insert(animal.tag, []).push(at + 1) }
   }
 

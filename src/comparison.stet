@@ -1,8 +1,10 @@
 // Tells a tool what the feed lacks, by comparing its table with one reading of the herd file.
 import json { Json }
 import ./feed
+import ./file_rules { is_table_of_tagged, shares_a_tag }
 import ./herd
 import ./herd_file { Contents }
+import ./layout { Layout }
 
 pub data Comparison {
   number: Size,                  // the feed's last entry
@@ -14,6 +16,14 @@ pub data Comparison {
 pub Comparison is Json
 
 pub fn compare(table: feed.Table, contents: Contents) -> Comparison {
+  claim result.number == table.number and result.untagged == contents.aside.untagged
+  claim result.shared == contents.aside.shared
+  claim every tag: Text {
+    result.behind.has(tag)
+      == (not contents.aside.shared.has(tag)
+        and table.animals.get(tag) != contents.animals.get(tag))
+  }
+
   aside = contents.aside
   differing = herd.changes_between(table.animals, contents.animals).map(change => change.tag)
   Comparison {
@@ -26,3 +36,9 @@ pub fn compare(table: feed.Table, contents: Contents) -> Comparison {
 
 // An untagged record is no animal, so the feed can be up to date without it.
 pub fn Comparison.is_up_to_date(self) -> Bool { @behind.is_empty() and @shared.is_empty() }
+
+pub proof fn nothing_is_lacking(layout: Layout, file: [u8], contents: Contents, table: herd.Herd) {
+  require contents.is_of(layout, file), contents.aside.shared.is_empty()
+  require every tag: Text { table.get(tag) == contents.animals.get(tag) }
+  claim not shares_a_tag(layout, file) and is_table_of_tagged(layout, file, table)
+}

@@ -82,6 +82,7 @@ pub spec fn agrees_with_header(layout: Layout, file: [u8]) -> Bool {
 }
 
 // True if the slot is clearly live or deleted, and a live one has a tag and a value for each field.
+// Even a tag that may be blank has to be readable.
 pub spec fn is_readable(layout: Layout, record: [u8], may_be_untagged: Bool) -> Bool {
   (if layout.record.deleted is some(mark) { has_mark(record, mark) != is_live(layout, record) })
     and if is_live(layout, record) {
@@ -131,6 +132,107 @@ pub spec fn is_table_of_file(layout: Layout, file: [u8], table: Herd) -> Bool {
     and every tag: Text {
       if table.has(tag) { has_live_tag(layout, file, tag) }
     }
+}
+
+pub spec fn is_record_of(layout: Layout, record: [u8], tag: Text) -> Bool {
+  is_live(layout, record) and tag_of(layout, record) == tag
+}
+
+pub spec fn is_shared(layout: Layout, file: [u8], tag: Text) -> Bool {
+  opaque
+  records = records_in(layout, file)
+  tag.size > 0 and any i in 0..records.size {
+    any j in 0..i {
+      is_record_of(layout, records[i], tag) and is_record_of(layout, records[j], tag)
+    }
+  }
+}
+
+pub spec fn shares_a_tag(layout: Layout, file: [u8]) -> Bool {
+  any tag: Text { is_shared(layout, file, tag) }
+}
+
+// True if the tag isn't blank, and just one live record has it.
+pub spec fn is_own_tag(layout: Layout, file: [u8], tag: Text) -> Bool {
+  tag.size > 0 and has_live_tag(layout, file, tag) and not is_shared(layout, file, tag)
+}
+
+// True if the file can be followed once its blank and shared tags are set aside.
+pub spec fn can_be_followed_in_part(layout: Layout, file: [u8]) -> Bool {
+  records = records_in(layout, file)
+  (every record in records { is_readable(layout, record, true) })
+    and if any record in records { is_live(layout, record) } {
+      any tag: Text { is_own_tag(layout, file, tag) }
+    }
+}
+
+// True if these are the numbers of just the live slots that have this tag, in order.
+pub spec fn are_slots_of(layout: Layout, file: [u8], tag: Text, numbers: [Int]) -> Bool {
+  records = records_in(layout, file)
+  (every number in numbers {
+    1 <= number <= records.size and is_record_of(layout, records[number - 1], tag)
+  })
+    and (every at in 0..records.size {
+      if is_record_of(layout, records[at], tag) { numbers.has(at + 1) }
+    })
+    and every i in 0..numbers.size {
+      every j in 0..i { numbers[j] < numbers[i] }
+    }
+}
+
+// True if the table has this animal, with the values of each live record that has her tag.
+pub spec fn has_values_from(layout: Layout, file: [u8], table: Herd, tag: Text) -> Bool {
+  opaque
+  table.get(tag) is some(fields) and every record in records_in(layout, file) {
+    if is_record_of(layout, record, tag) { has_fields_of(layout, record, fields) }
+  }
+}
+
+// True if the table has the animals that have a tag of their own, and no others.
+pub spec fn is_table_of_own_tags(layout: Layout, file: [u8], table: Herd) -> Bool {
+  every tag: Text {
+    if is_own_tag(layout, file, tag) {
+      has_values_from(layout, file, table, tag)
+    } else {
+      not table.has(tag)
+    }
+  }
+}
+
+// True if the table has the animal of each live record whose tag isn't blank, and no others.
+pub spec fn is_table_of_tagged(layout: Layout, file: [u8], table: Herd) -> Bool {
+  opaque
+  every tag: Text {
+    if tag.size > 0 and has_live_tag(layout, file, tag) {
+      has_values_from(layout, file, table, tag)
+    } else {
+      not table.has(tag)
+    }
+  }
+}
+
+// True if this is the table that accepting the file leads to. While a tag is shared, an animal that
+// has no record of her own stays as she was.
+pub spec fn is_next_table(layout: Layout, file: [u8], accepted: Herd, table: Herd) -> Bool {
+  opaque
+  every tag: Text { is_next_animal(layout, file, accepted, table, tag) }
+}
+
+pub spec fn is_next_animal(
+  layout: Layout,
+  file: [u8],
+  accepted: Herd,
+  table: Herd,
+  tag: Text,
+) -> Bool {
+  opaque
+  if is_own_tag(layout, file, tag) {
+    has_values_from(layout, file, table, tag)
+  } else if shares_a_tag(layout, file) {
+    table.get(tag) == accepted.get(tag)
+  } else {
+    not table.has(tag)
+  }
 }
 
 // True if the records have the same tag and the same values, whatever their other bytes are.

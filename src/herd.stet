@@ -9,6 +9,8 @@ pub type Fields = Map<Text, Text>
 pub type Herd = Map<Text, Fields>
 
 pub fn sorted_by_tag<T>(take by_tag: Map<Text, T>) -> Map<Text, T> {
+  claim every tag: Text { identical(result.get(tag), (old by_tag).get(tag)) }
+
   var pairs = by_tag.into_list()
   pairs.sort_by(pair => pair.0[..])
   Map.of_pairs(pairs)

@@ -2,8 +2,10 @@
 import ./bad_tags { Aside }
 import ./field { Field }
 import ./file_rules {
-  agrees_with_header, can_be_followed, has_fields_of, has_whole_slots, is_live, is_readable,
-  is_table_of_file, record_at, records_in, slot_total, tag_of,
+  agrees_with_header, are_slots_of, can_be_followed, can_be_followed_in_part, has_fields_of,
+  has_values_from, has_whole_slots, is_live, is_next_animal, is_next_table, is_own_tag, is_readable,
+  is_record_of, is_shared, is_table_of_file, is_table_of_own_tags, record_at, records_in,
+  shares_a_tag, slot_total, tag_of,
 }
 import ./herd { Fields, Herd }
 import ./layout { Layout }
@@ -12,9 +14,26 @@ import ./slots { Animal, Slot }
 // The animals that have a tag of their own, and where the other live records are.
 pub data Contents { animals: Herd, aside: Aside }
 
+pub spec fn Contents.is_of(self, layout: Layout, file: [u8]) -> Bool {
+  is_table_of_own_tags(layout, file, @animals)
+    and (every tag: Text { @aside.shared.has(tag) == is_shared(layout, file, tag) })
+    and (every tag, numbers in @aside.shared { are_slots_of(layout, file, tag, numbers) })
+    and are_slots_of(layout, file, "", @aside.untagged)
+}
+
+pub spec fn Contents.leads_to(self, accepted: Herd, table: Herd) -> Bool {
+  every tag: Text {
+    is_kept = not @animals.has(tag) and not @aside.shared.is_empty()
+    identical(table.get(tag), if is_kept { accepted.get(tag) } else { @animals.get(tag) })
+  }
+}
+
 // The table that a reading leads to. A shared tag may be a missing cow's, mistyped, so while there
 // is one, each accepted animal that has no record of her own keeps her values.
 pub fn Contents.table_after(take self, accepted: Herd) -> Herd {
+  claim (old self).leads_to(accepted, result)
+  claim if (old @aside).shared.is_empty() { identical(result, old @animals) }
+
   var table = take @animals
   if @aside.shared.is_empty() { return table }
   for tag, fields in accepted {
@@ -22,6 +41,39 @@ pub fn Contents.table_after(take self, accepted: Herd) -> Herd {
   }
 
   table
+}
+
+pub proof fn leads_to_the_next_table(
+  layout: Layout,
+  file: [u8],
+  contents: Contents,
+  accepted: Herd,
+  table: Herd,
+) {
+  require contents.is_of(layout, file), contents.leads_to(accepted, table)
+  claim is_next_table(layout, file, accepted, table)
+
+  prove every tag: Text { is_next_animal(layout, file, accepted, table, tag) } by {
+    leads_to_the_next_animal(layout, file, contents, accepted, table, tag)
+  }
+}
+
+proof fn leads_to_the_next_animal(
+  layout: Layout,
+  file: [u8],
+  contents: Contents,
+  accepted: Herd,
+  table: Herd,
+  tag: Text,
+) {
+  require contents.is_of(layout, file), contents.leads_to(accepted, table)
+  claim is_next_animal(layout, file, accepted, table, tag)
+
+  if contents.aside.shared.size > 0 {
+    prove is_shared(layout, file, contents.aside.shared.key_at(0))
+  }
+
+  if is_own_tag(layout, file, tag) { prove has_values_from(layout, file, contents.animals, tag) }
 }
 
 pub type Counted = slots | live | deleted
@@ -68,10 +120,15 @@ pub Refusal is Shown {
 // A blank or shared tag refuses the file, unless it `sets_aside` such records.
 pub fn decode(layout: Layout, file: [u8], sets_aside: Bool = false) -> Contents {
   // A file is refused just when the rules say so, and otherwise the table is the file's own.
-  claim if not sets_aside {
-    succeeds == (agrees_with_header(layout, file) and can_be_followed(layout, file))
-  }
+  claim succeeds
+    == (agrees_with_header(layout, file)
+      and if sets_aside {
+        can_be_followed_in_part(layout, file)
+      } else {
+        can_be_followed(layout, file)
+      })
 
+  claim if succeeds { result.is_of(layout, file) }
   claim if succeeds and not sets_aside {
     is_table_of_file(layout, file, result.animals) and result.aside.is_empty()
   }
@@ -85,6 +142,38 @@ pub fn decode(layout: Layout, file: [u8], sets_aside: Bool = false) -> Contents 
     place.read(file, layout.encoding)?.to_int() == result.animals.size
   }
 
+  var found = checked_slots(layout, file, sets_aside)
+  spec all = found
+  aside = if sets_aside { bad_tags.set_aside(edit found) } else { Aside {} }
+  proof followed_unless_a_tag_is_shared(layout, file, all)
+  proof if sets_aside { bad_tags.the_rest_share_no_tag(all, found, aside) }
+  animals = slots.by_tag(found) catch e { fail Refusal.shared_tag(e.tag) }
+  proof if not sets_aside {
+    the_slots_give_the_table(layout, file, all, animals)
+    nothing_is_set_aside(layout, file, all)
+  }
+
+  proof the_rest_give_the_contents(layout, file, all, found, Contents { animals, aside })
+  proof followed_unless_all_are_set_aside(layout, file, Contents { animals, aside })
+  if animals.is_empty() and not aside.is_empty() { fail Refusal.no_own_tag }
+  Contents { animals, aside }
+}
+
+// Returns all the slots, if they can be read and agree with the header.
+fn checked_slots(layout: Layout, file: [u8], sets_aside: Bool) -> List<Slot> {
+  claim succeeds
+    == (agrees_with_header(layout, file)
+      and every record in records_in(layout, file) { is_readable(layout, record, sets_aside) })
+
+  claim if succeeds { are_slots_in(layout, file, result) }
+  claim if succeeds {
+    every constant in layout.header.constants { constant.is_in(file) }
+  }
+
+  claim if succeeds and layout.header.live_count is some(place) {
+    place.read(file, layout.encoding)?.to_int() == result.count(slot => slot is not none)
+  }
+
   header = layout.header
   if file.size < header.size + end_mark(layout).size { fail Refusal.too_short(file.size) }
   for constant in header.constants {
@@ -96,18 +185,13 @@ pub fn decode(layout: Layout, file: [u8], sets_aside: Bool = false) -> Contents 
     fail Refusal.no_end_mark
   }
 
-  var found = decode_slots(layout, file, total, sets_aside)
+  found = decode_slots(layout, file, total, sets_aside)
   prove found.count(slot => slot is not none)
     == records_in(layout, file).count(record => is_live(layout, record))
   prove found.count(slot => slot is none) == total - found.count(slot => slot is not none)
   check_count(layout, file, :live, found.count(slot => slot is not none))
   check_count(layout, file, :deleted, found.count(slot => slot is none))
-  proof followed_unless_a_tag_is_shared(layout, file, found)
-  aside = if sets_aside { bad_tags.set_aside(edit found) } else { Aside {} }
-  animals = slots.by_tag(found) catch e { fail Refusal.shared_tag(e.tag) }
-  proof the_slots_give_the_table(layout, file, found, animals)
-  if animals.is_empty() and not aside.is_empty() { fail Refusal.no_own_tag }
-  Contents { animals, aside }
+  found
 }
 
 fn end_mark(layout: Layout) -> [u8] {
@@ -157,25 +241,71 @@ spec fn is_slot_of(layout: Layout, record: [u8], slot: Slot) -> Bool {
     }
 }
 
-// With these two lemmas, the proof of `decode` doesn't need a long search.
+spec fn are_slots_in(layout: Layout, file: [u8], found: [Slot]) -> Bool {
+  records = records_in(layout, file)
+  found.size == records.size
+    and every at in 0..found.size { is_slot_of(layout, records[at], found[at]) }
+}
+
+// With these lemmas, the proof of `decode` doesn't need a long search.
 proof fn followed_unless_a_tag_is_shared(layout: Layout, file: [u8], found: [Slot]) {
-  require found.size == slot_total(layout, file)
-  require every at in 0..found.size { is_slot_of(layout, record_at(layout, file, at), found[at]) }
+  require are_slots_in(layout, file, found)
   claim if can_be_followed(layout, file) {
     every i in 0..found.size {
       if found[i] is some(animal) { not slots.has_tag(found[..i], animal.tag) }
     }
   }
-
-  prove every at in 0..found.size { is_slot_of(layout, records_in(layout, file)[at], found[at]) }
 }
 
 proof fn the_slots_give_the_table(layout: Layout, file: [u8], found: [Slot], table: Herd) {
-  require found.size == slot_total(layout, file), slots.is_table_of(found, table)
-  require every at in 0..found.size { is_slot_of(layout, record_at(layout, file, at), found[at]) }
+  require are_slots_in(layout, file, found), slots.is_table_of(found, table)
   claim is_table_of_file(layout, file, table)
+}
 
-  prove every at in 0..found.size { is_slot_of(layout, records_in(layout, file)[at], found[at]) }
+proof fn nothing_is_set_aside(layout: Layout, file: [u8], found: [Slot]) {
+  require are_slots_in(layout, file, found)
+  require every record in records_in(layout, file) { is_readable(layout, record, false) }
+  require every i in 0..found.size {
+    if found[i] is some(animal) { not slots.has_tag(found[..i], animal.tag) }
+  }
+
+  claim can_be_followed(layout, file)
+  claim Aside {}.describes(found) and Aside {}.leaves(found, found)
+}
+
+proof fn the_rest_give_the_contents(
+  layout: Layout,
+  file: [u8],
+  found: [Slot],
+  rest: [Slot],
+  contents: Contents,
+) {
+  require are_slots_in(layout, file, found)
+  require contents.aside.describes(found), contents.aside.leaves(found, rest)
+  require slots.is_table_of(rest, contents.animals)
+  claim contents.is_of(layout, file)
+}
+
+proof fn followed_unless_all_are_set_aside(layout: Layout, file: [u8], contents: Contents) {
+  require contents.is_of(layout, file)
+  require every record in records_in(layout, file) { is_readable(layout, record, true) }
+  claim can_be_followed_in_part(layout, file)
+    == (not contents.animals.is_empty() or contents.aside.is_empty())
+
+  if contents.animals.size > 0 { prove is_own_tag(layout, file, contents.animals.key_at(0)) }
+  if contents.aside.shared.size > 0 {
+    prove is_shared(layout, file, contents.aside.shared.key_at(0))
+  }
+
+  if contents.aside.untagged.size > 0 {
+    prove is_record_of(layout, records_in(layout, file)[contents.aside.untagged[0] - 1], "")
+  }
+
+  if records_in(layout, file).first_where(record => is_live(layout, record)) is some(record)
+      and tag_of(layout, record) is some(tag) {
+    prove tag == "" or is_shared(layout, file, tag) or is_own_tag(layout, file, tag)
+    prove not contents.animals.is_empty() or not contents.aside.is_empty()
+  }
 }
 
 fn decode_slots(layout: Layout, file: [u8], total: Size, sets_aside: Bool) -> List<Slot> {

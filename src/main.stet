@@ -9,6 +9,7 @@ import ./alarm
 import ./batch
 import ./comparison
 import ./feed
+import ./file_rules { agrees_with_header, is_table_of_tagged, shares_a_tag }
 import ./herd { sorted_by_tag }
 import ./herd_file
 import ./layout { Layout }
@@ -207,12 +208,52 @@ fn print_table(options: Table) {
 
 // Returns the exit code.
 fn print_status(options: Status) -> u8 {
+  // It only says that all is well if the feed's table is exactly the file's tagged animals.
+  claim if succeeds and result == 0 {
+    any read_layout(named) returned layout {
+      named.path() == options.layout.path() and any io.read(path, _) returned file {
+        path == options.herd.path() and any feed.replay(folder) returned table {
+          folder == options.feed.path()
+            and agrees_with_header(layout, file)
+            and not shares_a_tag(layout, file)
+            and is_table_of_tagged(layout, file, table.animals)
+        }
+      }
+    }
+  }
+
+  // It compares what it read, prints just that comparison, and has the exit code that goes with it.
+  claim before comparison.compare(table, contents) {
+    feed.replay returned table and herd_file.decode(_, _, true) returned contents
+  }
+
+  claim if succeeds {
+    any comparison.compare(_, _) returned found {
+      result == (if found.behind.is_empty() and found.shared.is_empty() { 0 } else { 3 })
+        and io.printed() is some(text)
+        and text.size > 0
+        and text[text.size - 1] == '\n'
+        and json.spells(text[..text.size - 1], found)
+    }
+  }
+
   // It takes no lock and writes nothing, so it can't disturb a watcher.
   claim never uses files except [files.read, io.Folder.sync]
 
   layout = read_layout(options.layout)
-  contents = herd_file.decode(layout, io.read(options.herd.path()), sets_aside: true)
-  found = comparison.compare(feed.replay(options.feed.path()), contents)
+  file = io.read(options.herd.path())
+  contents = herd_file.decode(layout, file, sets_aside: true)
+  table = feed.replay(options.feed.path())
+  found = comparison.compare(table, contents)
+  proof if found.is_up_to_date() {
+    comparison.nothing_is_lacking(layout, file, contents, table.animals)
+  }
+
+  prove agrees_with_header(layout, file)
+  prove if found.is_up_to_date() {
+    not shares_a_tag(layout, file) and is_table_of_tagged(layout, file, table.animals)
+  }
+
   line = json.encode(found)
   io.with_stdout(add => add("{line}\n"))
   if found.is_up_to_date() { 0 } else { 3 }

@@ -34,13 +34,3 @@ pub fn Sharing.note(edit self, aside: Aside, read_at: MonotonicTime) -> Bool {
 
   is_new
 }
-
-// When the newest wait began, or none if no tag is shared.
-pub fn Sharing.latest(self) -> MonotonicTime? {
-  claim every _, since in @since { result is some(latest) and since <= latest }
-  claim if result is some(latest) {
-    any _, since in @since { since == latest }
-  }
-
-  @since.values().max()
-}

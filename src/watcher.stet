@@ -6,7 +6,7 @@ import ./alarm
 import ./bad_tags { Aside }
 import ./batch { Entry }
 import ./feed
-import ./file_rules { agrees_with_header, is_table_of_file }
+import ./file_rules { agrees_with_header, is_next_table, is_shared, is_table_of_file }
 import ./herd { Herd }
 import ./herd_file
 import ./layout { Layout }
@@ -174,6 +174,20 @@ fn Source.wait_for(self, gone: Size, herd_size: Size) -> Duration {
   if is_bulk(gone, herd_size) { max(wait, @bulk_removal_settle) } else { wait }
 }
 
+// When the last of these waits runs out, which is long past if there are none.
+fn Source.deadline(self, absent: Absence, sharing: Sharing, herd_size: Size) -> MonotonicTime {
+  claim every _, since in sharing.since { result >= since + @bulk_removal_settle }
+  claim absent.tags.is_empty() or result >= absent.since + @wait_for(absent.tags.size, herd_size)
+
+  var deadline = MonotonicTime.distant_past()
+  if not absent.tags.is_empty() {
+    deadline = absent.since + @wait_for(absent.tags.size, herd_size)
+  }
+
+  for _, since in sharing.since { deadline = max(deadline, since + @bulk_removal_settle) }
+  deadline
+}
+
 // Fails unless the file reads the same after this long, and returns the time that it lasted until.
 fn confirm(source: Source, seen: Reading, time: Duration) -> MonotonicTime {
   claim if succeeds {
@@ -212,6 +226,63 @@ fn end_waits(
   if missing_tags(accepted, contents.table_after(accepted)) != absent.tags { absent = Absence() }
 }
 
+// Times and logs what a still reading lacks and shares, and returns the table that it leads to.
+fn note_reading(
+  source: Source,
+  accepted: Herd,
+  file: [u8],
+  read_at: MonotonicTime,
+  edit absent: Absence,
+  edit sharing: Sharing,
+  edit status: Status,
+) -> Herd {
+  claim if succeeds { is_right_for(source, accepted, file, result, sharing) }
+
+  contents = herd_file.decode(source.layout, file, source.sets_aside)
+  status.report_aside(contents.aside)
+  if sharing.note(contents.aside, read_at) {
+    status.report_wait("a tag is newly shared", source.bulk_removal_settle)
+  }
+
+  spec decoded = contents
+  animals = contents.table_after(accepted)
+  proof herd_file.leads_to_the_next_table(source.layout, file, decoded, accepted, animals)
+  prove every tag: Text {
+    sharing.since.has(tag) == is_shared(source.layout, file, tag)
+  }
+
+  is_new = absent.note(missing_tags(accepted, animals), read_at)
+  gone = absent.tags.size
+  prove if not decoded.aside.shared.is_empty() { gone == 0 } by {
+    if gone > 0 { prove absent.tags.has(absent.tags[0]) }
+  }
+
+  if is_new and is_bulk(gone, accepted.size) {
+    wait = source.wait_for(gone, accepted.size)
+    status.report_wait("{gone} gone from a herd of {accepted.size}", wait)
+  }
+
+  animals
+}
+
+// True if the file agrees with its header and leads to this table, and just the tags that it shares
+// have a wait.
+spec fn is_right_for(
+  source: Source,
+  accepted: Herd,
+  file: [u8],
+  table: Herd,
+  sharing: Sharing,
+) -> Bool {
+  opaque
+  agrees_with_header(source.layout, file)
+    and is_next_table(source.layout, file, accepted, table)
+    and (source.sets_aside or is_table_of_file(source.layout, file, table))
+    and every tag: Text {
+      sharing.since.has(tag) == is_shared(source.layout, file, tag)
+    }
+}
+
 // Decoding comes after the wait, so that a save that's under way isn't reported as a fault.
 fn settled_table(
   source: Source,
@@ -227,11 +298,8 @@ fn settled_table(
         and reading.holds_still(
           source.path, seen, source.settle, source.must_be_closed,
         ) returned true
-        and (any herd_file.decode(_, bytes, _) returned contents {
-          bytes == seen.bytes and contents.animals == result
-        })
-        and agrees_with_header(source.layout, seen.bytes)
-        and is_table_of_file(source.layout, seen.bytes, result)
+        and herd_file.decode(_, seen.bytes, _) returned _
+        and is_right_for(source, accepted, seen.bytes, result, sharing)
     }
   }
 
@@ -251,7 +319,11 @@ fn settled_table(
   claim confirm never returned _
     or herd_file.decode failed _
     or any herd_file.decode(_, _, _) returned contents {
-      absent.tags == missing_tags(accepted, contents.animals)
+      if contents.aside.shared.is_empty() {
+        absent.tags == missing_tags(accepted, contents.animals)
+      } else {
+        absent.tags.is_empty()
+      }
     }
 
   claim if succeeds {
@@ -268,8 +340,32 @@ fn settled_table(
     }
   }
 
-  // A write that comes before a reading has held still leaves the wait as it was.
-  claim if fails Delay.moving and confirm never returned _ { absent == old absent }
+  // Likewise there's a wait for just the tags that are shared, and each runs on or begins now.
+  claim confirm never returned _
+    or herd_file.decode failed _
+    or any herd_file.decode(_, _, _) returned contents {
+      every tag: Text { sharing.since.has(tag) == contents.aside.shared.has(tag) }
+    }
+
+  claim every tag, since in sharing.since {
+    if (old sharing.since).get(tag) is some(before) {
+      since == before
+    } else {
+      any confirm(_, _, time) returned until { time == source.settle and since == until - time }
+    }
+  }
+
+  // A write that comes before a reading has held still leaves the waits as they were.
+  claim if fails Delay.moving and confirm never returned _ {
+    absent == old absent and sharing == old sharing
+  }
+
+  // The reading lasted until the wait of each tag that it shares had run out.
+  claim if succeeds {
+    every _, since in sharing.since {
+      any confirm(_, _, _) returned until { until >= since + source.bulk_removal_settle }
+    }
+  }
 
   // If an animal has gone, the reading lasted until her wait had run out.
   claim if succeeds and any tag, _ in accepted { not result.has(tag) } {
@@ -285,7 +381,10 @@ fn settled_table(
   }
 
   // Nothing is refused without a reason.
-  claim before herd_file.decode(layout, _, _) { identical(layout, source.layout) }
+  claim before herd_file.decode(layout, _, sets_aside) {
+    identical(layout, source.layout) and sets_aside == source.sets_aside
+  }
+
   claim if fails {
     reading.take_reading(source.path) failed _
       or reading.holds_still failed _
@@ -303,32 +402,13 @@ fn settled_table(
 
   status.last_still = still_until
   read_at = still_until - source.settle
-  contents = herd_file.decode(source.layout, first.bytes, source.sets_aside)
-  status.report_aside(contents.aside)
-  if sharing.note(contents.aside, read_at) {
-    status.report_wait("a tag is newly shared", source.bulk_removal_settle)
-  }
-
-  animals = contents.table_after(accepted)
-  is_new = absent.note(missing_tags(accepted, animals), read_at)
-  gone = absent.tags.size
+  animals =
+    note_reading(source, accepted, first.bytes, read_at, edit absent, edit sharing, edit status)
 
   // A repack can agree with its header all the way, and then a pause looks like a tag that's shared
   // or cows that have left. So those have to last for longer. The file is checked in steps, so that
   // after a write the next look can see whether they still do.
-  deadline = if sharing.latest() is some(since) {
-    since + source.bulk_removal_settle
-  } else if gone > 0 {
-    wait = source.wait_for(gone, accepted.size)
-    if is_new and is_bulk(gone, accepted.size) {
-      status.report_wait("{gone} gone from a herd of {accepted.size}", wait)
-    }
-
-    absent.since + wait
-  } else {
-    return animals
-  }
-
+  deadline = source.deadline(absent, sharing, accepted.size)
   while still_until < deadline {
     still_until = confirm(source, first, min(deadline - still_until, source.settle))
     status.last_still = still_until
