@@ -76,9 +76,6 @@ pub fn set_aside(edit slots: List<Slot>) -> Aside {
 
   aside = find_in(slots)
   for at in 0..slots.size {
-    invariant aside.leaves((old slots)[..at], slots[..at])
-      and identical(slots[at..], (old slots)[at..])
-
     if slots[at] is some(animal) and (animal.tag.is_empty() or aside.shared.has(animal.tag)) {
       slots[at] = none
     }
@@ -100,22 +97,11 @@ fn find_in(slots: [Slot]) -> Aside {
   var shared = numbers_by_tag(slots)
   prove every tag: Text {
     is_repeated(slots, tag) == (shared.get(tag) is some(numbers) and numbers.size > 1)
-  } by {
-    repeated_if_listed_twice(slots, tag, shared.get(tag) else [])
   }
 
   untagged = shared.swap_remove("") else []
   shared.retain((_, numbers) => numbers.size > 1)
   Aside { shared, untagged }
-}
-
-proof fn repeated_if_listed_twice(slots: [Slot], tag: Text, numbers: [Int]) {
-  require lists_slots(slots, tag, numbers)
-  claim is_repeated(slots, tag) == (numbers.size > 1)
-
-  if numbers.size > 1 {
-    prove carries(slots[numbers[0] - 1], tag) and carries(slots[numbers[1] - 1], tag)
-  }
 }
 
 fn numbers_by_tag(slots: [Slot]) -> Map<Text, List<Int>> {

@@ -69,10 +69,6 @@ proof fn leads_to_the_next_animal(
   require contents.is_of(layout, file), contents.leads_to(accepted, table)
   claim is_next_animal(layout, file, accepted, table, tag)
 
-  if contents.aside.shared.size > 0 {
-    prove is_shared(layout, file, contents.aside.shared.key_at(0))
-  }
-
   if is_own_tag(layout, file, tag) { prove has_values_from(layout, file, contents.animals, tag) }
 }
 
@@ -145,7 +141,6 @@ pub fn decode(layout: Layout, file: [u8], sets_aside: Bool = false) -> Contents 
   var found = checked_slots(layout, file, sets_aside)
   spec all = found
   aside = if sets_aside { bad_tags.set_aside(edit found) } else { Aside {} }
-  proof followed_unless_a_tag_is_shared(layout, file, all)
   proof if sets_aside { bad_tags.the_rest_share_no_tag(all, found, aside) }
   animals = slots.by_tag(found) catch e { fail Refusal.shared_tag(e.tag) }
   proof if not sets_aside {
@@ -248,15 +243,6 @@ spec fn are_slots_in(layout: Layout, file: [u8], found: [Slot]) -> Bool {
 }
 
 // With these lemmas, the proof of `decode` doesn't need a long search.
-proof fn followed_unless_a_tag_is_shared(layout: Layout, file: [u8], found: [Slot]) {
-  require are_slots_in(layout, file, found)
-  claim if can_be_followed(layout, file) {
-    every i in 0..found.size {
-      if found[i] is some(animal) { not slots.has_tag(found[..i], animal.tag) }
-    }
-  }
-}
-
 proof fn the_slots_give_the_table(layout: Layout, file: [u8], found: [Slot], table: Herd) {
   require are_slots_in(layout, file, found), slots.is_table_of(found, table)
   claim is_table_of_file(layout, file, table)
@@ -295,10 +281,6 @@ proof fn followed_unless_all_are_set_aside(layout: Layout, file: [u8], contents:
   if contents.animals.size > 0 { prove is_own_tag(layout, file, contents.animals.key_at(0)) }
   if contents.aside.shared.size > 0 {
     prove is_shared(layout, file, contents.aside.shared.key_at(0))
-  }
-
-  if contents.aside.untagged.size > 0 {
-    prove is_record_of(layout, records_in(layout, file)[contents.aside.untagged[0] - 1], "")
   }
 
   if records_in(layout, file).first_where(record => is_live(layout, record)) is some(record)

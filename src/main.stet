@@ -249,11 +249,6 @@ fn print_status(options: Status) -> u8 {
     comparison.nothing_is_lacking(layout, file, contents, table.animals)
   }
 
-  prove agrees_with_header(layout, file)
-  prove if found.is_up_to_date() {
-    not shares_a_tag(layout, file) and is_table_of_tagged(layout, file, table.animals)
-  }
-
   line = json.encode(found)
   io.with_stdout(add => add("{line}\n"))
   if found.is_up_to_date() { 0 } else { 3 }

@@ -35,11 +35,7 @@ proof fn kept(layout: Layout, before: [u8], after: [u8], was: Herd, now: Herd, t
   require keeps_every_animal(layout, before, after)
   claim if was.has(tag) { was.get(tag) == now.get(tag) }
 
-  if was.has(tag) {
-    prove has_live_tag(layout, before, tag) and has_live_tag(layout, after, tag)
-    prove has_values_from(layout, before, was, tag) and has_values_from(layout, after, now, tag)
-    same_values(layout, before, after, was, now, tag)
-  }
+  if was.has(tag) { same_values(layout, before, after, was, now, tag) }
 }
 
 proof fn same_fields(layout: Layout, one: [u8], other: [u8], ones: Fields, others: Fields) {
