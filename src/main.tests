@@ -904,6 +904,28 @@ test "a shared tag's wait starts again after a still mend, a refusal or a lost f
   })
 }
 
+test "a tag that's shared for a moment starts a removal's wait again, even in an open file"
+    with scenarios {
+  with_herd([daisy, fern, maud], () => {
+    write_file("/proc/self/status", "CapEff:\t000001ffffffffff\n")
+    show_descriptor("self", "0100000")
+    _ = start_command("{lenient_watch_command} --wait-for-close --removal-settle 20s")
+    wait(5s)
+    save([daisy, fern])
+    wait(10s)
+    show_descriptor("70", each("0100000", "0100002"))
+    twin = tagged(calf, "TWIN")
+    save([daisy, fern, twin, twin])
+    wait(3s)
+    show_descriptor("70", "0100000")
+    save([daisy, fern])
+    wait(19s)
+    expect entries_after(3).is_empty()
+    wait(3s)
+    expect entries_after(3) == ["4 removed UK103"]
+  })
+}
+
 // How many records have each of three tags, and how many have none.
 type Copies = [Few; 4]
 type Tagging = closed(Copies) | held_open(Copies) | cut_short | no_file
