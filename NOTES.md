@@ -1,9 +1,7 @@
 # Notes
 
 ## Open questions about the spec
-- **Should a tag that stops being shared have a wait too?** The ticket gives it none. So if a repack
-  stalls for longer than `--settle` with only one of a shared tag's records left out, that looks
-  like a mend, and the other record's values reach the feed.
+None.
 
 ## Rules that must always hold
 1. A repack that changes no animal makes no entries, unless it stalls for longer than the wait that
@@ -21,6 +19,9 @@
    before that tag's wait has run out.
 9. No value from a record that's set aside reaches the feed.
 10. `status` exits with 0 only if the feed's table is exactly the file's tagged animals.
+11. The copy is always one accepted reading, whole and byte for byte, even after a kill or a power
+    cut.
+12. A copy that fails never keeps an entry from the feed.
 
 ## Other rules
 - The first accepted reading adds every animal, so a replay starts from an empty table.
@@ -65,3 +66,12 @@
 - Batches have no checksum. A value that's altered in one is noticed only if a later entry starts
   from it. Otherwise the next watcher to start mends it with an edit.
 - The feed is never trimmed. Other files in its folder are ignored.
+- A copy that would take the place of the herd file, by any of its names, or of one of the feed's
+  batches, fails like any other, since rules 5 and 6 come first. So does one while the herd file is
+  missing, since there's no telling then.
+- The copy replaces a read-only file or a symbolic link too, and what the link led to is left alone.
+  It keeps a replaced file's permissions, and otherwise has the usual ones, not the herd file's.
+- A copy that's removed or altered isn't mended until the bytes change or a new watcher starts.
+- After a copy has failed, the next accepted reading is written even if it has the bytes that were
+  last copied. A failure for another reason isn't logged until copying has worked in between.
+- The feed doesn't wait for a slow copy, which then skips to the newest accepted reading.
