@@ -105,6 +105,8 @@ fn first_number_in(name: Str) -> Size? {
   if number > 0 and name == file_after(number - 1) { number } else { none }
 }
 
+pub fn is_batch_name(name: Str) -> Bool { first_number_in(name) is not none }
+
 // Gives the batches in order. `newest` is the first entry of the last file that was there at the
 // start, so one that's missing before it is a gap, and not the end.
 type Reader {

@@ -6,6 +6,7 @@ import tasks
 import unix { FileControl, FileInfo }
 import ./absence { Absence }
 import ./alarm
+import ./backup
 import ./batch
 import ./comparison
 import ./feed
@@ -13,23 +14,25 @@ import ./file_rules { agrees_with_header, is_table_of_tagged, shares_a_tag }
 import ./herd { sorted_by_tag }
 import ./herd_file
 import ./layout { Layout }
+import ./reading { Reading }
 import ./sharing { Sharing }
 import ./watcher { Wait }
 
-// No command overwrites, renames or removes a file, whether it's the herd's or the feed's.
+// No command overwrites, renames or removes a file, apart from saving the copy.
 claim never uses files except [
   files.read,
   io.Folder.open_or_create,
   io.Folder.lock,
   io.Folder.sync,
   io.Folder.save_new,
+  backup.replace_file,
 ]
 
 // Nothing can lock the herd program out. There's no lease, which `has_writer_in` would take, and
-// the only locks are on a folder and on the draft of a batch.
+// the only locks are on a folder and on the draft of a batch or of the copy.
 claim never uses FileInfo.has_writer_in
 claim never uses Disk.lock
-claim never uses FileControl.flock except [io.Folder.lock, io.Folder.save_new]
+claim never uses FileControl.flock except [io.Folder.lock, io.Folder.save_new, backup.replace_file]
 
 // Only `look` adds to the feed, so its claim about readings covers every entry.
 claim never uses io.Folder.save_new except [feed.Writer.accept]
@@ -54,6 +57,7 @@ data Watch {
   layout: cli.File,                 // the JSON file that describes the records
   herd: cli.File,                   // the herd program's file, which is only read
   feed: cli.File,                   // the feed's folder, which is made if it's missing
+  copy_to: cli.File?,               // a folder in which to keep a copy of the last accepted reading
   settle: Wait = 1s,                // how long a reading has to hold still
   removal_settle: Wait = 5s,        // how long an animal has to be gone before she's removed
   bulk_removal_settle: Wait = 5m,   // the same, if ten or more have gone, or all of them
@@ -103,6 +107,7 @@ Watch is cli.Cli {
   layout as "--layout FILE"
   herd as "--herd FILE"
   feed as "--feed FOLDER"
+  copy_to as "--copy-to FOLDER"
   settle as "--settle TIME"
   removal_settle as "--removal-settle TIME"
   bulk_removal_settle as "--bulk-removal-settle TIME"
@@ -138,6 +143,18 @@ fn source_of(options: Watch) -> watcher.Source {
   }
 }
 
+fn target_of(options: Watch) -> backup.Target? {
+  folder = try options.copy_to
+  backup.Target { folder: folder.path(), herd: options.herd.path(), feed: options.feed.path() }
+}
+
+// The feed is let go on return, so a copy that hangs can't keep the next watcher out of it.
+fn look_once(source: watcher.Source, folder: Path) -> Reading {
+  var writer = feed.Writer.open(folder)
+  var absent = Absence(), sharing = Sharing(), status = watcher.Status()
+  watcher.look(source, edit absent, edit sharing, edit status, edit writer)
+}
+
 fn watch(options: Watch) {
   // Each look is at the file that was named, with its layout and the waits that were asked for.
   claim before watcher.look(source, _, _, _, _) {
@@ -153,12 +170,13 @@ fn watch(options: Watch) {
   }
 
   source = source_of(options)
-  var writer = feed.Writer.open(options.feed.path())
   if options.once {
-    var absent = Absence(), sharing = Sharing(), status = watcher.Status()
-    return watcher.look(source, edit absent, edit sharing, edit status, edit writer)
+    seen = look_once(source, options.feed.path())
+    if target_of(options) is some(target) { backup.save(target, seen) }
+    return
   }
 
+  var writer = feed.Writer.open(options.feed.path())
   Log.line("watching {options.herd}; the feed ends at {writer.accepted.number}")
   watcher.watch(source, options.recheck, edit writer)
 }

@@ -4,6 +4,7 @@ import server/scenarios {
   CommandResult, check_all_or_nothing, check_concurrent, main_host, power_loss, remove_file,
   set_disk_fault, run_command, start_command, wait, write_file,
 }
+import system
 import ./formats { Format }
 import ./samples {
   Cow, calf, daisy, deleted, example_layout, fern, file_of, herd_of, maud, table_of,
@@ -1413,5 +1414,118 @@ test "whatever is done to the folder, a watcher that carries on has the feed tha
       expect table.exit_code == 0
       expect json.decode<feed.Table>(table.stdout).animals == table_of(slots)
     }
+  })
+}
+
+const copying_scan_command = "{scan_command} --copy-to copies"
+
+fn the_copy() -> List<u8>? { scenarios.read_file_bytes("copies/HERD.DAT") }
+
+test "a scan copies each reading that it accepts, and its entries stay if it can't" with scenarios {
+  scan = "watch --once --set-aside --layout layout.json --herd pc/HERD.DAT --feed feed"
+    + " --settle 10ms --removal-settle 20ms --bulk-removal-settle 200ms --copy-to"
+  status = "status --layout layout.json --herd copies/HERD.DAT --feed feed"
+  with_herd([], () => {
+    write_file("layout.json", ticket_layout)
+    write_file("pc/HERD.DAT", "04 03\n 01600\n*09700\n 02480\n   040\n")
+    expect run_command("{scan} copies") == CommandResult {
+      stderr: "set aside: no tag in slot 4\n0 removed, 0 edited, 2 added; the feed ends at 2\n",
+    }
+
+    expect the_copy() == "04 03\n 01600\n*09700\n 02480\n   040\n".bytes
+    expect run_command(status)
+      == status_line(0, `{"number":2,"behind":[],"shared":{},"untagged":[4]}`)
+
+    write_file("pc/HERD.DAT", "03 03\n 01600\n 02480\n   040\n")
+    expect run_command("{scan} copies") == CommandResult { stderr: "set aside: no tag in slot 3\n" }
+    write_file("pc/HERD.DAT", "03 03\n 01615\n 02480\n")
+    expect run_command("{scan} copies") == failure(
+      1,
+      "the herd file was refused: the header's count of slots is 3, but the file has 2",
+    )
+    expect run_command(status)
+      == status_line(0, `{"number":2,"behind":[],"shared":{},"untagged":[3]}`)
+
+    write_file("plain", "not a folder\n")
+    write_file("pc/HERD.DAT", "03 03\n 01615\n 02480\n   040\n")
+    expect run_command("{scan} plain") == CommandResult {
+      exit_code: 1,
+      stderr: "set aside: no tag in slot 3\n0 removed, 1 edited, 0 added; the feed ends at 3\n"
+        + "herdwatch: the copy can't be made: \"plain\": it isn't a folder\n",
+    }
+
+    write_file("copies/HERD.DAT", "left by something else\n")
+    write_file("copies/notes.txt", "mine\n")
+    expect run_command("{scan} copies") == CommandResult { stderr: "set aside: no tag in slot 3\n" }
+    expect run_command(status)
+      == status_line(0, `{"number":3,"behind":[],"shared":{},"untagged":[3]}`)
+    expect scenarios.read_file("copies/notes.txt") == "mine\n"
+  })
+}
+
+test "the copy never takes the herd file's place" with scenarios {
+  (herd, folder) = each(
+    ("HERD.DAT", "."),
+    ("pc/HERD.DAT", "pc"),
+    ("pc/HERD.DAT", "links/../pc/"),
+    ("pc/HERD.DAT", "pc_link"),
+    ("links/HERD.DAT", "pc"),
+    ("alias/HERD.DAT", "alias"),
+  )
+
+  with_herd([daisy], () => {
+    write_file("pc/HERD.DAT", file_of([daisy]))
+    write_file("alias/REAL.DAT", file_of([daisy]))
+    before = main_host().run_function(() => {
+      io.make_folders("links")
+      file_details.make_symlink("pc", "pc_link")
+      file_details.make_symlink("../pc/HERD.DAT", "links/HERD.DAT")
+      file_details.make_symlink("REAL.DAT", "alias/HERD.DAT")
+      io.stat(system.any_path(herd))
+    })
+
+    command = "watch --once --layout layout.json --herd {herd} --feed feed --copy-to {folder}"
+    expect run_command(command) == CommandResult {
+      exit_code: 1,
+      stderr: "0 removed, 0 edited, 1 added; the feed ends at 1\n"
+        + "herdwatch: the copy can't be made: it would replace the herd file\n",
+    }
+
+    expect main_host().run_function(() => io.stat(system.any_path(herd))) == before
+  })
+}
+
+test "the copy may be in the feed's folder, but never in a batch's place" with scenarios {
+  with_herd([daisy], () => {
+    expect run_command("{scan_command} --copy-to feed").exit_code == 0
+    expect scenarios.read_file_bytes("feed/HERD.DAT") == file_of([daisy])
+
+    write_file("000000000001.jsonl", file_of([daisy]))
+    expect run_command(
+      "watch --once --layout layout.json --herd 000000000001.jsonl --feed feed --copy-to feed"
+    ) == failure(1, "the copy can't be made: it would replace a batch of the feed")
+    expect replayed() == as_of(1, [daisy])
+  })
+}
+
+test "whatever fails, the copy is a whole reading, and is never ahead of the feed" with scenarios {
+  set_time_limit(120s)
+  with_herd([daisy, deleted(maud)], () => {
+    had_copy = each(true, false)
+    expect run_command(if had_copy { copying_scan_command } else { scan_command }).exit_code == 0
+    before = the_copy()
+    save([daisy, fern])
+    var exit_code = 1
+    simulate(() => { exit_code = run_command(copying_scan_command).exit_code })
+    power_loss()
+    if exit_code == 0 or the_copy() != before {
+      expect the_copy() == file_of([daisy, fern])
+      expect replayed() == as_of(2, [daisy, fern])
+    }
+
+    save([daisy, fern])
+    expect run_command(copying_scan_command).exit_code == 0
+    expect the_copy() == file_of([daisy, fern])
+    expect main_host().run_function(() => io.list_names("copies")) == ["HERD.DAT"]
   })
 }

@@ -62,7 +62,7 @@ pub fn watch(source: Source, recheck: Duration, edit writer: feed.Writer) {
   while not tasks.is_canceled() {
     next_write = alarm.on(source.path)
     delay: Delay? = {
-      look(source, edit absent, edit sharing, edit status, edit writer)
+      _ = look(source, edit absent, edit sharing, edit status, edit writer)
       none
     } catch Delay(found) {
       found
@@ -100,15 +100,18 @@ fn Status.report_aside(edit self, aside: Aside) {
   @aside = aside
 }
 
-// Takes one reading, and records it if it holds still and agrees with its header.
+// Takes one reading, and records and returns it if it holds still and agrees with its header.
 pub fn look(
   source: Source,
   edit absent: Absence,
   edit sharing: Sharing,
   edit status: Status,
   edit writer: feed.Writer,
-) {
-  claim before feed.Writer.accept(_, animals, _) { last settled_table returned animals }
+) -> Reading {
+  claim before feed.Writer.accept(_, animals, _) {
+    last settled_table returned settled and identical(settled.animals, animals)
+  }
+
   claim before settled_table(from, accepted, so_far, shared_so_far, _) {
     identical(from, source)
       and identical(accepted, old writer.accepted.animals)
@@ -118,8 +121,8 @@ pub fn look(
 
   // A table that has settled is never passed over.
   claim if succeeds {
-    any settled_table(_, _, _, _, _) returned animals {
-      identical(writer.accepted.animals, animals)
+    any settled_table(_, _, _, _, _) returned settled {
+      identical(writer.accepted.animals, settled.animals)
     }
   }
 
@@ -136,7 +139,7 @@ pub fn look(
     }
   }
 
-  animals = settled_table(
+  Settled { seen, animals } = settled_table(
     source,
     writer.accepted.animals,
     edit absent,
@@ -163,6 +166,7 @@ pub fn look(
   }
 
   log_batch(writer.accept(animals, Clock.now()))
+  seen
 }
 
 // True if so many have gone that a stalled repack is likelier than a sale.
@@ -283,6 +287,9 @@ spec fn is_right_for(
     }
 }
 
+// A reading that has passed every check, and the table that it leads to.
+data Settled { seen: Reading, animals: Herd }
+
 // Decoding comes after the wait, so that a save that's under way isn't reported as a fault.
 fn settled_table(
   source: Source,
@@ -290,7 +297,7 @@ fn settled_table(
   edit absent: Absence,
   edit sharing: Sharing,
   edit status: Status,
-) -> Herd {
+) -> Settled {
   // The table is that of a reading of the herd file, which held still and agrees with its header.
   claim if succeeds {
     any reading.take_reading(path) returned seen {
@@ -299,7 +306,7 @@ fn settled_table(
           source.path, seen, source.settle, source.must_be_closed,
         ) returned true
         and herd_file.decode(_, seen.bytes, _) returned _
-        and is_right_for(source, accepted, seen.bytes, result, sharing)
+        and is_right_for(source, accepted, seen.bytes, result.animals, sharing)
     }
   }
 
@@ -328,7 +335,7 @@ fn settled_table(
 
   claim if succeeds {
     every tag: Text {
-      absent.tags.has(tag) == (accepted.has(tag) and not result.has(tag))
+      absent.tags.has(tag) == (accepted.has(tag) and not result.animals.has(tag))
     }
   }
 
@@ -368,13 +375,13 @@ fn settled_table(
   }
 
   // If an animal has gone, the reading lasted until her wait had run out.
-  claim if succeeds and any tag, _ in accepted { not result.has(tag) } {
+  claim if succeeds and any tag, _ in accepted { not result.animals.has(tag) } {
     any confirm(_, _, _) returned until { until >= absent.since + source.removal_settle }
   }
 
   // If ten have gone, or all of them, it lasted until the bulk wait had.
   claim if succeeds {
-    gone = accepted.count((tag, _) => not result.has(tag))
+    gone = accepted.count((tag, _) => not result.animals.has(tag))
     if gone >= 10 or (gone > 0 and gone == accepted.size) {
       any confirm(_, _, _) returned until { until >= absent.since + source.bulk_removal_settle }
     }
@@ -414,7 +421,7 @@ fn settled_table(
     status.last_still = still_until
   }
 
-  animals
+  Settled { seen: first, animals }
 }
 
 fn log_batch(entries: [Entry]) {

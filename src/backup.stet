@@ -1,0 +1,56 @@
+// Keeps a copy of the last accepted reading of the herd file, for a backup to take.
+import file_changes
+import io
+import ./feed
+import ./reading { Reading }
+
+// The folder for the copy, and the two places that it mustn't harm.
+pub data Target { folder: Path, herd: Path, feed: Path }
+
+pub type Problem = is_herd_file | is_batch | cannot_save(io.Error)
+
+pub Problem is Shown {
+  fn text(self) -> LogLine {
+    match self {
+      :is_herd_file => "the copy can't be made: it would replace the herd file"
+      :is_batch => "the copy can't be made: it would replace a batch of the feed"
+      :cannot_save(error) => "the copy can't be made: {error}"
+    }
+  }
+}
+
+// After a failure, the folder has the old copy or the new one.
+pub fn save(target: Target, seen: Reading) {
+  {
+    // This fails if the herd file is missing, when its place could pass for a free one.
+    herd_place = io.real_path(target.herd)
+    name = "{target.herd.name() else fail io.error(target.herd, :is_folder)}"
+    folder = io.Folder.open_or_create(target.folder)
+    if is_herd_file(target, herd_place, folder, name) { fail Problem.is_herd_file }
+    if feed.is_batch_name(name) and io.is_same_file(target.folder, target.feed) {
+      fail Problem.is_batch
+    }
+
+    replace_file(folder, name, seen.bytes)
+  } catch io.Error(error) {
+    fail Problem.cannot_save(error)
+  }
+}
+
+// True if this name is the herd file's, or may be a link on the way to it.
+fn is_herd_file(target: Target, herd_place: Str, folder: io.Folder, name: Str) -> Bool {
+  // A repack may be swapping the file, so the places are compared before what's in them.
+  if herd_place == "{io.real_path(target.folder).trim_suffix("/")}/{name}" { return true }
+  there = folder.stat(name) else return false
+
+  // The limits in package.stet don't let the herd file be read by a link that leaves the folder.
+  if there.kind is :link { return io.is_within(target.herd, target.folder) }
+  io.stat(target.herd) is some(herd) and herd.is_same_file(there)
+}
+
+// It's whole and durable, as with `io.Folder.save`, but it also replaces a read-only file or a
+// link.
+fn replace_file(folder: io.Folder, name: Str, bytes: [u8]) {
+  options = file_changes.SaveOptions { mode: 0o666, overwrite: :link }
+  file_changes.save_many(files => files.stage(folder, name, options, add => add(bytes)))
+}
