@@ -1,6 +1,9 @@
 // Keeps a copy of the last accepted reading of the herd file, for a backup to take.
+import cores
 import file_changes
 import io
+import queue
+import tasks
 import ./feed
 import ./reading { Reading }
 
@@ -17,6 +20,38 @@ pub Problem is Shown {
       :cannot_save(error) => "the copy can't be made: {error}"
     }
   }
+}
+
+// Runs `watch`, and copies the readings that it passes on. Another task does that, so even a disk
+// that has hung can't hold up the feed. Only the newest reading waits for it.
+pub fn keep_during<E>(target: Target, watch: fn(fn(Reading)) fails E) {
+  queue.Queue<Reading>.new(1).with_handle(waiting => {
+    tasks.cancel_when(
+      () => watch(seen => {
+        _ = queue.drain(waiting)
+        _ = queue.try_put(waiting, seen)
+      }),
+      () => {
+        var state = State.new
+        while queue.pop(waiting) is :ok(seen) { state.keep(target, seen) }
+      },
+    )
+  })
+}
+
+// A copy that failed may still have taken the last one's place, so that one is forgotten.
+type State = new | copied(Reading) | failing
+
+fn State.keep(edit self, target: Target, take seen: Reading) {
+  if self is :copied(last) and last.bytes == seen.bytes { return }
+  cores.without_blocking(() => save(target, seen)) catch e {
+    if e is Problem(problem) and self is not :failing { Log.line("{problem}") }
+    self = :failing
+    return
+  }
+
+  if self is :failing { Log.line("copying works again") }
+  self = :copied(seen)
 }
 
 // After a failure, the folder has the old copy or the new one.

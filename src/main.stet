@@ -178,7 +178,10 @@ fn watch(options: Watch) {
 
   var writer = feed.Writer.open(options.feed.path())
   Log.line("watching {options.herd}; the feed ends at {writer.accepted.number}")
-  watcher.watch(source, options.recheck, edit writer)
+  target =
+    target_of(options) else return watcher.watch(source, options.recheck, edit writer, _ => {})
+
+  backup.keep_during(target, give => watcher.watch(source, options.recheck, edit writer, give))
 }
 
 fn print_entries(folder: Path, after: feed.Place) -> feed.Place {

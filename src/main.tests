@@ -1529,3 +1529,104 @@ test "whatever fails, the copy is a whole reading, and is never ahead of the fee
     expect main_host().run_function(() => io.list_names("copies")) == ["HERD.DAT"]
   })
 }
+
+const copying_watch_command = "{watch_command} --copy-to copies"
+
+fn stat_of_copy() -> io.Stat? { main_host().run_function(() => io.stat("copies/HERD.DAT")) }
+
+test "a watcher copies a repack, but not the same bytes again until it's restarted" with scenarios {
+  with_herd([daisy, deleted(fern), maud], () => {
+    process = start_command(copying_watch_command)
+    wait(5s)
+    expect the_copy() == file_of([daisy, deleted(fern), maud])
+    save([maud, daisy])
+    wait(1100ms)
+    expect the_copy() == file_of([maud, daisy]) and entries_after(2).is_empty()
+
+    before = stat_of_copy()
+    save([maud, daisy])
+    wait(5m)
+    expect stat_of_copy() == before
+
+    process.signal(:kill)
+    expect process.wait_for_exit(1s) == 137
+    _ = start_command(copying_watch_command)
+    wait(1100ms)
+    expect stat_of_copy() != before and the_copy() == file_of([maud, daisy])
+  })
+}
+
+test "a copy that fails is logged once, and tried again at each accepted reading" with scenarios {
+  with_herd([daisy], () => {
+    write_file("copies", "not a folder\n")
+    process = start_command(copying_watch_command)
+    wait(2m)
+    remove_file("copies")
+    write_file("copies/HERD.DAT/notes.txt", "in the way\n")
+    save([daisy, fern])
+    wait(2m)
+    main_host().run_function(() => io.remove_tree("copies"))
+    wait(32s)
+    expect the_copy() == file_of([daisy, fern])
+
+    main_host().run_function(() => io.remove_tree("copies"))
+    write_file("copies", "not a folder\n")
+    save([fern, daisy])
+    wait(2s)
+
+    // These are the bytes that were last copied.
+    remove_file("copies")
+    save([daisy, fern])
+    wait(2s)
+    expect the_copy() == file_of([daisy, fern])
+    expect process.stderr().lines()[1..] == [
+      "0 removed, 0 edited, 1 added; the feed ends at 1",
+      `the copy can't be made: "copies": it isn't a folder`,
+      "0 removed, 0 edited, 1 added; the feed ends at 2",
+      "copying works again",
+      `the copy can't be made: "copies": it isn't a folder`,
+      "copying works again",
+    ]
+  })
+}
+
+test "a copy that hangs holds up no entry, and then skips to the newest reading" with scenarios {
+  with_herd([daisy], () => {
+    _ = start_command(copying_watch_command)
+    wait(5s)
+    set_disk_fault(:stalled("copies"))
+    for weight in 1..=4 {
+      save([weighing(daisy, weight)])
+      wait(1100ms)
+      expect entries_after(weight) == ["{weight + 1} edited UK101"]
+    }
+
+    set_disk_fault(:ok)
+    wait(1s)
+    expect the_copy() == file_of([weighing(daisy, 4)])
+  })
+}
+
+test "a scan whose copy hangs doesn't keep the next one from the feed" with scenarios {
+  with_herd([daisy], () => {
+    expect run_command(copying_scan_command).exit_code == 0
+    set_disk_fault(:stalled("copies"))
+    process = start_command(copying_scan_command)
+    wait(5s)
+    save_and_scan([daisy, fern])
+    expect process.exit_code() is none
+    set_disk_fault(:ok)
+    expect process.wait_for_exit(1s) == 0
+  })
+}
+
+test "a watcher that can't write the feed stops, and doesn't copy that reading" with scenarios {
+  with_herd([daisy], () => {
+    process = start_command(copying_watch_command)
+    wait(5s)
+    swap_feed("old")
+    save([daisy, fern])
+    expect process.wait_for_exit(1m) == 1
+    expect the_copy() == file_of([daisy])
+  })
+}

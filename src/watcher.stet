@@ -56,13 +56,14 @@ pub fn Status.new() -> Status {
 }
 
 // Looks after each write, and also every `recheck`, since the kernel doesn't report writes through
-// a mapping or from another machine. It ends only if the feed can't be written.
-pub fn watch(source: Source, recheck: Duration, edit writer: feed.Writer) {
+// a mapping or from another machine. It passes on each reading that the feed has accepted, and ends
+// only if the feed can't be written.
+pub fn watch(source: Source, recheck: Duration, edit writer: feed.Writer, give: fn(Reading)) {
   var absent = Absence(), sharing = Sharing(), status = Status()
   while not tasks.is_canceled() {
     next_write = alarm.on(source.path)
     delay: Delay? = {
-      _ = look(source, edit absent, edit sharing, edit status, edit writer)
+      give(look(source, edit absent, edit sharing, edit status, edit writer))
       none
     } catch Delay(found) {
       found
