@@ -74,4 +74,7 @@ None.
 - A copy that's removed or altered isn't mended until the bytes change or a new watcher starts.
 - After a copy has failed, the next accepted reading is written even if it has the bytes that were
   last copied. A failure for another reason isn't logged until copying has worked in between.
-- The feed doesn't wait for a slow copy, which then skips to the newest accepted reading.
+- The feed doesn't wait for a slow copy, which then skips to the newest accepted reading. One that
+  has taken a minute is logged as a failure, but isn't given up.
+- `--once` waits for its copy however long that takes, and lets go of the feed first. So if a copy
+  hangs, it may land after a later watcher's, and stay until the next one is written.

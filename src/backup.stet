@@ -44,14 +44,36 @@ type State = new | copied(Reading) | failing
 
 fn State.keep(edit self, target: Target, take seen: Reading) {
   if self is :copied(last) and last.bytes == seen.bytes { return }
-  cores.without_blocking(() => save(target, seen)) catch e {
-    if e is Problem(problem) and self is not :failing { Log.line("{problem}") }
-    self = :failing
-    return
+  was_failing = self is :failing
+  (outcome, is_reported) =
+    tasks.race(() => try_to_save(target, seen), () => report_hang(was_failing))
+  self = if outcome is :saved { :copied(seen) } else { :failing }
+  if outcome is :saved and is_reported { Log.line("copying works again") }
+  if outcome is :failed(problem) and not is_reported { Log.line("{problem}") }
+}
+
+// A copy is usually made in a moment, so only one that has taken this long is reported.
+const patience = 1m
+
+// Runs until it's canceled, and returns true if the log then says that copying doesn't work.
+fn report_hang(is_reported: Bool) -> Bool {
+  hangs = not is_reported and tasks.sleep(patience) is :woke
+  if hangs {
+    Log.line("the copy can't be made: the disk hasn't answered for {patience}")
   }
 
-  if self is :failing { Log.line("copying works again") }
-  self = :copied(seen)
+  _ = tasks.sleep(forever)
+  is_reported or hangs
+}
+
+type Outcome = saved | failed(Problem) | canceled
+
+fn try_to_save(target: Target, seen: Reading) -> Outcome {
+  cores.without_blocking(() => save(target, seen)) catch e {
+    return if e is Problem(problem) { :failed(problem) } else { :canceled }
+  }
+
+  :saved
 }
 
 // After a failure, the folder has the old copy or the new one.

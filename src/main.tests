@@ -1592,7 +1592,7 @@ test "a copy that fails is logged once, and tried again at each accepted reading
 
 test "a copy that hangs holds up no entry, and then skips to the newest reading" with scenarios {
   with_herd([daisy], () => {
-    _ = start_command(copying_watch_command)
+    process = start_command(copying_watch_command)
     wait(5s)
     set_disk_fault(:stalled("copies"))
     for weight in 1..=4 {
@@ -1601,9 +1601,16 @@ test "a copy that hangs holds up no entry, and then skips to the newest reading"
       expect entries_after(weight) == ["{weight + 1} edited UK101"]
     }
 
+    (time, notices) = each<(Duration, List<Str>)>(
+      (50s, []),
+      (1h, ["the copy can't be made: the disk hasn't answered for 60s", "copying works again"]),
+    )
+
+    wait(time)
     set_disk_fault(:ok)
     wait(1s)
     expect the_copy() == file_of([weighing(daisy, 4)])
+    expect process.stderr().lines()[6..] == notices
   })
 }
 
