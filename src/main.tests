@@ -959,9 +959,10 @@ data LenientModel {
   gone: List<Text> = [],
   gone_beats: Int = 0,
   shared_beats: [Int; 3] = [0; 3],
+  copied: List<Cow>,  // all the slots of the last accepted reading
 }
 
-fn LenientModel.restart(edit self) { self = LenientModel { accepted: @accepted } }
+fn LenientModel.restart(edit self) { self = LenientModel { accepted: @accepted, copied: @copied } }
 
 fn LenientModel.beat(edit self, tagging: Tagging, cows: [Cow]) {
   (:closed(copies) | :held_open(copies)) = tagging else return @restart()
@@ -978,6 +979,7 @@ fn LenientModel.beat(edit self, tagging: Tagging, cows: [Cow]) {
     @gone_beats = 0
     if is_closed and @shared_beats.all(beats => beats == 0 or beats >= 4) {
       @accepted = own + lacking
+      @copied = cows
     }
 
     return
@@ -988,7 +990,10 @@ fn LenientModel.beat(edit self, tagging: Tagging, cows: [Cow]) {
   @gone = gone
   if is_closed or @gone_beats > 0 { @gone_beats += 1 }
   needed = if gone.is_empty() { 1 } else if gone.size == @accepted.size { 4 } else { 2 }
-  if is_closed and @gone_beats >= needed { @accepted = own }
+  if is_closed and @gone_beats >= needed {
+    @accepted = own
+    @copied = cows
+  }
 }
 
 fn expect_status(accepted: [Cow], cows: [Cow]) {
@@ -1016,16 +1021,19 @@ fn expect_status(accepted: [Cow], cows: [Cow]) {
     == comparison.Comparison { number: replayed().number, behind, shared, untagged: numbers[""] }
 }
 
-test "with --set-aside, the feed has what the rules say and when, whatever is done to the tags" (
+test "with --set-aside, the feed and the copy have what the rules say and when, whatever is done to the tags" (
   phases: Phases,
+  keeps_copy: Bool,
 ) with scenarios {
   set_time_limit(120s)
   with_herd([daisy, fern], () => {
     var command = "{lenient_watch_command} --removal-settle 6s --bulk-removal-settle 14s"
+    if keeps_copy { command.add(" --copy-to copies") }
     if phases.any(phase => phase.tagging is :held_open(_)) { command.add(" --wait-for-close") }
     write_file("/proc/self/status", "CapEff:\t000001ffffffffff\n")
     show_descriptor("self", "0100000")
-    var process = start_command(command), model = LenientModel { accepted: [daisy, fern] }
+    var process = start_command(command)
+    var model = LenientModel { accepted: [daisy, fern], copied: [daisy, fern] }
     wait(2s)
     for index, phase in phases {
       for beat in 0..phase.beats {
@@ -1053,6 +1061,7 @@ test "with --set-aside, the feed has what the rules say and when, whatever is do
         wait(if phase.flickers { 3700ms } else { 4s })
         model.beat(phase.tagging, cows)
         expect replayed().animals == table_of(model.accepted)
+        expect the_copy() == if keeps_copy { some(file_of(model.copied)) } else { none }
         if phase.tagging is :closed(_) | :held_open(_) { expect_status(model.accepted, cows) }
       }
     }
@@ -1634,6 +1643,64 @@ test "a watcher that can't write the feed stops, and doesn't copy that reading" 
     swap_feed("old")
     save([daisy, fern])
     expect process.wait_for_exit(1m) == 1
+    expect the_copy() == file_of([daisy])
+  })
+}
+
+test "a write that comes right after a reading is accepted doesn't reach the copy" with scenarios {
+  with_herd([daisy], () => {
+    _ = start_command(copying_watch_command)
+    wait(5s)
+    set_disk_fault(:stalled("copies"))
+    save([daisy, fern])
+    wait(1100ms)
+    write_file("HERD.DAT", "torn")
+    set_disk_fault(:ok)
+    wait(1m)
+    expect the_copy() == file_of([daisy, fern])
+  })
+}
+
+test "the copy doesn't take the place of a herd file that a repack has just removed"
+    with scenarios {
+  with_herd([], () => {
+    write_file("pc/HERD.DAT", file_of([daisy]))
+    main_host().run_function(() => {
+      io.make_folders("links")
+      file_details.make_symlink("../pc/HERD.DAT", "links/HERD.DAT")
+    })
+
+    // The feed's syncs leave time between the reading and its copy.
+    herd = each("pc/HERD.DAT", "links/HERD.DAT")
+    process =
+      start_command("watch --once --layout layout.json --herd {herd} --feed feed --copy-to pc")
+    wait(500ms)
+    set_disk_fault(:slow(1s))
+    wait(1s)
+    main_host().edit_disk(disk => { _ = disk.files.swap_remove("pc/HERD.DAT") })
+    expect process.wait_for_exit(1m) == 1
+    expect process.stderr()
+      == "0 removed, 0 edited, 1 added; the feed ends at 1\n"
+        + "herdwatch: the copy can't be made: \"{herd}\": no such file or folder\n"
+    expect scenarios.read_file_bytes("pc/HERD.DAT") is none
+  })
+}
+
+test "whatever fails, a running watcher's copy is whole, and catches up" with scenarios {
+  set_time_limit(120s)
+  with_herd([daisy], () => {
+    process = start_command(copying_watch_command)
+    wait(5s)
+    save([fern, daisy])
+    simulate(() => wait(3s))
+    if each(false, true) { power_loss() }
+    if the_copy() != file_of([daisy]) {
+      expect the_copy() == file_of([fern, daisy]) and replayed() == as_of(2, [daisy, fern])
+    }
+
+    save([daisy])
+    if process.exit_code() is not none { _ = start_command(copying_watch_command) }
+    wait(1m)
     expect the_copy() == file_of([daisy])
   })
 }
