@@ -129,6 +129,79 @@ def test_bad_tags_with_a_watcher_and_a_tool_that_keeps_asking_for_the_status():
     assert summary() == ["added A", "added B", "added C"]
 
 
+def scan_and_copy(folder, herd="HERD.DAT"):
+    """Takes one reading, and returns the complaint if that fails."""
+    command = ["watch", *SOURCE[:-1], herd, "--feed", "feed", "--once", "--settle", "1ms"]
+    result = subprocess.run([PROGRAM, *command, "--copy-to", folder], stderr=subprocess.PIPE)
+    return result.stderr if result.returncode else None
+
+
+def test_the_copy_has_the_name_that_was_given_whatever_that_is():
+    add("A")
+    for name in [b"K\xfche \"1\".DAT", "Kühe.DAT".encode(), b"H" * 255]:
+        os.symlink("HERD.DAT", name)
+        assert scan_and_copy("new/copies", b"./" + name) is None
+        assert read(b"new/copies/" + name) == read("HERD.DAT")
+
+
+def test_the_copy_replaces_a_link_or_a_read_only_file():
+    add("A")
+    add("B", path="OTHER.DAT")
+    untouched = [(read(name), os.stat(name).st_ctime_ns) for name in ["HERD.DAT", "OTHER.DAT"]]
+    os.mkdir("copies")
+    for destination in ["../HERD.DAT", "../OTHER.DAT", "nowhere"]:
+        os.symlink(destination, "copies/HERD.DAT")
+        assert scan_and_copy("copies") is None
+        assert not os.path.islink("copies/HERD.DAT") and read("copies/HERD.DAT") == read("HERD.DAT")
+        assert os.stat("copies/HERD.DAT").st_mode == os.stat("OTHER.DAT").st_mode
+        os.remove("copies/HERD.DAT")
+    shutil.copy("OTHER.DAT", "copies/HERD.DAT")
+    os.chmod("copies/HERD.DAT", 0o440)
+    assert scan_and_copy("copies") is None
+    assert read("copies/HERD.DAT") == read("HERD.DAT") and os.listdir("copies") == ["HERD.DAT"]
+    assert os.stat("copies/HERD.DAT").st_mode & 0o777 == 0o440
+    assert untouched == [(read(name), os.stat(name).st_ctime_ns) for name in ["HERD.DAT", "OTHER.DAT"]]
+
+
+def test_the_copy_never_replaces_the_herd_file():
+    for folder in ["pc", "soft", "hard"]:
+        os.mkdir(folder)
+    add("A", path="pc/HERD.DAT")
+    os.symlink("pc", "pc_link")
+    os.symlink("../pc/HERD.DAT", "soft/HERD.DAT")
+    os.link("pc/HERD.DAT", "hard/HERD.DAT")
+    untouched = os.stat("pc/HERD.DAT").st_ctime_ns
+    for herd in ["pc/HERD.DAT", "pc_link/HERD.DAT", "soft/HERD.DAT"]:
+        for folder in ["pc", "pc_link/", os.path.abspath("pc"), "hard"]:
+            assert b"it would replace the herd file" in scan_and_copy(folder, herd)
+    assert scan_and_copy("soft", "soft/HERD.DAT") and os.path.islink("soft/HERD.DAT")
+    assert os.stat("pc/HERD.DAT").st_ctime_ns == untouched and summary() == ["added A"]
+
+
+def test_a_backup_during_repacks_with_a_watcher_that_keeps_being_killed():
+    chance = random.Random(2)
+    for tag in range(50):
+        add(f"T{tag}")
+    first = read("HERD.DAT")
+    slots = [first[at : at + 24] for at in range(HEADER.size, len(first), 24)]
+    assert scan_and_copy("copies") is None
+    finished = {first}
+    for _ in range(15):
+        with watching("--copy-to", "copies"):
+            for _ in range(4):
+                chance.shuffle(slots)
+                finished.add(first[: HEADER.size] + b"".join(slots))
+                with open("HERD.DAT", "wb", buffering=0) as file:
+                    for piece in [first[: HEADER.size], *slots]:
+                        file.write(piece)
+                        assert read("copies/HERD.DAT") in finished
+                time.sleep(chance.choice([0, 0.021, 0.025, 0.06]))
+    add("last")
+    with watching("--copy-to", "copies"):
+        wait_for(lambda: read("copies/HERD.DAT"), read("HERD.DAT"))
+    assert len(entries()) == 51
+
+
 def test_output_to_a_full_disk():
     add("A")
     output("watch", *SOURCE, "--feed", "feed", "--once", "--settle", "1ms")
@@ -240,7 +313,7 @@ def test_the_herd_program_is_never_locked_out():
     """An open that mustn't block fails during a lease, and so does a lock during another's."""
     add("A")
     saved = read("HERD.DAT"), os.stat("HERD.DAT").st_ctime_ns
-    for options in [[], ["--wait-for-close"]]:
+    for options in [[], ["--wait-for-close"], ["--copy-to", "copies"], ["--copy-to", "."]]:
         waits = ["--settle", "1ms", "--recheck", "1ms"]
         with running("watch", *SOURCE, "--feed", "feed", *waits, *options):
             wait_for(summary, ["added A"])

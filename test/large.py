@@ -1,5 +1,6 @@
 #!/usr/bin/env python3
 """Runs each command on the largest herd that the example's header can count, and on a long feed."""
+import filecmp
 import json
 import os
 import struct
@@ -31,7 +32,8 @@ def save_and_scan(cows, *options):
 
 cows = [(tag, 500) for tag in range(COWS)]
 save_and_scan(cows)
-save_and_scan(cows[::-1])
+save_and_scan(cows[::-1], "--copy-to", "copies")
+assert filecmp.cmp("HERD.DAT", "copies/HERD.DAT", shallow=False)
 assert output("feed", "--feed", "feed", "--after", str(COWS)) == b""
 
 # The first cow leaves, a new one comes, and all the others gain weight.
