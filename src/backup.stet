@@ -23,14 +23,13 @@ pub Problem is Shown {
 }
 
 // Runs `watch`, and copies the readings that it passes on. Another task does that, so even a disk
-// that has hung can't hold up the feed. Only the newest reading waits for it.
+// that has hung can't hold up the feed.
 pub fn keep_during<E>(target: Target, watch: fn(fn(Reading)) fails E) {
+  claim before State.keep(_, to, _) { to == target }
+
   queue.Queue<Reading>.new(1).with_handle(waiting => {
     tasks.cancel_when(
-      () => watch(seen => {
-        _ = queue.drain(waiting)
-        _ = queue.try_put(waiting, seen)
-      }),
+      () => watch(seen => hand_over(waiting, seen)),
       () => {
         var state = State.new
         while queue.pop(waiting) is :ok(seen) { state.keep(target, seen) }
@@ -39,10 +38,28 @@ pub fn keep_during<E>(target: Target, watch: fn(fn(Reading)) fails E) {
   })
 }
 
+// Puts this reading in place of any that's still waiting to be copied.
+fn hand_over(waiting: fn(take queue.Request<Reading>) -> queue.Response<Reading>, seen: Reading) {
+  _ = queue.drain(waiting)
+  _ = queue.try_put(waiting, seen)
+}
+
 // A copy that failed may still have taken the last one's place, so that one is forgotten.
 type State = new | copied(Reading) | failing
 
 fn State.keep(edit self, target: Target, take seen: Reading) {
+  // It writes unless these are the bytes that it last copied, and remembers only a copy that
+  // worked.
+  claim if old self is :copied(last) and last.bytes == (old seen).bytes {
+    try_to_save never called and self == old self
+  } else {
+    any try_to_save(_, tried) returned outcome {
+      tried == old seen and self == if outcome is :saved { :copied(tried) } else { :failing }
+    }
+  }
+
+  claim before save(to, saved) { to == target and saved == old seen }
+
   if self is :copied(last) and last.bytes == seen.bytes { return }
   was_failing = self is :failing
   (outcome, is_reported) =
@@ -69,6 +86,8 @@ fn report_hang(is_reported: Bool) -> Bool {
 type Outcome = saved | failed(Problem) | canceled
 
 fn try_to_save(target: Target, seen: Reading) -> Outcome {
+  claim if result is :saved { save returned _ }
+
   cores.without_blocking(() => save(target, seen)) catch e {
     return if e is Problem(problem) { :failed(problem) } else { :canceled }
   }
@@ -78,6 +97,24 @@ fn try_to_save(target: Target, seen: Reading) -> Outcome {
 
 // After a failure, the folder has the old copy or the new one.
 pub fn save(target: Target, seen: Reading) {
+  // All of the reading's bytes go under the herd file's name, in the folder that was named.
+  claim if succeeds { replace_file returned _ }
+  claim before replace_file(folder, name, bytes) {
+    bytes == seen.bytes
+      and target.herd.name() is some(own)
+      and name == own.text()
+      and any io.Folder.open_or_create(path) returned opened {
+        path == target.folder and opened.name == folder.name
+      }
+  }
+
+  // Nothing is replaced until it's been found not to be the herd file or a batch of the feed.
+  claim before replace_file(_, name, _) {
+    is_herd_file(_, _, _, name) returned false
+      and (not feed.is_batch_name(name)
+        or io.is_same_file(target.folder, target.feed) returned false)
+  }
+
   {
     // This fails if the herd file is missing, when its place could pass for a free one.
     herd_place = io.real_path(target.herd)

@@ -39,6 +39,10 @@ claim never uses io.Folder.save_new except [feed.Writer.accept]
 claim never uses feed.Writer.accept except [watcher.look]
 claim never uses watcher.look except [watch]
 
+// Only `save` writes the copy, so its claims cover each one.
+claim never uses backup.replace_file except [backup.save]
+claim never uses backup.save except [watch]
+
 // Turns a herd program's record file into a numbered feed of changes.
 type Command =
   | check(Check)    // print the animals in the herd file, to try out a layout
@@ -155,6 +159,15 @@ fn look_once(source: watcher.Source, folder: Path) -> Reading {
   watcher.look(source, edit absent, edit sharing, edit status, edit writer)
 }
 
+fn scan(source: watcher.Source, folder: Path, target: backup.Target?) {
+  // It copies the reading that the feed has just accepted, and succeeds only if that was saved.
+  claim before backup.save(_, seen) { last watcher.look returned seen }
+  claim if succeeds and target is not none { backup.save returned _ }
+
+  seen = look_once(source, folder)
+  if target is some(to) { backup.save(to, seen) }
+}
+
 fn watch(options: Watch) {
   // Each look is at the file that was named, with its layout and the waits that were asked for.
   claim before watcher.look(source, _, _, _, _) {
@@ -169,12 +182,21 @@ fn watch(options: Watch) {
       and source.sets_aside == options.set_aside
   }
 
-  source = source_of(options)
-  if options.once {
-    seen = look_once(source, options.feed.path())
-    if target_of(options) is some(target) { backup.save(target, seen) }
-    return
+  // A copy goes where it was asked for.
+  claim before backup.save(target, _) {
+    options.copy_to is some(folder)
+      and target.folder == folder.path()
+      and target.herd == options.herd.path()
+      and target.feed == options.feed.path()
   }
+
+  claim if succeeds and options.once and options.copy_to is not none { backup.save returned _ }
+
+  // A running watcher hands over only the reading that the feed has just accepted.
+  claim before backup.hand_over(_, seen) { last watcher.look returned seen }
+
+  source = source_of(options)
+  if options.once { return scan(source, options.feed.path(), target_of(options)) }
 
   var writer = feed.Writer.open(options.feed.path())
   Log.line("watching {options.herd}; the feed ends at {writer.accepted.number}")

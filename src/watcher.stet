@@ -127,6 +127,11 @@ pub fn look(
     }
   }
 
+  // The reading that it returns is the one whose table the feed has accepted.
+  claim if succeeds {
+    feed.Writer.accept returned _ and last settled_table returned settled and result == settled.seen
+  }
+
   claim if fails { settled_table failed _ or feed.Writer.accept failed _ }
 
   // A file that's refused or can't be read ends any wait.
@@ -303,6 +308,7 @@ fn settled_table(
   claim if succeeds {
     any reading.take_reading(path) returned seen {
       path == source.path
+        and seen == result.seen
         and reading.holds_still(
           source.path, seen, source.settle, source.must_be_closed,
         ) returned true
