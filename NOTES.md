@@ -1,7 +1,10 @@
 # Notes
 
 ## Open questions about the spec
-None.
+- **Does `--copy-to` have to work with a folder that has a link on the way to the herd file, the
+  feed or the layout?** The limits in package.stet refuse a link that leads out of a folder that the
+  program may write, so that watcher records nothing, in spite of rule 12. Allowing it would mean
+  letting the program read and write anything, so README.md gives it as a limit instead.
 
 ## Rules that must always hold
 1. A repack that changes no animal makes no entries, unless it stalls for longer than the wait that

@@ -25,7 +25,7 @@ Maud took Fern's slot, and the feed says:
 | Command | What it does |
 |-|-|
 | `check --layout FILE --herd FILE` | Prints the animals in the file right now, or why it's refused. Use it to try out a layout. With `--set-aside` it leaves out records with a blank or shared tag, and logs their slots. |
-| `watch --layout FILE --herd FILE --feed FOLDER` | Keeps the feed up to date. With `--once` it takes one reading. It's safe to kill at any time. |
+| `watch --layout FILE --herd FILE --feed FOLDER` | Keeps the feed up to date. With `--once` it takes one reading, and with `--copy-to FOLDER` it keeps [a good copy](#a-copy-for-the-backup) of the file. It's safe to kill at any time. |
 | `feed --feed FOLDER [--after N] [--at TIME] [--follow]` | Prints the entries after number N, whose `at` has to be TIME, and with `--follow` new ones as they come. |
 | `table --feed FOLDER` | Replays the feed, and prints the animals and the last entry's `number` and `at`, which are 0 and null in an empty feed. |
 | `status --layout FILE --herd FILE --feed FOLDER` | Prints what the feed lacks right now, and exits with 3 unless it's up to date. |
@@ -95,6 +95,26 @@ side has or whose values differ. `shared` and `untagged` give the slots that are
 count from 1, deleted ones included. It exits with 0 if `behind` and `shared` are empty, and
 otherwise with 3. If the file is refused, or it or the feed can't be read, it prints nothing and
 exits with 1. A save that's under way can give either, so ask again before you raise an alarm.
+
+## A copy for the backup
+A backup that takes the herd file itself may catch it in the middle of a repack. With
+`--copy-to FOLDER`, the watcher keeps the last accepted reading in that folder, under the last part
+of `--herd`, so back that up instead. It has all of the reading's bytes, and is whole even after a
+kill or a power cut. The folder is made if it's missing, and its other files are left alone. A
+hidden draft that ends in `.saving~` is there during a save, or after a kill until the next one.
+
+Each accepted reading is copied, even if it makes no entries, unless it has the bytes that this
+watcher last copied. The feed gets its entries first. If the copy then can't be made, the watcher
+logs why, carries on, and tries again at each accepted reading, which includes each `--recheck`. It
+logs that once, and once more when copying works again. With `--once` it says why and exits with 1,
+and the entries stay. The copy never replaces the herd file, so give it a folder of its own.
+
+**The limits:**
+- A symbolic link that leads out of FOLDER isn't followed. So if `--herd`, `--feed` or `--layout`
+  goes through one, the watcher says that access is denied, and the feed gets nothing.
+- A disk that hangs doesn't hold up the feed, unless it does so just as the copy is renamed into
+  place, or the watcher first meets a symbolic link in one of those three paths while it's hung.
+- On a disk with no journal, such as FAT, a power cut during that rename can lose the copy.
 
 ## The feed
 To replay an entry, take the `from` values off that tag's animal and put the `to` values on, and
@@ -194,17 +214,30 @@ The rules are numbered as in [NOTES.md](NOTES.md). The proofs hold for any layou
   batch and the last step from these answers to what `feed` and `table` print. So is noticing a
   restore that comes in the middle of a read.*
 
-**Checked by the compiler** (rules 5 and 6): no command overwrites, renames or removes a file, or
-takes a lease. The only locks are on a folder and on the draft of a batch. `status` only reads, and
-syncs the feed's folder as `table` does.
+**Proved about the copy** (rule 11):
+- What's saved is all the bytes of one reading, under the herd file's name, in the folder that was
+  named.
+- With `--once`, that's the reading that the feed has just accepted, and the command succeeds only
+  if it was saved.
+- A running watcher hands only such readings to the task that copies. That task tries to save each
+  one that it takes, unless its last copy worked and had the same bytes.
+- Nothing is saved until the checks for the herd file's place and a batch's have passed.
+- *It's only tested that those checks are right, that the task gets the newest accepted reading and
+  no other, and what a kill or a power cut leaves. So are the logging, and that a copy which fails
+  or hangs doesn't hold up the feed (rule 12).*
+
+**Checked by the compiler** (rules 5 and 6): no command takes a lease, or overwrites, renames or
+removes a file except in saving the copy. The only locks are on a folder and on the draft of a batch
+or of the copy. `status` only reads, and syncs the feed's folder as `table` does.
 
 **Checked as it runs:** a batch that's read has to be whole and numbered in sequence, and a replayed
-change has to start from the values in the table. Only the `--feed` folder can be written to, and
-nothing else can be read but the layout, the herd file and /proc.
+change has to start from the values in the table. Only the `--feed` and `--copy-to` folders can be
+written to, and nothing else can be read but the layout, the herd file and /proc.
 
 **How the rest is tested:** drawn histories run through the whole program, some in drawn formats and
 some with slow saves, bad tags or a feed that's moved or cut back. Simulated kills, power cuts and
-disk faults test that a batch is whole or absent, and that a printed entry never changes.
+disk faults test that a batch is whole or absent, that a printed entry never changes, and that the
+copy is whole and never ahead of the feed.
 test/kernel.py uses the real kernel, where it also keeps opening and locking the herd file while the
 watcher reads it.
 Its tests of `--wait-for-close` need root, and other accounts are only tested on a simulated /proc.
