@@ -73,7 +73,9 @@
   batches, fails like any other, since rules 5 and 6 come first. So does one while the herd file is
   missing, since there's no telling then.
 - The copy replaces a read-only file or a symbolic link too, and what the link led to is left alone.
-  It keeps a replaced file's permissions, and otherwise has the usual ones, not the herd file's.
+  But if the herd file is anywhere inside that folder, such a link counts as one of its names.
+- The copy keeps a replaced file's permissions, and otherwise has the usual ones, not the herd
+  file's.
 - A copy that's removed or altered isn't mended until the bytes change or a new watcher starts.
 - After a copy has failed, the next accepted reading is written even if it has the bytes that were
   last copied. A failure for another reason isn't logged until copying has worked in between.
