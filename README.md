@@ -154,7 +154,8 @@ A mark has an `offset` and its bytes in `hex`. A field has an `offset`, a `size`
 - `hex` shows the bytes as they are.
 
 ## How sure it is
-The rules are numbered as in [NOTES.md](NOTES.md). The proofs hold for any layout.
+The rules are numbered as in [NOTES.md](NOTES.md). The proofs hold for any layout. Where a
+proof stops, the rest is in italics.
 
 **Proved about the herd file** (rules 1, 3 and 4), as src/file_rules.stet defines it, without
 `--set-aside`:
@@ -183,52 +184,59 @@ The rules are numbered as in [NOTES.md](NOTES.md). The proofs hold for any layou
   code of a failure and what's logged are only tested.*
 
 **Proved about a reading** (rules 4 and 8):
-- A table is accepted only if it comes, by the layout that was named, from a reading of the file
-  that was named, which a second reading matched after `--settle`.
-- If an animal has gone, the reading still matched when `--removal-settle` had passed since those
+- A reading is accepted only if it's of the file that was named, and a second one matched it after
+  `--settle`. Its table is read by the layout that was named.
+- If it removes an animal, the file still matched it when `--removal-settle` had passed since those
   same animals were found missing. For ten or more, or all, so had `--bulk-removal-settle`.
-- If a tag is shared, the reading still matched when `--bulk-removal-settle` had passed since that
-  tag was found to be shared. Meanwhile no removal's wait runs.
-- A wait starts again if a still reading of a closed file lacks other animals or doesn't share that
-  tag, or if the file is refused or can't be read.
+- If it shares a tag, the file still matched it when `--bulk-removal-settle` had passed since that
+  tag was found to be shared. The animals that it lacks then have no wait, since none is removed.
+- A wait starts again if a reading that held still lacks other animals or doesn't share that tag, or
+  if the file is refused or can't be read.
 - With `--wait-for-close`, a search for writers came between the readings and found none.
-- A look that passes those checks is recorded, unless the save fails or the check that the feed is
-  still in its place does. That check comes before each save.
-- *It's only tested that a look happens after each write, that a reading has the file's times and
-  inode, that the search of /proc finds a writer, and that a replaced feed is noticed. So is that
-  a wait runs on from one look to the next, that it lasts no longer than it has to, and what an open
-  file does to it.*
+- A reading that passes those checks is recorded, unless the feed can't be saved or is found to have
+  been moved or cut back. That's checked before each save.
+- *It's only tested that the file is read after each write, that a reading has the file's times and
+  inode, that the search for writers finds one, and that a replaced feed is noticed. So is that a
+  wait runs on across writes, that it lasts no longer than it has to, and what an open file does to
+  it under `--wait-for-close`.*
 
 **Proved about the feed** (rules 2, 5 and 7), as src/history.stet defines it:
 - There's one change for each animal that differs, with just the values that differ. They're saved
   as one new file, a line for each, numbered on from the last entry and named after the first.
+- Reading the feed never skips or repeats a number, even in a damaged folder. The folder is synced
+  before its entries are given.
+
+The next three hold if the folder gives back just the batches that were saved, and the disk doesn't
+fail:
 - Replaying a whole feed gives the last accepted table exactly, with the last entry's number and
   time, and a new watcher starts from that.
 - Reading after entry N gives all the later entries, each once and in order, and `--follow` carries
-  on from where it was. The folder is synced before they're given.
-- If entry N has gone, or its time isn't `--at`, reading gives nothing and fails. Each round of
-  `--follow` makes that check on the entry that the last round ended at.
-- *The last three suppose that the folder gives back the files that were saved, and no others with
-  such names, and that reading doesn't fail. Even in a damaged folder, no number is skipped or
-  repeated. What a crash or a power cut leaves there is only tested, and so are the order within a
-  batch and the last step from these answers to what `feed` and `table` print. So is noticing a
-  restore that comes in the middle of a read.*
+  on from where it was.
+- If entry N has gone, or its time isn't `--at`, reading gives nothing and fails. `--follow` makes
+  that check on its last entry each time that it looks for more.
+- *It's only tested what a crash or a power cut leaves in the folder, and that a restore in the
+  middle of a read is noticed. So are the order within a batch, and the last step from these answers
+  to what `feed` and `table` print.*
 
-**Proved about the copy** (rule 11):
-- What's saved is all the bytes of one reading, under the herd file's name, in the folder that was
+**Proved about the copy** (part of rule 11), up to the step that writes the file:
+- That step is given all the bytes of one reading, the herd file's name and the folder that was
   named.
 - With `--once`, that's the reading that the feed has just accepted, and the command succeeds only
-  if it was saved.
-- A running watcher hands only such readings to the task that copies. That task tries to save each
-  one that it takes, unless its last copy worked and had the same bytes.
-- Nothing is saved until the checks for the herd file's place and a batch's have passed.
-- *It's only tested that those checks are right, that the task gets the newest accepted reading and
-  no other, and what a kill or a power cut leaves. So are the logging, and that a copy which fails
-  or hangs doesn't hold up the feed (rule 12).*
+  if that step did.
+- A running watcher queues only accepted readings for copying. One that has the bytes last copied
+  isn't written again, unless a copy has failed since.
+- Each copy is first checked, so that it won't replace the herd file or a batch of the feed.
+- *The writing itself is only tested: that the file has those bytes and that name, is whole after a
+  kill or a power cut, and leaves other files alone. So is that those checks are right, that a
+  running watcher copies its newest accepted reading and no other, what's logged, and that a copy
+  which fails or hangs doesn't hold up the feed (rule 12).*
 
-**Checked by the compiler** (rules 5 and 6): no command takes a lease, or overwrites, renames or
-removes a file except in saving the copy. The only locks are on a folder and on the draft of a batch
-or of the copy. `status` only reads, and syncs the feed's folder as `table` does.
+An accepted reading may lack cows that the feed still has. While a tag is shared, a repack that
+stalls for just `--settle` can be copied half done, as [REVIEWS.md](REVIEWS.md) reports.
+
+**Checked by the compiler** (part of rules 5 and 6): no command takes a lease. Apart from the step
+that writes the copy, none overwrites, renames or removes a file, and the only locks are on a folder
+and on the draft of a batch. `status` only reads, and syncs the feed's folder as `table` does.
 
 **Checked as it runs:** a batch that's read has to be whole and numbered in sequence, and a replayed
 change has to start from the values in the table. Only the `--feed` and `--copy-to` folders can be
