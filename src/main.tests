@@ -1426,6 +1426,64 @@ test "whatever is done to the folder, a watcher that carries on has the feed tha
   })
 }
 
+// The bytes of each file in the feed's folder, in the order of their names.
+type Files = Map<Text, List<u8>>
+
+fn feed_files() -> Files {
+  main_host().run_function(() => {
+    Map.of(io.list_names("feed"), name => (copy name, io.read("feed/{name}")))
+  })
+}
+
+// Does as `cp -a backup/. feed/` would.
+fn copy_over_feed(files: Files) {
+  for name, bytes in files { write_file("feed/{name}", bytes) }
+}
+
+test "a watcher stops if a backup is copied over its new feed, and adds nothing to it"
+    with scenarios {
+  with_herd([], () => {
+    save_and_scan([daisy, fern])
+    if each(false, true) { save_and_scan([weighing(daisy, 1), weighing(fern, 1)]) }
+    files = feed_files()
+    restored = replayed()
+    main_host().run_function(() => io.remove_tree("feed"))
+    save([daisy, fern, maud])
+    process = start_command(watch_command)
+    wait(5s)
+    copy_over_feed(files)
+    save([weighing(daisy, 615), fern, maud])
+    expect process.wait_for_exit(2s) == 1
+    expect process.stderr().contains("000000000001.jsonl")
+    expect feed_files() == files and replayed() == restored
+  })
+}
+
+test "a batch that begins inside another is refused by name" with scenarios {
+  with_herd([], () => {
+    write_file("layout.json", ticket_layout)
+    write_file("HERD.DAT", "03 03\n 01620\n 02480\n 03500\n")
+    write_file(
+      "feed/000000000001.jsonl",
+      first_batch.replace(`"batch_end":2`, `"batch_end":3`)
+        + `{"number":3,"batch_end":3,"at":"2027-01-04T06:00:00.123456Z","change":"added","tag":"03","from":{},"to":{"kg":"500"}}`
+        + "\n",
+    )
+    write_file(
+      "feed/000000000003.jsonl",
+      `{"number":3,"batch_end":3,"at":"2027-01-06T07:30:00.654321Z","change":"edited","tag":"01","from":{"kg":"600"},"to":{"kg":"615"}}`
+        + "\n",
+    )
+
+    files = feed_files()
+    command = each<Str>(table_command, status_command, scan_command, watch_command)
+    process = start_command(command)
+    expect process.wait_for_exit(2s) == 1
+    expect process.stdout() == "" and process.stderr().contains("000000000003.jsonl")
+    expect feed_files() == files
+  })
+}
+
 const copying_scan_command = "{scan_command} --copy-to copies"
 
 fn the_copy() -> List<u8>? { scenarios.read_file_bytes("copies/HERD.DAT") }
