@@ -1,5 +1,5 @@
 import system { FakeDisk }
-import ./samples { Cow, daisy, fern, maud, table_of }
+import ./samples { Cow, daisy, fern, herd_of, maud, table_of }
 
 with Fs, Disk, FileInfo, FileControl = FakeDisk.new()
 
@@ -105,4 +105,23 @@ test "a reader that's held up through a restore is given nothing from the new fe
   }) fails Problem.restored(2)
 
   expect tags == ["UK101", "UK102"]
+}
+
+type BatchSize = Int where 1 <= it <= 4
+type Sizes = List<BatchSize> where it.size <= 5
+
+test "a feed is replayed only if no other batch begins inside one" (sizes: Sizes, stray: u8) {
+  var cows = 0, starts = List<Int>()
+  for size in sizes {
+    starts.push(cows + 1)
+    cows += size
+    record([herd_of(cows)])
+  }
+
+  inner = List.filled_by(cows, at => at + 1).filter(number => not starts.has(number))
+  if inner.is_empty() { return }
+  name = file_after(inner[Int(stray) % inner.size] - 1)
+  io.copy_file("feed/000000000001.jsonl", "feed/{name}")
+  expect replay("feed") fails Problem(problem) and "{problem}".contains(name)
+  expect record([[maud]]) fails Problem(problem) and "{problem}".contains(name)
 }

@@ -1435,11 +1435,6 @@ fn feed_files() -> Files {
   })
 }
 
-// Does as `cp -a backup/. feed/` would.
-fn copy_over_feed(files: Files) {
-  for name, bytes in files { write_file("feed/{name}", bytes) }
-}
-
 test "a watcher stops if a backup is copied over its new feed, and adds nothing to it"
     with scenarios {
   with_herd([], () => {
@@ -1451,7 +1446,7 @@ test "a watcher stops if a backup is copied over its new feed, and adds nothing 
     save([daisy, fern, maud])
     process = start_command(watch_command)
     wait(5s)
-    copy_over_feed(files)
+    for name, bytes in files { write_file("feed/{name}", bytes) }
     save([weighing(daisy, 615), fern, maud])
     expect process.wait_for_exit(2s) == 1
     expect process.stderr().contains("000000000001.jsonl")
@@ -1481,6 +1476,70 @@ test "a batch that begins inside another is refused by name" with scenarios {
     expect process.wait_for_exit(2s) == 1
     expect process.stdout() == "" and process.stderr().contains("000000000003.jsonl")
     expect feed_files() == files
+  })
+}
+
+type BatchSize = Int where 1 <= it <= 3
+type BatchSizes = List<BatchSize> where it.size <= 3
+type Lost = Int where 0 <= it <= 3
+
+// A feed loses its last batches and grows again. Then its backup is copied over it, or a part is.
+data Restore { backed_up: BatchSizes, lost: Lost, since: BatchSizes, skips: [Bool; 3]? }
+
+// Adds cows to the herd, with a batch for each size, while a watcher runs.
+fn grow(edit cows: Int, sizes: BatchSizes) {
+  for size in sizes {
+    cows += size
+    save(herd_of(cows))
+    wait(2s)
+  }
+}
+
+fn numbers_in(file: [u8]) -> List<Int> {
+  file.utf8_lossy().lines().map(line => json.decode<batch.Entry>(line).number)
+}
+
+test "whatever is restored, a watcher adds only to its own feed, and no number has two entries" (
+  restore: Restore,
+  has_news: Bool,
+) with scenarios {
+  set_time_limit(120s)
+  with_herd([], () => {
+    var process = start_command(watch_command), cows = 0
+    wait(2s)
+    grow(edit cows, restore.backed_up)
+    backed_up = feed_files()
+    process.signal(:kill)
+    expect process.wait_for_exit(1s) == 137
+    for name in backed_up.keys().last_items(restore.lost) { remove_file("feed/{name}") }
+    cows = replayed().number
+    save(herd_of(cows))
+    process = start_command(watch_command)
+    wait(2s)
+    grow(edit cows, restore.since)
+
+    own = feed_files()
+    for at, name in backed_up.keys() {
+      if restore.skips?.get(at) != true { write_file("feed/{name}", backed_up[name]) }
+    }
+
+    found = feed_files()
+    numbers = found.values().flat_map(file => numbers_in(file))
+    if numbers != List.filled_by(numbers.size, at => at + 1) {
+      expect run_command(table_command).exit_code == 1
+      expect run_command(status_command).exit_code == 1
+    }
+
+    ends = own.keys().first_items(1) + own.keys().last_items(1)
+    is_own = ends.all(name => found[name] == own[name])
+      and not found.has("{(cows + 1).zero_pad(12)}.jsonl")
+    save(herd_of(if has_news { cows + 1 } else { cows }))
+    expect process.wait_for_exit(2s) == if is_own { none } else { some(1) }
+    if found == own {
+      expect run_command(status_command).exit_code == 0
+    } else if not is_own {
+      expect feed_files() == found
+    }
   })
 }
 
