@@ -25,6 +25,7 @@
 11. The copy is always one accepted reading, whole and byte for byte, even after a kill or a power
     cut.
 12. A copy that fails never keeps an entry from the feed.
+13. A watcher never adds to a feed that it finds changed under it.
 
 ## Other rules
 - The first accepted reading adds every animal, so a replay starts from an empty table.
@@ -57,11 +58,12 @@
   that's being kept gets it once she has a record of her own again.
 - A feed has one watcher at a time, and a second one exits with 1.
 - A watcher that can't write the feed exits with 1. So does one whose folder has been moved or
-  replaced, or has lost its newest batch, at the next reading that it would accept. The next watcher
-  catches up.
+  replaced, or has lost its first or newest batch, at the next reading that it would accept, even if
+  that makes no entries. The next watcher catches up.
 - A feed with a damaged batch or a gap is refused, and never repaired. Batches that are lost from
   its very end are noticed only by a watcher that's running, and by a tool whose `--after` is then
   past the end or whose last entry has another time, which fails.
+- Of several batches that begin inside another, the first is named, unless there's damage before it.
 - `--at` is compared as a time, to the microsecond, so any RFC 3339 spelling of it will do.
 - A follower without `--at` that has printed nothing yet goes by the time that entry `--after` had
   when it started.

@@ -131,6 +131,19 @@ another time, `feed` prints no entries and exits with 1, and the tool has to sta
 `table`. A running `--follow` stops in the same way, with or without `--at`. Any other tool that
 leaves out `--at` can be misled.
 
+**To restore safely,** stop the watcher, and move what's left of the feed out of the way. Copy the
+backup into an empty folder, check it with `table`, and only then start the watcher.
+
+A watcher that's left running exits with 1, and writes nothing, at the next reading that it would
+accept, if the bytes of its first or newest batch have changed or the next batch is already there.
+Copying back the same bytes stops nothing. If a restore leaves a batch that begins at a number inside
+another, `table`, `status` and a new watcher exit with 1 and name its file.
+
+**The limit:** a running watcher looks at just those three files, and only before it accepts a
+reading. So it misses a restore that changes only other batches, or that lands just as it saves one,
+and it stops if it catches one of its own half copied. `feed` doesn't look for a batch inside
+another.
+
 ## The layout
 It's a JSON file like [example/layout.json](example/layout.json). Offsets count bytes from the start
 of the header or of the record.

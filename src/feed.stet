@@ -10,17 +10,20 @@ import ./history { History, leads }
 pub type Problem =
   | damaged(file: Text, line: Int)
   | missing(number: Int)
+  | overlaps(file: Text)
   | does_not_fit(tag: Text, file: Text)
   | beyond_end(asked: Int, end: Int)
   | restored(number: Int)
   | in_use
   | replaced
+  | changed(file: Text)
 
 pub Problem is Shown {
   fn text(self) -> LogLine {
     match self {
       :damaged(file, line) => "the feed is damaged at line {line} of {file}"
       :missing(number) => "the feed has lost the file that begins with entry {number}"
+      :overlaps(file) => "the feed is damaged, since {file} begins inside another batch"
       :does_not_fit(tag, file) =>
         "the change to tag {tag} in {file} doesn't follow from the feed before it"
       :beyond_end(asked, end) => "there's no entry {asked}, since the feed ends at {end}"
@@ -28,6 +31,7 @@ pub Problem is Shown {
         "entry {number} has changed, so the feed was restored or replaced; start again from `table`"
       :in_use => "another watcher is using this feed"
       :replaced => "the feed's folder was moved, removed or replaced while it was in use"
+      :changed(file) => "something else wrote {file} while the feed was in use"
     }
   }
 }
@@ -113,6 +117,7 @@ type Reader {
   folder: io.Folder,
   position: Size,
   newest: Size,
+  starts: List<Size>,    // the first entry of each file that was there at the start
   lines: List<u8> = [],  // the file that it read last
 }
 
@@ -126,7 +131,9 @@ spec fn Reader.is_in_step(self, past: History) -> Bool {
 fn Reader.open(path: Path, from: Size) -> Reader {
   claim if succeeds { result.position < max(from, 1) }
   claim every past: History {
-    if succeeds and folder_holds(past) { result.is_in_step(past) }
+    if succeeds and folder_holds(past) {
+      result.is_in_step(past) and every start in result.starts { past.has_batch_after(start - 1) }
+    }
   }
 
   // The folder is synced after it's listed, and `newest` is a file that was in that listing.
@@ -147,7 +154,7 @@ fn Reader.open(path: Path, from: Size) -> Reader {
   // A power cut mustn't take back entries that we pass on or build on.
   folder.sync()
   start = starts.filter(start => start <= from).max() else 1
-  Reader { folder, position: start - 1, newest: starts.max() else 0 }
+  Reader { folder, position: start - 1, newest: starts.max() else 0, starts }
 }
 
 // Returns the next batch, or none if there isn't one yet.
@@ -215,6 +222,7 @@ pub fn replay(path: Path) -> Table {
   claim never uses files except [files.read, io.Folder.sync]
 
   var reader = Reader.open(path, 1), animals = Herd(), at: Moment? = none
+  starts = Set.of(reader.starts)
   loop {
     invariant every past: History {
       if folder_holds(past) {
@@ -226,6 +234,12 @@ pub fn replay(path: Path) -> Table {
 
     spec previous = reader.position
     entries = reader.next() else break
+
+    // The reader goes from one batch's end to the next, and would pass over such a file.
+    for entry in entries[1..] {
+      if starts.has(entry.number) { fail Problem.overlaps(file_after(entry.number - 1)) }
+    }
+
     prove every past: History {
       if folder_holds(past) {
         leads(entries, previous, animals, past.table_at(reader.position))
@@ -348,12 +362,15 @@ fn pass_on<E>(
 // All the entries that have been passed on so far.
 spec fn given() -> [Entry] { pass_on.calls.flat_map(call => call.result else []) }
 
+// A batch's file, as a writer found or saved it.
+data Known { previous: Size, lines: List<u8> }
+
 // The one program that may add to a feed. The system drops its lock however it ends.
 pub type Writer {
   path: Path,
   folder: io.Folder,
   _lock: io.Lock,
-  newest: Size,  // the first entry of the last batch, or 0 in an empty feed
+  ends: List<Known>,  // the first batch and the newest, as far as there are any
   pub readonly accepted: Table,
 }
 
@@ -369,16 +386,47 @@ pub fn Writer.open(path: Path) -> Writer {
 
   folder = io.Folder.open_or_create(path)
   lock = folder.lock(0s) catch io.Error { reason: :busy, .. } { fail Problem.in_use }
-  newest = folder.list_names().filter_map(name => first_number_in(name)).max() else 0
-  Writer { path, folder, _lock: lock, newest, accepted: replay(path) }
+
+  // These are read before the table, so that a restore in between can't go unnoticed.
+  starts = folder.list_names().filter_map(name => first_number_in(name))
+  var ends = List<Known>()
+  for start in Set.of([starts.min(), starts.max()].filter_map(start => start)) {
+    ends.push(Known { previous: start - 1, lines: folder.read(file_after(start - 1)) })
+  }
+
+  Writer { path, folder, _lock: lock, ends, accepted: replay(path) }
 }
 
 // Tools find the feed by its name. If that now leads to another folder, they'd never see the next
-// batch, and if the last one has gone, the next would leave a gap.
+// batch. If it has been cut back or restored, that batch wouldn't follow from what it now has.
 fn Writer.check_in_place(self) {
+  claim if succeeds {
+    every known in @ends {
+      any io.Folder.read(_, name, _) returned lines {
+        name == name_after(known.previous) and lines == known.lines
+      }
+    }
+  }
+
+  claim if succeeds {
+    any io.Folder.exists(_, name) returned is_there {
+      name == name_after(@accepted.number) and not is_there
+    }
+  }
+
   (some(named), some(held)) = (io.stat(@path), @folder.stat()) else fail Problem.replaced
   if not named.is_same_file(held) { fail Problem.replaced }
-  if @newest > 0 and not @folder.exists(file_after(@newest - 1)) { fail Problem.missing(@newest) }
+  for known in @ends {
+    name = file_after(known.previous)
+    lines = @folder.read(name) catch io.Error { reason: :missing, .. } {
+      fail Problem.missing(known.previous + 1)
+    }
+
+    if lines != known.lines { fail Problem.changed(name) }
+  }
+
+  next = file_after(@accepted.number)
+  if @folder.exists(next) { fail Problem.changed(next) }
 }
 
 // Makes this the accepted table, and returns the entries that it took. After a failure their file
@@ -455,8 +503,9 @@ pub fn Writer.accept(edit self, take animals: Herd, now: Moment) -> List<Entry> 
   }
 
   if not entries.is_empty() {
-    save(@folder, @accepted.number, entries)
-    @newest = @accepted.number + 1
+    saved = save(@folder, @accepted.number, entries)
+    @ends.truncate(1)
+    @ends.push(saved)
   }
 
   at = entries.last()?.at else @accepted.at
@@ -464,6 +513,8 @@ pub fn Writer.accept(edit self, take animals: Herd, now: Moment) -> List<Entry> 
   entries
 }
 
-fn save(folder: io.Folder, previous: Size, entries: [Entry]) {
-  folder.save_new(file_after(previous), batch.encode(entries))
+fn save(folder: io.Folder, previous: Size, entries: [Entry]) -> Known {
+  lines = batch.encode(entries).into_bytes()
+  folder.save_new(file_after(previous), lines)
+  Known { previous, lines }
 }
