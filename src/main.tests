@@ -1821,3 +1821,60 @@ test "whatever fails, a running watcher's copy is whole, and catches up" with sc
     expect the_copy() == file_of([daisy])
   })
 }
+
+const lenient_copying_command = "{copying_watch_command} --set-aside"
+
+test "a repack that stalls for 2.5 s leaves the copy whole, though the feed has no wait for it"
+    with scenarios {
+  (cows, stalls_at, has_new_feed) = each<(List<Cow>, Int, Bool)>(
+    ([daisy, daisy] + herd_of(198), 5, false),
+    (herd_of(180) + List.filled(20, calf), 180, false),
+    (herd_of(200), 0, true),
+  )
+
+  with_herd(cows, () => {
+    expect run_command("{copying_scan_command} --set-aside --bulk-removal-settle 1s").exit_code == 0
+    if has_new_feed {
+      main_host().run_function(() => io.remove_tree("feed"))
+      save(cows[..stalls_at])
+    }
+
+    _ = start_command(lenient_copying_command)
+    if not has_new_feed {
+      wait(6m)
+      save(cows[..stalls_at])
+    }
+
+    wait(2500ms)
+    expect the_copy() == file_of(cows)
+    save(cows.reversed())
+    wait(1100ms)
+    expect the_copy() == file_of(cows.reversed())
+  })
+}
+
+test "a scan waits to copy fewer live records, whatever their tags and the deleted slots"
+    with scenarios {
+  scan =
+    "{copying_scan_command} --set-aside --settle 10ms --bulk-removal-settle 1h --removal-settle"
+  status = "status --layout layout.json --herd copies/HERD.DAT --feed feed"
+  with_herd([], () => {
+    write_file("layout.json", ticket_layout)
+    write_file("copies/HERD.DAT", "04 04\n 01600\n 02480\n   040\n   038\n")
+    write_file("HERD.DAT", "03 03\n 01600\n 02480\n   040\n")
+    process = start_command("{scan} 300ms")
+    expect process.wait_for_exit(290ms) is none
+    expect entries_after(0) == ["1 added 01", "2 added 02"]
+    expect process.wait_for_exit(100ms) == 0
+    expect run_command(status)
+      == status_line(0, `{"number":2,"behind":[],"shared":{},"untagged":[3]}`)
+
+    write_file("copies/HERD.DAT", "05 03\n*08650\n 01600\n*09700\n 02480\n   040\n")
+    write_file("HERD.DAT", "03 03\n 01615\n 02480\n 03040\n")
+    again = start_command("{scan} 1h")
+    expect again.wait_for_exit(100ms) == 0
+    expect again.stderr() == "0 removed, 1 edited, 1 added; the feed ends at 4\n"
+    expect run_command(status)
+      == status_line(0, `{"number":4,"behind":[],"shared":{},"untagged":[]}`)
+  })
+}
