@@ -959,7 +959,17 @@ data LenientModel {
   gone: List<Text> = [],
   gone_beats: Int = 0,
   shared_beats: [Int; 3] = [0; 3],
-  copied: List<Cow>,  // all the slots of the last accepted reading
+  copied: List<Cow>,  // all the slots of the copy
+  live: Int = 0,
+  live_beats: Int = 0,
+}
+
+// A copy may come at any time between the end of its wait and the next reading.
+fn LenientModel.offer_copy(edit self, cows: [Cow]) {
+  needed = if cows.size >= @copied.size { 0 } else if cows.is_empty() { 4 } else { 2 }
+  if @live_beats > needed or (@live_beats == needed and the_copy() == file_of(cows)) {
+    @copied = cows
+  }
 }
 
 fn LenientModel.restart(edit self) { self = LenientModel { accepted: @accepted, copied: @copied } }
@@ -969,6 +979,9 @@ fn LenientModel.beat(edit self, tagging: Tagging, cows: [Cow]) {
   own = with_own_tags(cows)
   if own.is_empty() and not cows.is_empty() { return @restart() }
   is_closed = tagging is :closed(_)
+  if cows.size != @live { @live_beats = 0 }
+  @live = cows.size
+  if is_closed or @live_beats > 0 { @live_beats += 1 }
   for at in 0..3 {
     runs = copies[at] > 1 and (is_closed or @shared_beats[at] > 0)
     @shared_beats[at] = if runs { @shared_beats[at] + 1 } else { 0 }
@@ -979,7 +992,7 @@ fn LenientModel.beat(edit self, tagging: Tagging, cows: [Cow]) {
     @gone_beats = 0
     if is_closed and @shared_beats.all(beats => beats == 0 or beats >= 4) {
       @accepted = own + lacking
-      @copied = cows
+      @offer_copy(cows)
     }
 
     return
@@ -992,7 +1005,7 @@ fn LenientModel.beat(edit self, tagging: Tagging, cows: [Cow]) {
   needed = if gone.is_empty() { 1 } else if gone.size == @accepted.size { 4 } else { 2 }
   if is_closed and @gone_beats >= needed {
     @accepted = own
-    @copied = cows
+    @offer_copy(cows)
   }
 }
 
@@ -1876,5 +1889,65 @@ test "a scan waits to copy fewer live records, whatever their tags and the delet
     expect again.stderr() == "0 removed, 1 edited, 1 added; the feed ends at 4\n"
     expect run_command(status)
       == status_line(0, `{"number":4,"behind":[],"shared":{},"untagged":[]}`)
+  })
+}
+
+type Headcount = Int where 0 <= it <= 13
+type OldCopy = sound | is_linked | is_cut_short | has_no_own_tag | is_missing
+
+// After the first, each live record is untagged, has a shared tag or has one of its own.
+fn mixed_herd(live: Headcount, deleted_slots: Few, shares: Bool) -> List<Cow> {
+  List.filled(deleted_slots, deleted(maud)) + List.filled_by(live, at => match at % 3 {
+    0 => tagged(daisy, "UK{at}")
+    1 if shares => fern
+    else => calf
+  })
+}
+
+test "the copy loses records only when their wait has run out, and no entry waits with it" (
+  had: (Headcount, Few, Bool),
+  has: (Headcount, Few),
+  old_copy: OldCopy,
+  is_once: Bool,
+  is_bulk_wait_longer: Bool,
+) with scenarios {
+  set_time_limit(120s)
+  cows = mixed_herd(has.0, has.1, shares: false)
+  sound = file_of(mixed_herd(had.0, had.1, shares: had.2))
+  with_herd(cows, () => {
+    match old_copy {
+      :sound => write_file("copies/HERD.DAT", sound)
+      :is_linked => {
+        write_file("copies/MONDAY.DAT", sound)
+        main_host().run_function(() => file_details.make_symlink("MONDAY.DAT", "copies/HERD.DAT"))
+      }
+      :is_cut_short => write_file("copies/HERD.DAT", sound[..sound.size - 1])
+      :has_no_own_tag => write_file("copies/HERD.DAT", file_of(List.filled(had.0, calf)))
+      :is_missing => {}
+    }
+
+    bulk_wait = if is_bulk_wait_longer { 20s } else { 4s }
+    time = if old_copy is not :sound | :is_linked or has.0 >= had.0 {
+      1s
+    } else if had.0 - has.0 >= 10 or has.0 == 0 {
+      max(8s, bulk_wait)
+    } else {
+      8s
+    }
+
+    before = stat_of_copy()
+    options = "--removal-settle 8s --bulk-removal-settle {bulk_wait} --recheck 2s"
+    process =
+      start_command("{lenient_copying_command} {options}{if is_once { " --once" } else { "" }}")
+    wait(1100ms)
+    expect replayed().animals == table_of(with_own_tags(cows.filter(cow => not cow.is_deleted)))
+    if time > 1s {
+      wait(time - 1300ms)
+      expect stat_of_copy() == before and process.exit_code() is none
+      wait(if is_once { 300ms } else { 3300ms })
+    }
+
+    expect stat_of_copy() != before and the_copy() == file_of(cows)
+    expect process.exit_code() == if is_once { some(0) } else { none }
   })
 }
