@@ -26,18 +26,21 @@
     cut.
 12. A copy that fails never keeps an entry from the feed.
 13. A watcher never adds to a feed that it finds changed under it.
+14. The copy never loses records before their wait has run out.
+15. The copy's wait never delays an entry.
 
 ## Other rules
 - The first accepted reading adds every animal, so a replay starts from an empty table.
 - A batch has its removals, then its edits and then its additions, each sorted by tag as text.
 - The feed compares accepted readings. A change that's undone between two of them, or while the
   watcher is stopped, leaves no entry, and `at` is when a change was accepted, not when it was made.
-- A wait counts from the first reading that lacked those animals, or shared that tag, and then held
-  still. With `--wait-for-close`, a reading of an open file can end a wait, but the next begins once
-  it's closed.
+- A wait counts from the first reading that lacked those animals, shared that tag or had that many
+  live records, and then held still. With `--wait-for-close`, a reading of an open file can end a
+  wait, but the next begins once it's closed.
 - A shared tag's wait belongs to the tag, whichever slots have it. Even one that has run out starts
   again after a refusal, an unreadable file or a still reading that doesn't share the tag.
-- The bulk wait and a shared tag's wait are logged each time that they start again.
+- The bulk wait, for the feed or the copy, and a shared tag's wait are logged each time that they
+  start again.
 - A herd has lost all of its animals if none of their tags is left, even if it has new ones. So the
   last cow of a herd has the bulk wait too.
 - The tag is the animal. A retagged cow is a removal and an addition, and a tag that passes to
@@ -76,6 +79,11 @@
   missing, since there's no telling then.
 - The copy replaces a read-only file or a symbolic link too, and what the link led to is left alone.
   But if the herd file is anywhere inside that folder, such a link counts as one of its names.
+- The copy's wait goes by the file that's in the folder when it's to be replaced, whoever put it
+  there. A link is followed for that if it leads straight down to a file in the folder, and
+  otherwise counts as a copy that can't be read.
+- When the copy's wait runs out while the feed is still waiting to accept a later reading, the copy
+  stays as it is until the feed has accepted one.
 - The copy keeps a replaced file's permissions, and otherwise has the usual ones, not the herd
   file's.
 - A copy that's removed or altered isn't mended until the bytes change or a new watcher starts.

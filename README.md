@@ -103,13 +103,25 @@ of `--herd`, so back that up instead. It has all of the reading's bytes, and is 
 kill or a power cut. The folder is made if it's missing, and its other files are left alone. A
 hidden draft that ends in `.saving~` is there during a save, or after a kill until the next one.
 
-Each accepted reading is copied, even if it makes no entries, unless it has the bytes that this
-watcher last copied. The feed gets its entries first. If the copy then can't be made, the watcher
+Each accepted reading is copied, even if it makes no entries, unless it has to wait or has the bytes
+that this watcher last copied. The feed gets its entries first. If the copy then can't be made, the watcher
 logs why, carries on, and tries again at each accepted reading, which includes each `--recheck`. It
 logs that once, and once more when copying works again. With `--once` it says why and exits with 1,
 and the entries stay. The copy never replaces the herd file, so give it a folder of its own.
 
+**A reading with fewer live records than the copy waits** before it replaces it, and records that are
+set aside count too. The wait is `--removal-settle`, or the longer of that and
+`--bulk-removal-settle` for ten or more fewer, or none left.
+- It counts from the first still reading with that many, and runs on across writes. A still reading
+  with another count, a refusal, an unreadable file or a new watcher starts it again.
+- It runs alongside the feed's waits, and delays no entry. The first reading that's accepted after
+  it is copied, which is the next `--recheck`'s if nothing is written.
+- `--once` waits too, and exits with 1 if the file changes meanwhile. Its entries stay.
+- A copy that's missing, can't be read, or that `check --set-aside` would refuse causes no wait.
+
 **The limits:**
+- A repack that stalls for longer than that wait still gets copied, and so may two stalls with the
+  same count if the file never rests in between.
 - A symbolic link that leads out of FOLDER isn't followed. So if `--herd`, `--feed` or `--layout`
   goes through one, the watcher says that access is denied, and the feed gets nothing.
 - A disk that hangs doesn't hold up the feed, unless it does so just as the copy is renamed into
@@ -243,9 +255,6 @@ fail:
   kill or a power cut, and leaves other files alone. So is that those checks are right, that a
   running watcher copies its newest accepted reading and no other, what's logged, and that a copy
   which fails or hangs doesn't hold up the feed (rule 12).*
-
-An accepted reading may lack cows that the feed still has. While a tag is shared, a repack that
-stalls for just `--settle` can be copied half done, as [REVIEWS.md](REVIEWS.md) reports.
 
 **Checked by the compiler** (part of rules 5 and 6): no command takes a lease. Apart from the step
 that writes the copy, none overwrites, renames or removes a file, and the only locks are on a folder

@@ -1,16 +1,20 @@
 // Keeps a copy of the last accepted reading of the herd file, for a backup to take.
 import cores
 import file_changes
+import file_details
 import io
 import queue
+import system
 import tasks
 import ./feed
+import ./herd_file
 import ./reading { Reading }
+import ./watcher { Delay, Source, Still }
 
-// The folder for the copy, and the two places that it mustn't harm.
-pub data Target { folder: Path, herd: Path, feed: Path }
+// The folder for the copy, and the herd file and the feed, which it mustn't harm.
+pub data Target { folder: Path, source: Source, feed: Path }
 
-pub type Problem = is_herd_file | is_batch | cannot_save(io.Error)
+pub type Problem = is_herd_file | is_batch | cannot_save(io.Error) | spoiled(Delay)
 
 pub Problem is Shown {
   fn text(self) -> LogLine {
@@ -18,53 +22,92 @@ pub Problem is Shown {
       :is_herd_file => "the copy can't be made: it would replace the herd file"
       :is_batch => "the copy can't be made: it would replace a batch of the feed"
       :cannot_save(error) => "the copy can't be made: {error}"
+      :spoiled(delay) => "the copy can't be made: {delay}"
     }
+  }
+}
+
+// The copy has more live records than the reading, and their wait hasn't run out.
+data TooSoon { had: Size, has: Size, wait: Duration }
+
+// As with the feed, only the bulk wait is logged.
+fn TooSoon.report(self) {
+  if watcher.is_bulk(@had - @has, @had) {
+    counts: LogLine = "the copy has {@had} live records, and the herd file {@has}"
+    Log.line("{counts}; waiting {@wait} in case of a repack")
+  }
+}
+
+// Copies the reading once it has had any wait. Another watcher may replace the copy meanwhile, so
+// that's looked at again.
+pub fn save_when_due(target: Target, take still: Still) {
+  loop {
+    save(target, still) catch TooSoon(short) {
+      short.report()
+      still.prolong(target.source, short.wait) catch delay { fail Problem.spoiled(delay) }
+      continue
+    }
+
+    return
   }
 }
 
 // Runs `watch`, and copies the readings that it passes on. Another task does that, so even a disk
 // that has hung can't hold up the feed.
-pub fn keep_during<E>(target: Target, watch: fn(fn(Reading)) fails E) {
-  claim before State.keep(_, to, _) { to == target }
+pub fn keep_during<E>(target: Target, watch: fn(fn(Still)) fails E) {
+  claim before State.keep(_, to, _) { identical(to, target) }
 
-  queue.Queue<Reading>.new(1).with_handle(waiting => {
+  queue.Queue<Still>.new(1).with_handle(waiting => {
     tasks.cancel_when(
-      () => watch(seen => hand_over(waiting, seen)),
+      () => watch(still => hand_over(waiting, still)),
       () => {
-        var state = State.new
-        while queue.pop(waiting) is :ok(seen) { state.keep(target, seen) }
+        var state = State.new, reported: MonotonicTime? = none
+        while queue.pop(waiting) is :ok(still) {
+          // The next reading, or the next recheck, shows whether the wait has run out.
+          state.keep(target, still) catch short {
+            if replace(edit reported, still.since) != still.since { short.report() }
+          }
+        }
       },
     )
   })
 }
 
 // Puts this reading in place of any that's still waiting to be copied.
-fn hand_over(waiting: fn(take queue.Request<Reading>) -> queue.Response<Reading>, seen: Reading) {
+fn hand_over(waiting: fn(take queue.Request<Still>) -> queue.Response<Still>, still: Still) {
   _ = queue.drain(waiting)
-  _ = queue.try_put(waiting, seen)
+  _ = queue.try_put(waiting, still)
 }
 
 // A copy that failed may still have taken the last one's place, so that one is forgotten.
 type State = new | copied(Reading) | failing
 
-fn State.keep(edit self, target: Target, take seen: Reading) {
-  // It writes unless these are the bytes that it last copied, and remembers only a copy that
-  // worked.
-  claim if old self is :copied(last) and last.bytes == (old seen).bytes {
+fn State.keep(edit self, target: Target, still: Still) {
+  // It tries unless these are the bytes that it last copied, and remembers only a copy that worked.
+  claim if old self is :copied(last) and last.bytes == still.seen.bytes {
     try_to_save never called and self == old self
   } else {
     any try_to_save(_, tried) returned outcome {
-      tried == old seen and self == if outcome is :saved { :copied(tried) } else { :failing }
+      tried == still and match outcome {
+        :saved => self == :copied(tried.seen)
+        :too_soon(_) => self == old self or self is :failing
+        :failed(_) | :canceled => self is :failing
+      }
     }
   }
 
-  claim before save(to, saved) { to == target and saved == old seen }
+  claim before save(to, saved) { identical(to, target) and saved == still }
 
-  if self is :copied(last) and last.bytes == seen.bytes { return }
+  if self is :copied(last) and last.bytes == still.seen.bytes { return }
   was_failing = self is :failing
   (outcome, is_reported) =
-    tasks.race(() => try_to_save(target, seen), () => report_hang(was_failing))
-  self = if outcome is :saved { :copied(seen) } else { :failing }
+    tasks.race(() => try_to_save(target, still), () => report_hang(was_failing))
+  if outcome is :too_soon(short) {
+    if is_reported { self = :failing }
+    fail short
+  }
+
+  self = if outcome is :saved { :copied(still.seen) } else { :failing }
   if outcome is :saved and is_reported { Log.line("copying works again") }
   if outcome is :failed(problem) and not is_reported { Log.line("{problem}") }
 }
@@ -83,25 +126,29 @@ fn report_hang(is_reported: Bool) -> Bool {
   is_reported or hangs
 }
 
-type Outcome = saved | failed(Problem) | canceled
+type Outcome = saved | too_soon(TooSoon) | failed(Problem) | canceled
 
-fn try_to_save(target: Target, seen: Reading) -> Outcome {
+fn try_to_save(target: Target, still: Still) -> Outcome {
   claim if result is :saved { save returned _ }
 
-  cores.without_blocking(() => save(target, seen)) catch e {
-    return if e is Problem(problem) { :failed(problem) } else { :canceled }
+  cores.without_blocking(() => save(target, still)) catch e {
+    return match e {
+      TooSoon(short) => :too_soon(short)
+      Problem(problem) => :failed(problem)
+      cores.Interrupted(_) => :canceled
+    }
   }
 
   :saved
 }
 
 // After a failure, the folder has the old copy or the new one.
-pub fn save(target: Target, seen: Reading) {
+pub fn save(target: Target, still: Still) {
   // All of the reading's bytes go under the herd file's name, in the folder that was named.
   claim if succeeds { replace_file returned _ }
   claim before replace_file(folder, name, bytes) {
-    bytes == seen.bytes
-      and target.herd.name() is some(own)
+    bytes == still.seen.bytes
+      and target.source.path.name() is some(own)
       and name == own.text()
       and any io.Folder.open_or_create(path) returned opened {
         path == target.folder and opened.name == folder.name
@@ -117,18 +164,44 @@ pub fn save(target: Target, seen: Reading) {
 
   {
     // This fails if the herd file is missing, when its place could pass for a free one.
-    herd_place = io.real_path(target.herd)
-    name = "{target.herd.name() else fail io.error(target.herd, :is_folder)}"
+    herd_place = io.real_path(target.source.path)
+    name = "{target.source.path.name() else fail io.error(target.source.path, :is_folder)}"
     folder = io.Folder.open_or_create(target.folder)
     if is_herd_file(target, herd_place, folder, name) { fail Problem.is_herd_file }
     if feed.is_batch_name(name) and io.is_same_file(target.folder, target.feed) {
       fail Problem.is_batch
     }
 
-    replace_file(folder, name, seen.bytes)
+    had = live_in_copy(target, folder, name)
+    if had > still.live {
+      wait = target.source.wait_for(had - still.live, had)
+      if still.until < still.since + wait { fail TooSoon { had, has: still.live, wait } }
+    }
+
+    replace_file(folder, name, still.seen.bytes)
   } catch io.Error(error) {
     fail Problem.cannot_save(error)
   }
+}
+
+// Returns 0 for a copy that's missing, can't be read or is refused.
+fn live_in_copy(target: Target, folder: io.Folder, name: Str) -> Size {
+  bytes = read_copy(target, folder, name) catch _ { return 0 }
+
+  // A large herd takes a while, which would hold up the feed on this core.
+  layout = target.source.layout
+  live = cores.compute(() => herd_file.decode(layout, bytes, sets_aside: true).live) catch _ {
+    return 0
+  }
+
+  live else fail folder.error(name, :canceled)
+}
+
+// It follows a link to a file in the folder. The limits would complain of one that leads out.
+fn read_copy(target: Target, folder: io.Folder, name: Str) -> List<u8> {
+  if folder.stat(name)?.kind != :link { return folder.read(name) }
+  destination = system.decode_file_name(file_details.link_target_in(folder, name))
+  folder.read(target.folder.relative_path_of(destination))
 }
 
 // True if this name is the herd file's, or may be a link on the way to it.
@@ -138,8 +211,8 @@ fn is_herd_file(target: Target, herd_place: Str, folder: io.Folder, name: Str) -
   there = folder.stat(name) else return false
 
   // The limits in package.stet don't let the herd file be read by a link that leaves the folder.
-  if there.kind is :link { return io.is_within(target.herd, target.folder) }
-  io.stat(target.herd) is some(herd) and herd.is_same_file(there)
+  if there.kind is :link { return io.is_within(target.source.path, target.folder) }
+  io.stat(target.source.path) is some(herd) and herd.is_same_file(there)
 }
 
 // It's whole and durable, as with `io.Folder.save`, but it also replaces a read-only file or a

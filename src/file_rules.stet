@@ -52,6 +52,10 @@ pub spec fn is_live(layout: Layout, record: [u8]) -> Bool {
   }
 }
 
+pub spec fn live_total(layout: Layout, file: [u8]) -> Int {
+  records_in(layout, file).count(record => is_live(layout, record))
+}
+
 pub spec fn tag_of(layout: Layout, record: [u8]) -> Text? {
   value_of(layout, record, layout.record.tag)
 }
@@ -73,7 +77,7 @@ pub spec fn has_whole_slots(layout: Layout, file: [u8], total: Int) -> Bool {
 
 pub spec fn agrees_with_header(layout: Layout, file: [u8]) -> Bool {
   total = slot_total(layout, file)
-  live = records_in(layout, file).count(record => is_live(layout, record))
+  live = live_total(layout, file)
   (every constant in layout.header.constants { has_mark(file, constant) })
     and has_whole_slots(layout, file, total)
     and appears_at(file, ending(layout), layout.header.size + total * layout.record.size)

@@ -4,15 +4,16 @@ import ./field { Field }
 import ./file_rules {
   agrees_with_header, are_slots_of, can_be_followed, can_be_followed_in_part, has_fields_of,
   has_values_from, has_whole_slots, is_live, is_next_animal, is_next_table, is_own_tag, is_readable,
-  is_record_of, is_shared, is_table_of_file, is_table_of_own_tags, record_at, records_in,
-  shares_a_tag, slot_total, tag_of,
+  is_record_of, is_shared, is_table_of_file, is_table_of_own_tags, live_total, record_at,
+  records_in, shares_a_tag, slot_total, tag_of,
 }
 import ./herd { Fields, Herd }
 import ./layout { Layout }
 import ./slots { Animal, Slot }
 
-// The animals that have a tag of their own, and where the other live records are.
-pub data Contents { animals: Herd, aside: Aside }
+// The animals that have a tag of their own, where the other live records are, and how many there
+// are in all.
+pub data Contents { animals: Herd, aside: Aside, live: Size }
 
 pub spec fn Contents.is_of(self, layout: Layout, file: [u8]) -> Bool {
   is_table_of_own_tags(layout, file, @animals)
@@ -125,6 +126,7 @@ pub fn decode(layout: Layout, file: [u8], sets_aside: Bool = false) -> Contents 
       })
 
   claim if succeeds { result.is_of(layout, file) }
+  claim if succeeds { result.live == live_total(layout, file) }
   claim if succeeds and not sets_aside {
     is_table_of_file(layout, file, result.animals) and result.aside.is_empty()
   }
@@ -139,6 +141,7 @@ pub fn decode(layout: Layout, file: [u8], sets_aside: Bool = false) -> Contents 
   }
 
   var found = checked_slots(layout, file, sets_aside)
+  live = found.count(slot => slot is not none)
   spec all = found
   aside = if sets_aside { bad_tags.set_aside(edit found) } else { Aside {} }
   proof if sets_aside { bad_tags.the_rest_share_no_tag(all, found, aside) }
@@ -148,10 +151,10 @@ pub fn decode(layout: Layout, file: [u8], sets_aside: Bool = false) -> Contents 
     nothing_is_set_aside(layout, file, all)
   }
 
-  proof the_rest_give_the_contents(layout, file, all, found, Contents { animals, aside })
-  proof followed_unless_all_are_set_aside(layout, file, Contents { animals, aside })
+  proof the_rest_give_the_contents(layout, file, all, found, Contents { animals, aside, live })
+  proof followed_unless_all_are_set_aside(layout, file, Contents { animals, aside, live })
   if animals.is_empty() and not aside.is_empty() { fail Refusal.no_own_tag }
-  Contents { animals, aside }
+  Contents { animals, aside, live }
 }
 
 // Returns all the slots, if they can be read and agree with the header.
@@ -161,6 +164,10 @@ fn checked_slots(layout: Layout, file: [u8], sets_aside: Bool) -> List<Slot> {
       and every record in records_in(layout, file) { is_readable(layout, record, sets_aside) })
 
   claim if succeeds { are_slots_in(layout, file, result) }
+  claim if succeeds {
+    result.count(slot => slot is not none) == live_total(layout, file)
+  }
+
   claim if succeeds {
     every constant in layout.header.constants { constant.is_in(file) }
   }

@@ -113,6 +113,7 @@ test "blank and shared tags can be set aside, and still count as live" {
   expect decode(example(), file, sets_aside: true) == Contents {
     animals: table_of([daisy]),
     aside: Aside { shared: Map.of_pairs([("UK102", [1, 6, 8])]), untagged: [3, 7] },
+    live: 6,
   }
 
   expect decode(example(), with_byte(file, 6, 1), sets_aside: true) fails :wrong_count(:live, 1, 6)
@@ -135,5 +136,5 @@ test "a file is refused if every live record would be set aside, but not if it h
   cows = each<List<Cow>>([calf], [fern, fern], [fern, calf, deleted(daisy), fern])
   expect decode(example(), file_of(cows), sets_aside: true) fails :no_own_tag
   expect decode(example(), file_of([deleted(calf)]), sets_aside: true)
-    == Contents { animals: Map(), aside: Aside {} }
+    == Contents { animals: Map(), aside: Aside {}, live: 0 }
 }

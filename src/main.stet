@@ -11,12 +11,12 @@ import ./batch
 import ./comparison
 import ./feed
 import ./file_rules { agrees_with_header, is_table_of_tagged, shares_a_tag }
+import ./headcount { Headcount }
 import ./herd { sorted_by_tag }
 import ./herd_file
 import ./layout { Layout }
-import ./reading { Reading }
 import ./sharing { Sharing }
-import ./watcher { Wait }
+import ./watcher { Still, Wait }
 
 // No command overwrites, renames or removes a file, apart from saving the copy.
 claim never uses files except [
@@ -147,30 +147,34 @@ fn source_of(options: Watch) -> watcher.Source {
   }
 }
 
-fn target_of(options: Watch) -> backup.Target? {
+fn target_of(options: Watch, source: watcher.Source) -> backup.Target? {
   folder = try options.copy_to
-  backup.Target { folder: folder.path(), herd: options.herd.path(), feed: options.feed.path() }
+  backup.Target { folder: folder.path(), source, feed: options.feed.path() }
 }
 
-// The feed is let go on return, so a copy that hangs can't keep the next watcher out of it.
-fn look_once(source: watcher.Source, folder: Path) -> Reading {
+// The feed is let go on return, so a copy that waits or hangs can't keep the next watcher out of
+// it.
+fn look_once(source: watcher.Source, folder: Path) -> Still {
   var writer = feed.Writer.open(folder)
-  var absent = Absence(), sharing = Sharing(), status = watcher.Status()
-  watcher.look(source, edit absent, edit sharing, edit status, edit writer)
+  var absent = Absence(), sharing = Sharing(), count = Headcount(), status = watcher.Status()
+  watcher.look(source, edit absent, edit sharing, edit count, edit status, edit writer)
 }
 
 fn scan(source: watcher.Source, folder: Path, target: backup.Target?) {
   // It copies the reading that the feed has just accepted, and succeeds only if that was saved.
-  claim before backup.save(_, seen) { last watcher.look returned seen }
+  claim before backup.save(_, still) {
+    last watcher.look returned accepted and accepted.seen == still.seen
+  }
+
   claim if succeeds and target is not none { backup.save returned _ }
 
-  seen = look_once(source, folder)
-  if target is some(to) { backup.save(to, seen) }
+  still = look_once(source, folder)
+  if target is some(to) { backup.save_when_due(to, still) }
 }
 
 fn watch(options: Watch) {
   // Each look is at the file that was named, with its layout and the waits that were asked for.
-  claim before watcher.look(source, _, _, _, _) {
+  claim before watcher.look(source, _, _, _, _, _) {
     source.path == options.herd.path()
       and (any read_layout(file) returned found {
         file.path() == options.layout.path() and identical(found, source.layout)
@@ -186,22 +190,24 @@ fn watch(options: Watch) {
   claim before backup.save(target, _) {
     options.copy_to is some(folder)
       and target.folder == folder.path()
-      and target.herd == options.herd.path()
+      and target.source.path == options.herd.path()
       and target.feed == options.feed.path()
   }
 
   claim if succeeds and options.once and options.copy_to is not none { backup.save returned _ }
 
   // A running watcher hands over only the reading that the feed has just accepted.
-  claim before backup.hand_over(_, seen) { last watcher.look returned seen }
+  claim before backup.hand_over(_, still) { last watcher.look returned still }
 
   source = source_of(options)
-  if options.once { return scan(source, options.feed.path(), target_of(options)) }
+  if options.once {
+    return scan(source, options.feed.path(), target_of(options, source))
+  }
 
   var writer = feed.Writer.open(options.feed.path())
   Log.line("watching {options.herd}; the feed ends at {writer.accepted.number}")
-  target =
-    target_of(options) else return watcher.watch(source, options.recheck, edit writer, _ => {})
+  target = target_of(options, source)
+    else return watcher.watch(source, options.recheck, edit writer, _ => {})
 
   backup.keep_during(target, give => watcher.watch(source, options.recheck, edit writer, give))
 }

@@ -1892,11 +1892,11 @@ test "a scan waits to copy fewer live records, whatever their tags and the delet
   })
 }
 
-type Headcount = Int where 0 <= it <= 13
+type LiveRecords = Int where 0 <= it <= 13
 type OldCopy = sound | is_linked | is_cut_short | has_no_own_tag | is_missing
 
 // After the first, each live record is untagged, has a shared tag or has one of its own.
-fn mixed_herd(live: Headcount, deleted_slots: Few, shares: Bool) -> List<Cow> {
+fn mixed_herd(live: LiveRecords, deleted_slots: Few, shares: Bool) -> List<Cow> {
   List.filled(deleted_slots, deleted(maud)) + List.filled_by(live, at => match at % 3 {
     0 => tagged(daisy, "UK{at}")
     1 if shares => fern
@@ -1905,8 +1905,8 @@ fn mixed_herd(live: Headcount, deleted_slots: Few, shares: Bool) -> List<Cow> {
 }
 
 test "the copy loses records only when their wait has run out, and no entry waits with it" (
-  had: (Headcount, Few, Bool),
-  has: (Headcount, Few),
+  had: (LiveRecords, Few, Bool),
+  has: (LiveRecords, Few),
   old_copy: OldCopy,
   is_once: Bool,
   is_bulk_wait_longer: Bool,
@@ -1949,5 +1949,100 @@ test "the copy loses records only when their wait has run out, and no entry wait
 
     expect stat_of_copy() != before and the_copy() == file_of(cows)
     expect process.exit_code() == if is_once { some(0) } else { none }
+  })
+}
+
+test "a scan lets go of the feed while its copy waits, and a write spoils just the copy"
+    with scenarios {
+  with_herd([daisy], () => {
+    write_file("copies/HERD.DAT", file_of(herd_of(11)))
+    process = start_command(copying_scan_command)
+    wait(1m)
+    expect run_command(scan_command) == CommandResult {}
+    save([daisy])
+    expect process.wait_for_exit(1100ms) == 1
+    expect process.stderr().lines() == [
+      "0 removed, 0 edited, 1 added; the feed ends at 1",
+      "the copy has 11 live records, and the herd file 1; waiting 300s in case of a repack",
+      "herdwatch: the copy can't be made: the herd file is still being written",
+    ]
+
+    expect the_copy() == file_of(herd_of(11)) and replayed() == as_of(1, [daisy])
+  })
+}
+
+test "a scan goes by the copy that's there at the end of its wait" with scenarios {
+  with_herd([daisy], () => {
+    write_file("copies/HERD.DAT", file_of(herd_of(2)))
+    process = start_command(copying_scan_command)
+    wait(3s)
+    write_file("copies/HERD.DAT", file_of(herd_of(11)))
+    expect process.wait_for_exit(296s) is none and the_copy() == file_of(herd_of(11))
+    expect process.wait_for_exit(2s) == 0 and the_copy() == file_of([daisy])
+  })
+}
+
+test "the copy's wait runs on through a milking, holds up no entry, and is logged once"
+    with scenarios {
+  cows = [daisy] + List.filled(10, calf)
+  with_herd(cows, () => {
+    process = start_command(lenient_copying_command)
+    wait(5s)
+    for weight in 1..=99 {
+      save([weighing(daisy, weight)])
+      wait(1100ms)
+      expect entries_after(weight) == ["{weight + 1} edited UK101"]
+      wait(1800ms)
+    }
+
+    expect the_copy() == file_of(cows)
+    wait(31s)
+    expect the_copy() == file_of([weighing(daisy, 99)])
+    expect process.stderr().lines().filter(line => line.contains("copy"))
+      == ["the copy has 11 live records, and the herd file 1; waiting 300s in case of a repack"]
+  })
+}
+
+test "the copy's wait starts again after another count, a refusal, a lost file or a restart"
+    with scenarios {
+  (meanwhile, starts_again) = each(
+    ("a glimpse of another count", false),
+    ("other records", false),
+    ("other records in an open file", false),
+    ("another count", true),
+    ("another count in an open file", true),
+    ("a refusal", true),
+    ("a refusal of an open file", true),
+    ("no file", true),
+    ("a restart", true),
+  )
+
+  command = "{lenient_copying_command} --wait-for-close --removal-settle 20s --recheck 1s"
+  with_herd([daisy, calf], () => {
+    write_file("copies/HERD.DAT", file_of(herd_of(4)))
+    write_file("/proc/self/status", "CapEff:\t000001ffffffffff\n")
+    show_descriptor("self", "0100000")
+    process = start_command(command)
+    wait(10s)
+    if meanwhile.contains("open") { show_descriptor("70", "0100002") }
+    if meanwhile == "no file" {
+      remove_file("HERD.DAT")
+    } else if meanwhile == "a restart" {
+      process.signal(:kill)
+    } else if meanwhile.contains("count") {
+      save([daisy, calf, calf])
+    } else {
+      save(if meanwhile.contains("refusal") { [calf, calf] } else { [fern, deleted(maud), daisy] })
+    }
+
+    wait(if meanwhile.contains("glimpse") { 300ms } else { 3s })
+    save([daisy, fern])
+    show_descriptor("self", "0100000")
+    show_descriptor("70", "0100000")
+    if meanwhile == "a restart" { _ = start_command(command) }
+    wait(15s)
+    expect the_copy() == file_of(if starts_again { herd_of(4) } else { [daisy, fern] })
+    wait(9s)
+    expect the_copy() == file_of([daisy, fern])
   })
 }

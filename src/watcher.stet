@@ -7,6 +7,7 @@ import ./bad_tags { Aside }
 import ./batch { Entry }
 import ./feed
 import ./file_rules { agrees_with_header, is_next_table, is_shared, is_table_of_file }
+import ./headcount { Headcount }
 import ./herd { Herd }
 import ./herd_file
 import ./layout { Layout }
@@ -58,12 +59,12 @@ pub fn Status.new() -> Status {
 // Looks after each write, and also every `recheck`, since the kernel doesn't report writes through
 // a mapping or from another machine. It passes on each reading that the feed has accepted, and ends
 // only if the feed can't be written.
-pub fn watch(source: Source, recheck: Duration, edit writer: feed.Writer, give: fn(Reading)) {
-  var absent = Absence(), sharing = Sharing(), status = Status()
+pub fn watch(source: Source, recheck: Duration, edit writer: feed.Writer, give: fn(Still)) {
+  var absent = Absence(), sharing = Sharing(), count = Headcount(), status = Status()
   while not tasks.is_canceled() {
     next_write = alarm.on(source.path)
     delay: Delay? = {
-      give(look(source, edit absent, edit sharing, edit status, edit writer))
+      give(look(source, edit absent, edit sharing, edit count, edit status, edit writer))
       none
     } catch Delay(found) {
       found
@@ -101,85 +102,112 @@ fn Status.report_aside(edit self, aside: Aside) {
   @aside = aside
 }
 
+// A reading, and for how long the file was seen to have that many live records.
+pub type Still {
+  pub readonly seen: Reading,
+  pub readonly live: Size,
+  pub readonly since: MonotonicTime,
+  pub readonly until: MonotonicTime,
+}
+
+// Fails with a Delay unless the file stays as it was read until it's had that many for this long.
+pub fn Still.prolong(edit self, source: Source, time: Duration) {
+  while @until < @since + time {
+    @until = confirm(source, @seen, min(@since + time - @until, source.settle)) catch e {
+      fail match e {
+        Delay(found) => found
+        reading.NotClosed(why) => Delay.not_closed(why)
+        io.Error(error) => delay_after(error)
+      }
+    }
+  }
+}
+
+fn delay_after(error: io.Error) -> Delay {
+  if error.reason is :changed { :moving } else { :unreadable(error) }
+}
+
 // Takes one reading, and records and returns it if it holds still and agrees with its header.
 pub fn look(
   source: Source,
   edit absent: Absence,
   edit sharing: Sharing,
+  edit count: Headcount,
   edit status: Status,
   edit writer: feed.Writer,
-) -> Reading {
+) -> Still {
   claim before feed.Writer.accept(_, animals, _) {
     last settled_table returned settled and identical(settled.animals, animals)
   }
 
-  claim before settled_table(from, accepted, so_far, shared_so_far, _) {
+  claim before settled_table(from, accepted, so_far, shared_so_far, count_so_far, _) {
     identical(from, source)
       and identical(accepted, old writer.accepted.animals)
       and so_far == old absent
       and shared_so_far == old sharing
+      and count_so_far == old count
   }
 
   // A table that has settled is never passed over.
   claim if succeeds {
-    any settled_table(_, _, _, _, _) returned settled {
+    any settled_table(_, _, _, _, _, _) returned settled {
       identical(writer.accepted.animals, settled.animals)
     }
   }
 
   // The reading that it returns is the one whose table the feed has accepted.
   claim if succeeds {
-    feed.Writer.accept returned _ and last settled_table returned settled and result == settled.seen
+    feed.Writer.accept returned _
+      and last settled_table returned settled
+      and result == settled.still
   }
 
   claim if fails { settled_table failed _ or feed.Writer.accept failed _ }
 
   // A file that's refused or can't be read ends any wait.
   claim if settled_table failed herd_file.Refusal(_) {
-    absent.tags.is_empty() and sharing.since.is_empty()
+    absent.tags.is_empty() and sharing.since.is_empty() and count.live is none
   }
 
-  claim every settled_table(_, _, _, _, _) failed problem {
+  claim every settled_table(_, _, _, _, _, _) failed problem {
     if problem is io.Error(error) and error.reason is not :changed {
-      absent.tags.is_empty() and sharing.since.is_empty()
+      absent.tags.is_empty() and sharing.since.is_empty() and count.live is none
     }
   }
 
-  Settled { seen, animals } = settled_table(
+  Settled { still, animals } = settled_table(
     source,
     writer.accepted.animals,
     edit absent,
     edit sharing,
+    edit count,
     edit status,
   ) catch e {
     delay = match e {
       Delay(found) => found
       reading.NotClosed(why) => Delay.not_closed(why)
       herd_file.Refusal(refusal) => Delay.refused(refusal)
-      io.Error(error) => if error.reason is :changed {
-        Delay.moving
-      } else {
-        Delay.unreadable(error)
-      }
+      io.Error(error) => delay_after(error)
     }
 
     if delay is :refused(_) | :unreadable(_) {
       absent = Absence()
       sharing = Sharing()
+      count = Headcount()
     }
 
     fail delay
   }
 
   log_batch(writer.accept(animals, Clock.now()))
-  seen
+  still
 }
 
 // True if so many have gone that a stalled repack is likelier than a sale.
-fn is_bulk(gone: Size, herd_size: Size) -> Bool { gone >= 10 or 0 < gone == herd_size }
+pub fn is_bulk(gone: Size, herd_size: Size) -> Bool { gone >= 10 or 0 < gone == herd_size }
 
 // The longest of the waits that apply once this many animals have gone.
-fn Source.wait_for(self, gone: Size, herd_size: Size) -> Duration {
+pub fn Source.wait_for(self, gone: Size, herd_size: Size) -> Duration {
   wait = max(@settle, @removal_settle)
   if is_bulk(gone, herd_size) { max(wait, @bulk_removal_settle) } else { wait }
 }
@@ -223,15 +251,18 @@ fn end_waits(
   seen: Reading,
   edit absent: Absence,
   edit sharing: Sharing,
+  edit count: Headcount,
 ) {
-  if absent.tags.is_empty() and sharing.since.is_empty() { return }
+  if absent.tags.is_empty() and sharing.since.is_empty() and count.live is none { return }
   if reading.take_reading(source.path) != seen { return }
   contents = herd_file.decode(source.layout, seen.bytes, source.sets_aside) catch _ {
     absent = Absence()
     sharing = Sharing()
+    count = Headcount()
     return
   }
 
+  if count.live != contents.live { count = Headcount() }
   sharing.forget_mended(contents.aside)
   if missing_tags(accepted, contents.table_after(accepted)) != absent.tags { absent = Absence() }
 }
@@ -244,11 +275,13 @@ fn note_reading(
   read_at: MonotonicTime,
   edit absent: Absence,
   edit sharing: Sharing,
+  edit count: Headcount,
   edit status: Status,
 ) -> Herd {
   claim if succeeds { is_right_for(source, accepted, file, result, sharing) }
 
   contents = herd_file.decode(source.layout, file, source.sets_aside)
+  count.note(contents.live, read_at)
   status.report_aside(contents.aside)
   if sharing.note(contents.aside, read_at) {
     status.report_wait("a tag is newly shared", source.bulk_removal_settle)
@@ -294,7 +327,7 @@ spec fn is_right_for(
 }
 
 // A reading that has passed every check, and the table that it leads to.
-data Settled { seen: Reading, animals: Herd }
+data Settled { still: Still, animals: Herd }
 
 // Decoding comes after the wait, so that a save that's under way isn't reported as a fault.
 fn settled_table(
@@ -302,13 +335,14 @@ fn settled_table(
   accepted: Herd,
   edit absent: Absence,
   edit sharing: Sharing,
+  edit count: Headcount,
   edit status: Status,
 ) -> Settled {
   // The table is that of a reading of the herd file, which held still and agrees with its header.
   claim if succeeds {
     any reading.take_reading(path) returned seen {
       path == source.path
-        and seen == result.seen
+        and seen == result.still.seen
         and reading.holds_still(
           source.path, seen, source.settle, source.must_be_closed,
         ) returned true
@@ -371,7 +405,7 @@ fn settled_table(
 
   // A write that comes before a reading has held still leaves the waits as they were.
   claim if fails Delay.moving and confirm never returned _ {
-    absent == old absent and sharing == old sharing
+    absent == old absent and sharing == old sharing and count == old count
   }
 
   // The reading lasted until the wait of each tag that it shares had run out.
@@ -410,14 +444,22 @@ fn settled_table(
   var still_until = confirm(source, first, source.settle) catch reading.NotClosed(why) {
     // An open file begins no wait. But cows that come back to it mustn't go on counting as gone,
     // nor a mended tag as shared.
-    end_waits(source, accepted, first, edit absent, edit sharing)
+    end_waits(source, accepted, first, edit absent, edit sharing, edit count)
     fail why
   }
 
   status.last_still = still_until
   read_at = still_until - source.settle
-  animals =
-    note_reading(source, accepted, first.bytes, read_at, edit absent, edit sharing, edit status)
+  animals = note_reading(
+    source,
+    accepted,
+    first.bytes,
+    read_at,
+    edit absent,
+    edit sharing,
+    edit count,
+    edit status,
+  )
 
   // A repack can agree with its header all the way, and then a pause looks like a tag that's shared
   // or cows that have left. So those have to last for longer. The file is checked in steps, so that
@@ -428,7 +470,8 @@ fn settled_table(
     status.last_still = still_until
   }
 
-  Settled { seen: first, animals }
+  live = count.live else panic("the reading has just been counted")
+  Settled { still: Still { seen: first, live, since: count.since, until: still_until }, animals }
 }
 
 fn log_batch(entries: [Entry]) {
