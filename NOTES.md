@@ -81,7 +81,7 @@
   But if the herd file is anywhere inside that folder, such a link counts as one of its names.
 - The copy's wait goes by the file that's in the folder when it's to be replaced, whoever put it
   there. A link is followed for that if it leads straight down to a file in the folder, and
-  otherwise counts as a copy that can't be read.
+  otherwise counts as a copy that can't be read. So does a file that's larger than the free memory.
 - When the copy's wait runs out while the feed is still waiting to accept a later reading, the copy
   stays as it is until the feed has accepted one.
 - The copy keeps a replaced file's permissions, and otherwise has the usual ones, not the herd

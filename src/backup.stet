@@ -6,6 +6,7 @@ import io
 import queue
 import system
 import tasks
+import unix { Machine }
 import ./feed
 import ./herd_file
 import ./reading { Reading }
@@ -197,11 +198,14 @@ fn live_in_copy(target: Target, folder: io.Folder, name: Str) -> Size {
   live else fail folder.error(name, :canceled)
 }
 
-// It follows a link to a file in the folder. The limits would complain of one that leads out.
 fn read_copy(target: Target, folder: io.Folder, name: Str) -> List<u8> {
-  if folder.stat(name)?.kind != :link { return folder.read(name) }
+  // Anything may have the copy's name, and running out of memory would stop the feed too.
+  room = if Machine.memory() is :ok(memory) { memory.available } else { system.no_limit }
+  if folder.stat(name)?.kind != :link { return folder.read(name, max_bytes: room) }
+
+  // The link is followed by hand, since the limits would complain of one that leads out.
   destination = system.decode_file_name(file_details.link_target_in(folder, name))
-  folder.read(target.folder.relative_path_of(destination))
+  folder.read(target.folder.relative_path_of(destination), max_bytes: room)
 }
 
 // True if this name is the herd file's, or may be a link on the way to it.

@@ -163,6 +163,14 @@ def test_the_copy_replaces_a_link_or_a_read_only_file():
     assert untouched == [(read(name), os.stat(name).st_ctime_ns) for name in ["HERD.DAT", "OTHER.DAT"]]
 
 
+def test_the_copy_replaces_a_file_that_is_too_large_to_read():
+    add("A")
+    os.mkdir("copies")
+    with open("copies/HERD.DAT", "wb") as sparse:
+        sparse.truncate(1 << 40)
+    assert scan_and_copy("copies") is None and read("copies/HERD.DAT") == read("HERD.DAT")
+
+
 def test_the_copy_never_replaces_the_herd_file():
     for folder in ["pc", "soft", "hard"]:
         os.mkdir(folder)
