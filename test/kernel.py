@@ -186,6 +186,32 @@ def test_the_copy_never_replaces_the_herd_file():
     assert os.stat("pc/HERD.DAT").st_ctime_ns == untouched and summary() == ["added A"]
 
 
+def tree():
+    return sorted(
+        os.path.join(folder, name) for folder, folders, files in os.walk(".") for name in folders + files
+    )
+
+
+def expect_link_refused(option, *arguments):
+    before = tree()
+    result = subprocess.run([PROGRAM, *arguments], capture_output=True, text=True, timeout=10)
+    assert (result.returncode, result.stdout) == (2, "") and tree() == before, result
+    complaint = result.stderr.splitlines()[-1]
+    assert "link" in complaint and f"{option} needs a folder of its own" in complaint, result
+    assert complaint.count("--") == complaint.count(option), result
+
+
+def test_a_link_that_leads_out_of_the_copys_or_the_feeds_folder():
+    os.mkdir("pc")
+    os.mkdir("farm")
+    add("A", path="pc/HERD.DAT")
+    os.symlink("../pc", "farm/pc")
+    source = [*SOURCE[:-1], "farm/pc/HERD.DAT"]
+    expect_link_refused("--copy-to", "watch", *source, "--feed", "new", "--copy-to", "farm")
+    expect_link_refused("--feed", "watch", *source, "--feed", "farm")
+    expect_link_refused("--feed", "status", *source, "--feed", "farm")
+
+
 def test_a_backup_during_repacks_with_a_watcher_that_keeps_being_killed():
     chance = random.Random(2)
     for tag in range(50):
