@@ -3,6 +3,7 @@
 import contextlib
 import ctypes
 import fcntl
+import itertools
 import json
 import mmap
 import os
@@ -210,6 +211,73 @@ def test_a_link_that_leads_out_of_the_copys_or_the_feeds_folder():
     expect_link_refused("--copy-to", "watch", *source, "--feed", "new", "--copy-to", "farm")
     expect_link_refused("--feed", "watch", *source, "--feed", "farm")
     expect_link_refused("--feed", "status", *source, "--feed", "farm")
+
+
+def test_each_path_through_each_link_either_works_or_is_refused_at_once():
+    top = os.getcwd()
+    holders = {"feed": "--feed", "copies": "--copy-to", "other": None}
+    inside = ["real", "../{holder}/real", "{here}/{holder}/real", "../back"]
+    outside = ["../pc", "{here}/pc", "../nowhere"]
+    spellings = ["{holder}/link", "./{holder}//link", "{here}/{holder}/link", "pc/../{holder}/link", "alias"]
+    names = {"--herd": "HERD.DAT", "--layout": "layout.json", "--feed": "batches"}
+    cases = itertools.product(holders, inside + outside, spellings, names)
+    for number, (holder, destination, spelling, option) in enumerate(cases):
+        if (holder, option) == ("feed", "--feed") or (holder, destination) == ("other", "../nowhere"):
+            continue
+        here = os.path.join(top, str(number))
+        for folder in ["pc", *(f"{name}/real" for name in holders)]:
+            os.makedirs(f"{here}/{folder}")
+            add("A", path=f"{here}/{folder}/HERD.DAT")
+            shutil.copy(SOURCE[1], f"{here}/{folder}")
+        os.chdir(here)
+        os.symlink(destination.format(holder=holder, here=here), f"{holder}/link")
+        os.symlink(f"{holder}/real", "back")
+        os.symlink(f"{holder}/link", "alias")
+        if spelling != "alias":
+            for folder in holders:
+                os.symlink("../pc", f"{folder}/unused")
+
+        paths = {"--herd": "pc/HERD.DAT", "--layout": "pc/layout.json", "--feed": "feed"}
+        paths[option] = f"{spelling.format(holder=holder, here=here)}/{names[option]}"
+        status = ["status", *itertools.chain(*paths.items())]
+        watch = ["watch", *status[1:], "--copy-to", "copies", "--settle", "1ms"]
+        if holders[holder] and destination in outside:
+            for command in [watch, [*watch, "--once"]] + [status] * (holder == "feed"):
+                expect_link_refused(holders[holder], *command)
+        else:
+            for command in [[*watch, "--once"], status]:
+                result = subprocess.run([PROGRAM, *command], capture_output=True)
+                assert result.returncode == 0 and b"denied" not in result.stderr, result
+
+
+def test_links_in_a_folder_that_is_inside_the_other_or_is_reached_through_itself():
+    os.makedirs("farm/inner")
+    os.mkdir("farm/pc")
+    add("A", path="farm/pc/HERD.DAT")
+    os.symlink("../pc", "farm/inner/pc")
+    os.symlink("..", "farm/up")
+    watch = ["watch", *SOURCE[:-1], "farm/inner/pc/HERD.DAT", "--once", "--settle", "1ms"]
+    output(*watch, "--feed", "farm", "--copy-to", "farm/inner")
+    output(*watch, "--feed", "farm/inner", "--copy-to", "farm")
+    expect_link_refused("--feed", *watch, "--feed", "farm/inner")
+    expect_link_refused("--feed", *watch, "--feed", "farm/up/farm")
+
+    # This only fails the copy.
+    result = subprocess.run([PROGRAM, *watch, "--feed", "farm", "--copy-to", "farm/up/copies"])
+    assert result.returncode == 1
+
+
+def test_a_herd_file_that_permissions_hide_is_not_blamed_on_a_link():
+    def drop_the_right_to_read_anything():
+        PR_CAPBSET_DROP, CAP_DAC_OVERRIDE, CAP_DAC_READ_SEARCH = 24, 1, 2
+        for capability in [CAP_DAC_OVERRIDE, CAP_DAC_READ_SEARCH]:
+            ctypes.CDLL(None).prctl(PR_CAPBSET_DROP, ctypes.c_ulong(capability))
+
+    os.mkdir("feed/pc", 0o600)
+    os.symlink("pc", "feed/link")
+    command = [PROGRAM, "watch", *SOURCE[:-1], "feed/link/HERD.DAT", "--feed", "feed", "--once"]
+    result = subprocess.run(command, stderr=subprocess.PIPE, preexec_fn=drop_the_right_to_read_anything)
+    assert result.returncode == 1 and b"access is denied" in result.stderr, result
 
 
 def test_a_backup_during_repacks_with_a_watcher_that_keeps_being_killed():
