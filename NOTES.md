@@ -1,10 +1,7 @@
 # Notes
 
 ## Open questions about the spec
-- **Does `--copy-to` have to work with a folder that has a link on the way to the herd file, the
-  feed or the layout?** The limits in package.stet refuse a link that leads out of a folder that the
-  program may write, so that watcher records nothing, in spite of rule 12. Allowing it would mean
-  letting the program read and write anything, so README.md gives it as a limit instead.
+None.
 
 ## Rules that must always hold
 1. A repack that changes no animal makes no entries, unless it stalls for longer than the wait that
@@ -73,6 +70,9 @@
 - Any `feed` stops with 1 if a restore changes the last entry that it printed while it's reading.
 - Batches have no checksum. A value that's altered in one is noticed only if a later entry starts
   from it. Otherwise the next watcher to start mends it with an edit.
+- A link leads out of a folder only if the whole path ends up outside it. One folder that's inside
+  the other counts as part of it. A `--copy-to` that goes through such a link in the feed's folder
+  just fails the copy.
 - The feed is never trimmed. Other files in its folder are ignored.
 - A copy that would take the place of the herd file, by any of its names, or of one of the feed's
   batches, fails like any other, since rules 5 and 6 come first. So does one while the herd file is

@@ -33,6 +33,16 @@ Maud took Fern's slot, and the feed says:
 The exit code is 2 for a bad option or layout, 141 if the output is a pipe that was closed, and 1
 for any other failure.
 
+Give the feed and the copy folders of their own. If `--herd`, `--layout` or `--feed` goes through a
+symbolic link that's inside one of them and leads out of it, `watch` and `status` exit with 2 at
+once, and write nothing. Their last line names that folder's option, or both if it can't tell. The
+line before it, which begins with "Limits:", is Stet's own. It says where the link leads, and you can
+ignore its advice about package.stet.
+
+**The limit:** links are only checked at the start. If such a link is made later, a running watcher
+logs that access to the herd file is denied, and records nothing until the link has gone. If it's on
+the way to the feed, the watcher exits with 1.
+
 ## When a reading is accepted
 The watcher reads the file after each write that inotify reports. It also does every `--recheck`
 (30s), for writes through a mapping or from another machine. It accepts a reading if:
@@ -122,10 +132,8 @@ set aside count too. The wait is `--removal-settle`, or the longer of that and
 **The limits:**
 - A repack that stalls for longer than that wait still gets copied, and so may two stalls with the
   same count if the file never rests in between.
-- A symbolic link that leads out of FOLDER isn't followed. So if `--herd`, `--feed` or `--layout`
-  goes through one, the watcher says that access is denied, and the feed gets nothing.
 - A disk that hangs doesn't hold up the feed, unless it does so just as the copy is renamed into
-  place, or the watcher first meets a symbolic link in one of those three paths while it's hung.
+  place, or the watcher first meets a symbolic link in `--herd`, `--feed` or `--layout` while it's hung.
 - On a disk with no journal, such as FAT, a power cut during that rename can lose the copy.
 
 ## The feed

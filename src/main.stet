@@ -15,6 +15,7 @@ import ./headcount { Headcount }
 import ./herd { sorted_by_tag }
 import ./herd_file
 import ./layout { Layout }
+import ./links { Writable }
 import ./sharing { Sharing }
 import ./watcher { Still, Wait }
 
@@ -125,6 +126,18 @@ fn read_layout(file: cli.File) -> Layout {
   layout.parse(source) catch e { fail BadLayout { message: "{file}: {e}" } }
 }
 
+fn check_links(layout: cli.File, herd: cli.File, feed: cli.File, copy_to: cli.File?) {
+  var folders: List<Writable> = [Writable { option: "--feed", path: feed.path() }]
+  if copy_to is some(folder) {
+    folders.push(Writable { option: "--copy-to", path: folder.path() })
+  }
+
+  // The feed comes first, since the others may be inside it.
+  links.check(feed.path(), folders)
+  links.check(layout.path(), folders)
+  links.check(herd.path(), folders)
+}
+
 // Unlike `Console.print`, this fails if the output is lost.
 fn print_json(text: Str) { io.with_stdout(add => add("{json.pretty(text)}\n")) }
 
@@ -199,6 +212,7 @@ fn watch(options: Watch) {
   // A running watcher hands over only the reading that the feed has just accepted.
   claim before backup.hand_over(_, still) { last watcher.look returned still }
 
+  check_links(options.layout, options.herd, options.feed, options.copy_to)
   source = source_of(options)
   if options.once {
     return scan(source, options.feed.path(), target_of(options, source))
@@ -289,6 +303,7 @@ fn print_status(options: Status) -> u8 {
   // It takes no lock and writes nothing, so it can't disturb a watcher.
   claim never uses files except [files.read, io.Folder.sync]
 
+  check_links(options.layout, options.herd, options.feed, copy_to: none)
   layout = read_layout(options.layout)
   file = io.read(options.herd.path())
   contents = herd_file.decode(layout, file, sets_aside: true)
@@ -319,6 +334,6 @@ fn main() -> u8 {
   command = cli.read<Command>("herdwatch") catch e { return cli.report(e) }
   run(command) catch e {
     if e is BadLayout(bad) { return io.report(2, "herdwatch: {bad.message}") }
-    io.report(1, "herdwatch: {e}")
+    io.report(if e is links.LeadsOut(_) { 2 } else { 1 }, "herdwatch: {e}")
   }
 }
