@@ -9,6 +9,7 @@ import mmap
 import os
 import random
 import shutil
+import signal
 import subprocess
 import sys
 import time
@@ -302,6 +303,60 @@ def test_a_backup_during_repacks_with_a_watcher_that_keeps_being_killed():
     with watching("--copy-to", "copies"):
         wait_for(lambda: read("copies/HERD.DAT"), read("HERD.DAT"))
     assert len(entries()) == 51
+
+
+def needs_strace(test):
+    return needs_root(test) if shutil.which("strace") else lambda: print("  skipped, since it needs strace")
+
+
+def restart_during_a_hang(stop, calls, only_on=None):
+    """strace holds these calls of the copy, and like a hung disk keeps their thread from ending."""
+
+    def heed_signals():
+        for kind in [signal.SIGINT, signal.SIGHUP]:
+            signal.signal(kind, signal.SIG_DFL)
+
+    def is_feed_free():
+        scan = [PROGRAM, "watch", *SOURCE, "--feed", "feed", "--once", "--settle", "1ms"]
+        return subprocess.run(scan, stderr=subprocess.DEVNULL).returncode == 0
+
+    add(f"A{len(entries())}")
+    command = [PROGRAM, "watch", *SOURCE, "--feed", "feed", "--settle", "20ms", "--copy-to", "copies"]
+    with contextlib.ExitStack() as stack:
+        old = stack.enter_context(subprocess.Popen(command, stderr=subprocess.PIPE, preexec_fn=heed_signals))
+        stack.callback(old.kill)
+        wait_for(lambda: os.path.exists("copies/HERD.DAT") and read("copies/HERD.DAT"), read("HERD.DAT"))
+        time.sleep(0.1)
+        hang = ["-e", f"trace={calls}", "-e", f"inject={calls}:delay_enter=60s"]
+        place = ["-P", os.path.realpath(only_on)] if only_on else []
+        with open("trace", "wb") as trace:
+            tracer = subprocess.Popen(["strace", "-f", "-p", str(old.pid), *hang, *place], stderr=trace)
+        stack.enter_context(tracer)
+        stack.callback(tracer.kill)
+        wait_for(lambda: b"attached" in read("trace"), True)
+
+        # No field covers the last byte, so this makes a copy and no entry.
+        with open("HERD.DAT", "r+b") as file:
+            file.seek(-1, os.SEEK_END)
+            file.write(b"!")
+        wait_for(lambda: any(f"{call}(".encode() in read("trace") for call in calls.split(",")), True)
+        assert not is_feed_free()
+
+        before = summary()
+        old.send_signal(stop)
+        deadline = time.monotonic() + 2
+        while not is_feed_free():
+            assert time.monotonic() < deadline, f"the feed is locked after {stop.name}, with {calls} hung"
+        add(f"B{len(before)}")
+        tracer.kill()
+        assert old.wait(10) == -stop and summary() == before
+        assert len(old.stderr.read().splitlines()) == 2, "it logs its start and its batch, and no more"
+    assert is_feed_free() and summary() == [*before, f"added B{len(before)}"]
+
+
+@needs_strace
+def test_a_restart_while_the_copys_sync_hangs():
+    restart_during_a_hang(signal.SIGTERM, "fsync")
 
 
 def test_output_to_a_full_disk():
