@@ -359,6 +359,21 @@ def test_a_restart_while_the_copys_sync_hangs():
     restart_during_a_hang(signal.SIGTERM, "fsync")
 
 
+@needs_strace
+def test_any_request_to_stop_frees_the_feed_wherever_the_copy_hangs():
+    """The rename is left out, as README.md says. Some of these hang the cleanup as well."""
+    hangs = [
+        ("openat2,newfstatat,unlinkat,close", "copies"),
+        ("close", "copies"),
+        ("read,pread64,close", "copies/HERD.DAT"),
+        ("pwrite64,unlinkat", None),
+        ("fsync,unlinkat", None),
+        ("fsync,close", "copies"),
+    ]
+    for stop, hang in itertools.product([signal.SIGTERM, signal.SIGINT, signal.SIGHUP], hangs):
+        restart_during_a_hang(stop, *hang)
+
+
 def test_output_to_a_full_disk():
     add("A")
     output("watch", *SOURCE, "--feed", "feed", "--once", "--settle", "1ms")
