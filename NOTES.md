@@ -57,6 +57,7 @@ None.
 - If the layout's fields change between runs, each animal gets an edit that drops or adds them. One
   that's being kept gets it once she has a record of her own again.
 - A feed has one watcher at a time, and a second one exits with 1.
+- A watcher that's stopped by a signal gives up any copy that's under way, and ends by that signal.
 - A watcher that can't write the feed exits with 1. So does one whose folder has been moved or
   replaced, or has lost its first or newest batch, at the next reading that it would accept, even if
   that makes no entries. The next watcher catches up.

@@ -134,6 +134,11 @@ set aside count too. The wait is `--removal-settle`, or the longer of that and
   same count if the file never rests in between.
 - A disk that hangs doesn't hold up the feed, unless it does so just as the copy is renamed into
   place, or the watcher first meets a symbolic link in `--herd`, `--feed` or `--layout` while it's hung.
+- Within 2 s of SIGTERM, SIGINT or SIGHUP, the feed is free for the next watcher, even if the old one
+  can't end until the copy's disk answers. It adds nothing more. But the feed stays locked until
+  then after SIGKILL or another signal, in those two cases where a hang holds up the feed, and if
+  the watcher is too busy to stop in 1.5 s, as with a huge herd. A signal that was ignored when it
+  started still is.
 - On a disk with no journal, such as FAT, a power cut during that rename can lose the copy.
 
 ## The feed

@@ -2,6 +2,7 @@
 import cli
 import io
 import json
+import sockets { Signals }
 import tasks
 import unix { FileControl, FileInfo }
 import ./absence { Absence }
@@ -218,12 +219,27 @@ fn watch(options: Watch) {
     return scan(source, options.feed.path(), target_of(options, source))
   }
 
+  target = target_of(options, source) else return keep_feed(options, source, _ => {})
+
+  // A process can't end, and so keeps its lock, while one of its threads waits for a hung disk. So
+  // a signal has to stop the watching first.
+  (_, received) = sockets.until_signal([:term, :int, :hup], time_to_stop, () => {
+    backup.keep_during(target, give => keep_feed(options, source, give)) catch e {
+      if not tasks.is_canceled() { fail e }
+    }
+  })
+
+  if received is some(signal) { Signals.exit_with_signal(signal) }
+}
+
+// After this, the signal ends a watcher that's still busy, so that the feed is free within 2 s.
+const time_to_stop = 1500ms
+
+// The feed is let go on return, without waiting for the copy.
+fn keep_feed(options: Watch, source: watcher.Source, give: fn(Still)) {
   var writer = feed.Writer.open(options.feed.path())
   Log.line("watching {options.herd}; the feed ends at {writer.accepted.number}")
-  target = target_of(options, source)
-    else return watcher.watch(source, options.recheck, edit writer, _ => {})
-
-  backup.keep_during(target, give => watcher.watch(source, options.recheck, edit writer, give))
+  watcher.watch(source, options.recheck, edit writer, give)
 }
 
 fn print_entries(folder: Path, after: feed.Place) -> feed.Place {

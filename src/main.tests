@@ -5,6 +5,7 @@ import server/scenarios {
   set_disk_fault, run_command, start_command, wait, write_file,
 }
 import system
+import unix
 import ./formats { Format }
 import ./samples {
   Cow, calf, daisy, deleted, example_layout, fern, file_of, herd_of, maud, table_of,
@@ -2044,5 +2045,24 @@ test "the copy's wait starts again after another count, a refusal, a lost file o
     expect the_copy() == file_of(if starts_again { herd_of(4) } else { [daisy, fern] })
     wait(9s)
     expect the_copy() == file_of([daisy, fern])
+  })
+}
+
+test "a watcher that's told to stop ends by that signal, quietly, and frees the feed"
+    with scenarios {
+  (signal, exit_code) = each<(unix.SignalKind, Int)>((:term, 143), (:int, 130), (:hup, 129))
+  with_herd([daisy], () => {
+    process = start_command("{copying_watch_command} --recheck 1h")
+    wait(5m)
+    if each(false, true) { set_disk_fault(:stalled("copies")) }
+    save([daisy, fern])
+    wait(1100ms)
+    save([daisy, fern, maud])
+    wait(each(0s, 500ms))
+    process.signal(signal)
+    expect process.wait_for_exit(100ms) == exit_code
+    expect process.stderr().lines()[2..] == ["0 removed, 0 edited, 1 added; the feed ends at 2"]
+    expect run_command(scan_command)
+      == CommandResult { stderr: "0 removed, 0 edited, 1 added; the feed ends at 3\n" }
   })
 }

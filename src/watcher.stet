@@ -58,7 +58,7 @@ pub fn Status.new() -> Status {
 
 // Looks after each write, and also every `recheck`, since the kernel doesn't report writes through
 // a mapping or from another machine. It passes on each reading that the feed has accepted, and ends
-// only if the feed can't be written.
+// only if it's canceled or the feed can't be written.
 pub fn watch(source: Source, recheck: Duration, edit writer: feed.Writer, give: fn(Still)) {
   var absent = Absence(), sharing = Sharing(), count = Headcount(), status = Status()
   while not tasks.is_canceled() {
@@ -70,6 +70,8 @@ pub fn watch(source: Source, recheck: Duration, edit writer: feed.Writer, give: 
       found
     }
 
+    // A look that was cut short says nothing about the file.
+    if tasks.is_canceled() { return }
     is_moving = delay is some(:moving)
     if not is_moving or Clock.monotonic() - status.last_still >= patience { status.report(delay) }
     next_write.wait(if is_moving { source.settle } else { recheck })

@@ -349,7 +349,9 @@ def restart_during_a_hang(stop, calls, only_on=None):
             assert time.monotonic() < deadline, f"the feed is locked after {stop.name}, with {calls} hung"
         add(f"B{len(before)}")
         tracer.kill()
-        assert old.wait(10) == -stop and summary() == before
+
+        # It ends by sending itself the signal, or with the shell's code for that if strace delays it.
+        assert old.wait(10) in [-stop, 128 + stop] and summary() == before
         assert len(old.stderr.read().splitlines()) == 2, "it logs its start and its batch, and no more"
     assert is_feed_free() and summary() == [*before, f"added B{len(before)}"]
 
