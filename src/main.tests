@@ -1179,6 +1179,18 @@ test "bad tags are set aside and then mended, and status follows along" with sce
   })
 }
 
+test "a tag whose length is too big is called unreadable" with scenarios {
+  with_herd([], () => {
+    write_file(
+      "layout.json",
+      ticket_layout.replace(`1, "size": 2, "type": "text"`, `1, "size": 2, "type": "pascal_text"`),
+    )
+    write_file("HERD.DAT", "02 02\n \u{1}A600\n \u{2}B480\n")
+    command = each<Text>(check_command, "{check_command} --set-aside", status_command)
+    expect run_command(command) == failure(1, "slot 2 has an unreadable tag")
+  })
+}
+
 test "followers get each entry once, across a restart of the watcher" with scenarios {
   with_herd([daisy, fern], () => {
     first = start_command(watch_command)
