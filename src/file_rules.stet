@@ -85,10 +85,14 @@ pub spec fn agrees_with_header(layout: Layout, file: [u8]) -> Bool {
     and states(layout, file, layout.header.deleted_count, total - live)
 }
 
+pub spec fn is_clearly_marked(layout: Layout, record: [u8]) -> Bool {
+  if layout.record.deleted is some(mark) { has_mark(record, mark) != is_live(layout, record) }
+}
+
 // True if the slot is clearly live or deleted, and a live one has a tag and a value for each field.
 // Even a tag that may be blank has to be readable.
 pub spec fn is_readable(layout: Layout, record: [u8], may_be_untagged: Bool) -> Bool {
-  (if layout.record.deleted is some(mark) { has_mark(record, mark) != is_live(layout, record) })
+  is_clearly_marked(layout, record)
     and if is_live(layout, record) {
       (tag_of(layout, record) is some(tag) and (tag.size > 0 or may_be_untagged))
         and every _, place in layout.record.fields { value_of(layout, record, place) is not none }

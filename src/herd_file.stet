@@ -3,9 +3,9 @@ import ./bad_tags { Aside }
 import ./field { Field }
 import ./file_rules {
   agrees_with_header, are_slots_of, can_be_followed, can_be_followed_in_part, has_fields_of,
-  has_values_from, has_whole_slots, is_live, is_next_animal, is_next_table, is_own_tag, is_readable,
-  is_record_of, is_shared, is_table_of_file, is_table_of_own_tags, live_total, record_at,
-  records_in, shares_a_tag, slot_total, tag_of,
+  has_values_from, has_whole_slots, is_clearly_marked, is_live, is_next_animal, is_next_table,
+  is_own_tag, is_readable, is_record_of, is_shared, is_table_of_file, is_table_of_own_tags,
+  live_total, record_at, records_in, shares_a_tag, slot_total, tag_of, value_of,
 }
 import ./herd { Fields, Herd }
 import ./layout { Layout }
@@ -320,6 +320,18 @@ fn decode_slot(layout: Layout, record: [u8], number: Int, sets_aside: Bool) -> S
   require record.size == layout.record.size
   claim succeeds == is_readable(layout, record, sets_aside)
   claim if succeeds { is_slot_of(layout, record, result) }
+
+  // What it says is wrong is true of this slot.
+  claim if fails Refusal(refusal) {
+    match refusal {
+      :unknown_status(slot) => slot == number and not is_clearly_marked(layout, record)
+      :no_tag(slot) => slot == number and tag_of(layout, record) == "" and not sets_aside
+      :unreadable_field(slot, name) => slot == number
+        and layout.record.fields.get(name) is some(place)
+        and value_of(layout, record, place) is none
+      else => false
+    }
+  }
 
   marked_live = layout.record.live?.is_in(record)
   marked_deleted = layout.record.deleted?.is_in(record)
