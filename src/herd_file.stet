@@ -85,6 +85,7 @@ pub type Refusal =
   | no_end_mark
   | unknown_status(slot: Int)
   | no_tag(slot: Int)
+  | unreadable_tag(slot: Int)
   | unreadable_field(slot: Int, name: Text)
   | shared_tag(Text)
   | no_own_tag
@@ -107,6 +108,7 @@ pub Refusal is Shown {
       :no_end_mark => "the end mark doesn't follow the last slot"
       :unknown_status(slot) => "slot {slot} isn't clearly marked as live or as deleted"
       :no_tag(slot) => "slot {slot} has no tag"
+      :unreadable_tag(slot) => "slot {slot} has an unreadable tag"
       :unreadable_field(slot, name) => "slot {slot} has an unreadable {name}"
       :shared_tag(tag) => "tag {tag} is in more than one slot"
       :no_own_tag => "no live record has a tag of its own, so the layout may be wrong"
@@ -326,6 +328,7 @@ fn decode_slot(layout: Layout, record: [u8], number: Int, sets_aside: Bool) -> S
     match refusal {
       :unknown_status(slot) => slot == number and not is_clearly_marked(layout, record)
       :no_tag(slot) => slot == number and tag_of(layout, record) == "" and not sets_aside
+      :unreadable_tag(slot) => slot == number and tag_of(layout, record) is none
       :unreadable_field(slot, name) => slot == number
         and layout.record.fields.get(name) is some(place)
         and value_of(layout, record, place) is none
@@ -338,7 +341,7 @@ fn decode_slot(layout: Layout, record: [u8], number: Int, sets_aside: Bool) -> S
   if marked_live == marked_deleted { fail Refusal.unknown_status(number) }
   if marked_deleted == true or marked_live == false { return none }
 
-  tag = layout.record.tag.read(record, layout.encoding) else fail Refusal.no_tag(number)
+  tag = layout.record.tag.read(record, layout.encoding) else fail Refusal.unreadable_tag(number)
   if tag.is_empty() and not sets_aside { fail Refusal.no_tag(number) }
   var fields = Fields()
   for name, place in layout.record.fields {

@@ -129,7 +129,7 @@ test "a record that's set aside still has to be readable" {
 test "a tag that can't be read isn't blank" {
   layout = example_with(`8, "type": "text"`, `8, "type": "pascal_text"`)
   file = file_of([Cow { ..daisy, tag: "\u{1}A" }, fern])
-  expect decode(layout, file, sets_aside: true) fails :no_tag(2)
+  expect decode(layout, file, sets_aside: each(false, true)) fails :unreadable_tag(2)
 }
 
 test "a file is refused if every live record would be set aside, but not if it has none" {
