@@ -199,6 +199,7 @@ proof stops, the rest is in italics.
 `--set-aside`:
 - A file decodes just when it agrees with its header, in its constants, its three counts, its size
   and its end mark, and each slot is clearly deleted or is a readable cow with a tag of her own.
+- What a refusal says about a slot's mark, tag or field is true of that slot.
 - Its table has the cow of each live record, with all of the layout's fields, and no other cow.
 - Two files with the same animals, in any order and among any deleted slots, make no changes, and
   nothing is saved.
@@ -232,11 +233,12 @@ proof stops, the rest is in italics.
   if the file is refused or can't be read.
 - With `--wait-for-close`, a search for writers came between the readings and found none.
 - A reading that passes those checks is recorded, unless the feed can't be saved or is found to have
-  been moved or cut back. That's checked before each save.
+  been moved or changed. That's checked before each save: the batches that the watcher remembers
+  must have the same bytes, and the next mustn't be there (rule 13).
 - *It's only tested that the file is read after each write, that a reading has the file's times and
-  inode, that the search for writers finds one, and that a replaced feed is noticed. So is that a
-  wait runs on across writes, that it lasts no longer than it has to, and what an open file does to
-  it under `--wait-for-close`.*
+  inode, that the search for writers finds one, that a replaced feed is noticed, and that those
+  batches are the first and the newest. So is that a wait runs on across writes, that it lasts no
+  longer than it has to, and what an open file does to it under `--wait-for-close`.*
 
 **Proved about the feed** (rules 2, 5 and 7), as src/history.stet defines it:
 - There's one change for each animal that differs, with just the values that differ. They're saved
@@ -253,10 +255,10 @@ fail:
 - If entry N has gone, or its time isn't `--at`, reading gives nothing and fails. `--follow` makes
   that check on its last entry each time that it looks for more.
 - *It's only tested what a crash or a power cut leaves in the folder, and that a restore in the
-  middle of a read is noticed. So are the order within a batch, and the last step from these answers
-  to what `feed` and `table` print.*
+  middle of a read, or a batch inside another, is noticed. So are the order within a batch, and the
+  last step from these answers to what `feed` and `table` print.*
 
-**Proved about the copy** (part of rule 11), up to the step that writes the file:
+**Proved about the copy** (parts of rules 11 and 14), up to the step that writes the file:
 - That step is given all the bytes of one reading, the herd file's name and the folder that was
   named.
 - With `--once`, that's the reading that the feed has just accepted, and the command succeeds only
@@ -264,6 +266,13 @@ fail:
 - A running watcher queues only accepted readings for copying. One that has the bytes last copied
   isn't written again, unless a copy has failed since.
 - Each copy is first checked, so that it won't replace the herd file or a batch of the feed.
+- Each time, the old copy's live records are counted first. A reading with fewer replaces it only if
+  the file still matched that reading when `--removal-settle` had passed since it was found to have
+  that many. For ten or more fewer, or none, so had `--bulk-removal-settle`.
+- That wait starts again if a reading that held still has another count, or if the file is refused
+  or can't be read. Both counts are of all the live records, those set aside included.
+- *Finding, reading and handing on the old copy to be counted is only tested, and so is that the
+  wait ends and delays no entry (rule 15).*
 - *The writing itself is only tested: that the file has those bytes and that name, is whole after a
   kill or a power cut, and leaves other files alone. So is that those checks are right, that a
   running watcher copies its newest accepted reading and no other, what's logged, and that a copy
@@ -278,11 +287,12 @@ change has to start from the values in the table. Only the `--feed` and `--copy-
 written to, and nothing else can be read but the layout, the herd file and /proc.
 
 **How the rest is tested:** drawn histories run through the whole program, some in drawn formats and
-some with slow saves, bad tags or a feed that's moved or cut back. Simulated kills, power cuts and
+some with slow saves, bad tags, a short copy or a feed that's moved, cut back or restored. Simulated kills, power cuts and
 disk faults test that a batch is whole or absent, that a printed entry never changes, and that the
 copy is whole and never ahead of the feed.
 test/kernel.py uses the real kernel, where it also keeps opening and locking the herd file while the
-watcher reads it.
-Its tests of `--wait-for-close` need root, and other accounts are only tested on a simulated /proc.
+watcher reads it. Links out of a folder are tested there, and so are signals while the copy hangs,
+with strace in place of a hung disk.
+Its tests of hangs and of `--wait-for-close` need root, and other accounts are only tested on a simulated /proc.
 test/large.py has 65,535 cows and 20,000 batches, on which each command took under a second apart
 from its waits.

@@ -8,7 +8,9 @@ import system
 import tasks
 import unix { Machine }
 import ./feed
+import ./file_rules { agrees_with_header, can_be_followed_in_part, live_total }
 import ./herd_file
+import ./layout { Layout }
 import ./reading { Reading }
 import ./watcher { Delay, Source, Still }
 
@@ -143,6 +145,14 @@ fn try_to_save(target: Target, still: Still) -> Outcome {
   :saved
 }
 
+// True if this reading may replace a copy that had so many live records.
+spec fn has_waited(source: Source, had: Size, still: Still) -> Bool {
+  (if still.live < had { still.until >= still.since + source.removal_settle })
+    and if had - still.live >= 10 or (still.live == 0 and had > 0) {
+      still.until >= still.since + source.bulk_removal_settle
+    }
+}
+
 // After a failure, the folder has the old copy or the new one.
 pub fn save(target: Target, still: Still) {
   // All of the reading's bytes go under the herd file's name, in the folder that was named.
@@ -154,6 +164,15 @@ pub fn save(target: Target, still: Still) {
       and any io.Folder.open_or_create(path) returned opened {
         path == target.folder and opened.name == folder.name
       }
+  }
+
+  // The copy loses no record until the file has had that few for the whole wait.
+  claim before replace_file(folder, name, _) {
+    last live_in_copy(from, counted, counted_name) returned had
+      and identical(from, target)
+      and counted.name == folder.name
+      and counted_name == name
+      and has_waited(target.source, had, still)
   }
 
   // Nothing is replaced until it's been found not to be the herd file or a batch of the feed.
@@ -187,15 +206,22 @@ pub fn save(target: Target, still: Still) {
 
 // Returns 0 for a copy that's missing, can't be read or is refused.
 fn live_in_copy(target: Target, folder: io.Folder, name: Str) -> Size {
-  bytes = read_copy(target, folder, name) catch _ { return 0 }
+  file = read_copy(target, folder, name) catch _ { return 0 }
 
   // A large herd takes a while, which would hold up the feed on this core.
   layout = target.source.layout
-  live = cores.compute(() => herd_file.decode(layout, bytes, sets_aside: true).live) catch _ {
-    return 0
-  }
+  cores.compute(() => live_in(layout, file)) else fail folder.error(name, :canceled)
+}
 
-  live else fail folder.error(name, :canceled)
+fn live_in(layout: Layout, file: [u8]) -> Size {
+  claim result
+    == if agrees_with_header(layout, file) and can_be_followed_in_part(layout, file) {
+      live_total(layout, file)
+    } else {
+      0
+    }
+
+  (herd_file.decode(layout, file, sets_aside: true).live) catch _ { 0 }
 }
 
 fn read_copy(target: Target, folder: io.Folder, name: Str) -> List<u8> {

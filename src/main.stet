@@ -166,8 +166,7 @@ fn target_of(options: Watch, source: watcher.Source) -> backup.Target? {
   backup.Target { folder: folder.path(), source, feed: options.feed.path() }
 }
 
-// The feed is let go on return, so a copy that waits or hangs can't keep the next watcher out of
-// it.
+// The feed is let go on return, so a copy that waits or hangs can't keep the next watcher out.
 fn look_once(source: watcher.Source, folder: Path) -> Still {
   var writer = feed.Writer.open(folder)
   var absent = Absence(), sharing = Sharing(), count = Headcount(), status = watcher.Status()
@@ -200,15 +199,20 @@ fn watch(options: Watch) {
       and source.sets_aside == options.set_aside
   }
 
-  // A copy goes where it was asked for.
+  // A copy goes where it was asked for, and has the waits that were asked for.
   claim before backup.save(target, _) {
     options.copy_to is some(folder)
       and target.folder == folder.path()
       and target.source.path == options.herd.path()
+      and target.source.removal_settle == options.removal_settle
+      and target.source.bulk_removal_settle == options.bulk_removal_settle
       and target.feed == options.feed.path()
   }
 
   claim if succeeds and options.once and options.copy_to is not none { backup.save returned _ }
+
+  // The feed isn't made or locked until the links have been checked.
+  claim before feed.Writer.open(_) { check_links returned _ }
 
   // A running watcher hands over only the reading that the feed has just accepted.
   claim before backup.hand_over(_, still) { last watcher.look returned still }

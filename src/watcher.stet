@@ -6,7 +6,7 @@ import ./alarm
 import ./bad_tags { Aside }
 import ./batch { Entry }
 import ./feed
-import ./file_rules { agrees_with_header, is_next_table, is_shared, is_table_of_file }
+import ./file_rules { agrees_with_header, is_next_table, is_shared, is_table_of_file, live_total }
 import ./headcount { Headcount }
 import ./herd { Herd }
 import ./herd_file
@@ -114,6 +114,11 @@ pub type Still {
 
 // Fails with a Delay unless the file stays as it was read until it's had that many for this long.
 pub fn Still.prolong(edit self, source: Source, time: Duration) {
+  claim @seen == old @seen and @live == old @live and @since == old @since
+  claim @until == old @until
+    or any confirm(_, seen, _) returned until { seen == @seen and until == @until }
+  claim if succeeds { @until >= @since + time }
+
   while @until < @since + time {
     @until = confirm(source, @seen, min(@since + time - @until, source.settle)) catch e {
       fail match e {
@@ -403,6 +408,29 @@ fn settled_table(
     } else {
       any confirm(_, _, time) returned until { time == source.settle and since == until - time }
     }
+  }
+
+  // So it is with the count of live records.
+  claim confirm never returned _
+    or herd_file.decode failed _
+    or any herd_file.decode(_, _, _) returned contents { count.live == contents.live }
+
+  claim count.live is none
+    or if count.live == old count.live {
+      count.since == old count.since
+    } else {
+      any confirm(_, _, time) returned until {
+        time == source.settle and count.since == until - time
+      }
+    }
+
+  // The reading that's returned has that count, and lasted for as long as it says.
+  claim if succeeds {
+    still = result.still
+    still.live == live_total(source.layout, still.seen.bytes)
+      and count.live == still.live
+      and count.since == still.since
+      and any confirm(_, seen, _) returned until { seen == still.seen and until == still.until }
   }
 
   // A write that comes before a reading has held still leaves the waits as they were.

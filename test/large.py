@@ -74,6 +74,7 @@ status = json.loads(output("status", *SOURCE, "--feed", "feed"))
 assert status == {"number": table["number"], "behind": [], "shared": {}, "untagged": []}
 
 # The whole herd is sold.
-save_and_scan([])
+save_and_scan([], "--copy-to", "copies")
+assert filecmp.cmp("HERD.DAT", "copies/HERD.DAT", shallow=False)
 sold = output("feed", "--feed", "feed", "--after", str(table["number"]), "--at", table["at"])
 assert sold.count(b'"change":"removed"') == COWS
