@@ -345,6 +345,15 @@ fn decode_slot(layout: Layout, record: [u8], number: Int, sets_aside: Bool) -> S
   if tag.is_empty() and not sets_aside { fail Refusal.no_tag(number) }
   var fields = Fields()
   for name, place in layout.record.fields {
+    invariant every done: Text {
+      fields.get(done)
+        == if layout.record.fields.get(done) is some(known) and not _rest.has(done) {
+          value_of(layout, record, known)
+        } else {
+          none
+        }
+    }
+
     fields[name] =
       place.read(record, layout.encoding) else fail Refusal.unreadable_field(number, name)
   }
