@@ -69,8 +69,6 @@ proof fn leads_to_the_next_animal(
 ) {
   require contents.is_of(layout, file), contents.leads_to(accepted, table)
   claim is_next_animal(layout, file, accepted, table, tag)
-
-  if is_own_tag(layout, file, tag) { prove has_values_from(layout, file, contents.animals, tag) }
 }
 
 pub type Counted = slots | live | deleted
