@@ -36,8 +36,8 @@ for any other failure.
 Give the feed and the copy folders of their own. If `--herd`, `--layout` or `--feed` goes through a
 symbolic link that's inside one of them and leads out of it, `watch` and `status` exit with 2 at
 once, and write nothing. Their last line names that folder's option, or both if it can't tell. The
-line before it, which begins with "Limits:", is Stet's own. It says where the link leads, and you can
-ignore its advice about package.stet.
+line before it, which begins with "Limits:", is Stet's own. It says where the link leads, and you
+can ignore its advice about package.stet.
 
 **The limit:** links are only checked at the start. If such a link is made later, a running watcher
 logs that access to the herd file is denied, and records nothing until the link has gone. If it's on
@@ -114,13 +114,14 @@ kill or a power cut. The folder is made if it's missing, and its other files are
 hidden draft that ends in `.saving~` is there during a save, or after a kill until the next one.
 
 Each accepted reading is copied, even if it makes no entries, unless it has to wait or has the bytes
-that this watcher last copied. The feed gets its entries first. If the copy then can't be made, the watcher
-logs why, carries on, and tries again at each accepted reading, which includes each `--recheck`. It
-logs that once, and once more when copying works again. With `--once` it says why and exits with 1,
-and the entries stay. The copy never replaces the herd file, so give it a folder of its own.
+that this watcher last copied. The feed gets its entries first. If the copy then can't be made, the
+watcher logs why, carries on, and tries again at each accepted reading, which includes each
+`--recheck`. It logs that once, and once more when copying works again. With `--once` it says why
+and exits with 1, and the entries stay. The copy never replaces the herd file, so give it a folder
+of its own.
 
-**A reading with fewer live records than the copy waits** before it replaces it, and records that are
-set aside count too. The wait is `--removal-settle`, or the longer of that and
+**A reading with fewer live records than the copy waits** before it replaces it, and records that
+are set aside count too. The wait is `--removal-settle`, or the longer of that and
 `--bulk-removal-settle` for ten or more fewer, or none left.
 - It counts from the first still reading with that many, and runs on across writes. A still reading
   with another count, a refusal, an unreadable file or a new watcher starts it again.
@@ -133,12 +134,14 @@ set aside count too. The wait is `--removal-settle`, or the longer of that and
 - A repack that stalls for longer than that wait still gets copied, and so may two stalls with the
   same count if the file never rests in between.
 - A disk that hangs doesn't hold up the feed, unless it does so just as the copy is renamed into
-  place, or the watcher first meets a symbolic link in `--herd`, `--feed` or `--layout` while it's hung.
-- Within 2 s of SIGTERM, SIGINT or SIGHUP, the feed is free for the next watcher, even if the old one
-  can't end until the copy's disk answers. It adds nothing more. But the feed stays locked until
-  then after SIGKILL or another signal, in those two cases where a hang holds up the feed, and if
-  the watcher is too busy to stop in 1.5 s, as with a huge herd. A signal that was ignored when it
-  started still is.
+  place, or the watcher first meets a symbolic link in `--herd`, `--feed` or `--layout` while it's
+  hung.
+- Within 2 s of SIGTERM, SIGINT or SIGHUP, the feed is free for the next watcher, even if the old
+  one can't end until the copy's disk answers. It adds nothing more. A signal that was ignored when
+  it started, as SIGINT is after a script's `&`, still is.
+- The feed stays locked until that disk answers after SIGKILL or any other signal, in the two cases
+  above where a hang holds up the feed, and if a huge herd keeps the watcher too busy to stop in
+  1.5 s.
 - On a disk with no journal, such as FAT, a power cut during that rename can lose the copy.
 
 ## The feed
@@ -161,8 +164,8 @@ backup into an empty folder, check it with `table`, and only then start the watc
 
 A watcher that's left running exits with 1, and writes nothing, at the next reading that it would
 accept, if the bytes of its first or newest batch have changed or the next batch is already there.
-Copying back the same bytes stops nothing. If a restore leaves a batch that begins at a number inside
-another, `table`, `status` and a new watcher exit with 1 and name its file.
+Copying back the same bytes stops nothing. If a restore leaves a batch that begins at a number
+inside another, `table`, `status` and a new watcher exit with 1 and name its file.
 
 **The limit:** a running watcher looks at just those three files, and only before it accepts a
 reading. So it misses a restore that changes only other batches, or that lands just as it saves one,
@@ -185,8 +188,8 @@ of the header or of the record.
 | `ignore_excess` | `true` if the program leaves old bytes at the end of the file. It needs `slot_count`. |
 
 A mark has an `offset` and its bytes in `hex`. A field has an `offset`, a `size` and a `type`:
-- `text` ends at a zero byte, and `pascal_text` starts with its length. Both lose the spaces at their
-  ends. Use `text` for numbers and dates that are stored as digits too.
+- `text` ends at a zero byte, and `pascal_text` starts with its length. Both lose the spaces at
+  their ends. Use `text` for numbers and dates that are stored as digits too.
 - `unsigned` and `signed` have 1 to 8 bytes, and `float` has 4 or 8. They're little-endian unless
   the field says `"byte_order": "big"`.
 - `hex` shows the bytes as they are.
@@ -199,7 +202,8 @@ proof stops, the rest is in italics.
 `--set-aside`:
 - A file decodes just when it agrees with its header, in its constants, its three counts, its size
   and its end mark, and each slot is clearly deleted or is a readable cow with a tag of her own.
-- What a refusal says about a slot's mark, tag or field is true of that slot.
+- A slot that's refused for its mark, a blank tag or something unreadable does have that fault.
+  *The slot's number and the message's words are only tested.*
 - Its table has the cow of each live record, with all of the layout's fields, and no other cow.
 - Two files with the same animals, in any order and among any deleted slots, make no changes, and
   nothing is saved.
@@ -287,12 +291,13 @@ change has to start from the values in the table. Only the `--feed` and `--copy-
 written to, and nothing else can be read but the layout, the herd file and /proc.
 
 **How the rest is tested:** drawn histories run through the whole program, some in drawn formats and
-some with slow saves, bad tags, a short copy or a feed that's moved, cut back or restored. Simulated kills, power cuts and
-disk faults test that a batch is whole or absent, that a printed entry never changes, and that the
-copy is whole and never ahead of the feed.
+some with slow saves, bad tags, a short copy or a feed that's moved, cut back or restored. Simulated
+kills, power cuts and disk faults test that a batch is whole or absent, that a printed entry never
+changes, and that the copy is whole and never ahead of the feed.
 test/kernel.py uses the real kernel, where it also keeps opening and locking the herd file while the
 watcher reads it. Links out of a folder are tested there, and so are signals while the copy hangs,
 with strace in place of a hung disk.
-Its tests of hangs and of `--wait-for-close` need root, and other accounts are only tested on a simulated /proc.
+Its tests of hangs and of `--wait-for-close` need root, and other accounts are only tested on a
+simulated /proc.
 test/large.py has 65,535 cows and 20,000 batches, on which each command took under a second apart
 from its waits.
