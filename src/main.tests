@@ -101,6 +101,40 @@ test "check --set-aside prints the animals with a tag of their own, and logs the
   })
 }
 
+test "check reads numbers, counted text and hex, up to an end mark with old bytes after it"
+    with scenarios {
+  layout = `{"header": {"size": 4, "constants": [{"offset": 0, "hex": "48"}],`
+    + ` "slot_count": {"offset": 1, "size": 1, "type": "text"},`
+    + ` "deleted_count": {"offset": 2, "size": 1, "type": "text"}},`
+    + ` "record": {"size": 12, "deleted": {"offset": 0, "hex": "2a"},`
+    + ` "tag": {"offset": 1, "size": 2, "type": "unsigned", "byte_order": "big"},`
+    + ` "fields": {"name": {"offset": 3, "size": 5, "type": "pascal_text"},`
+    + ` "gain": {"offset": 8, "size": 2, "type": "signed"},`
+    + ` "pen": {"offset": 10, "size": 1, "type": "hex"}}},`
+    + ` "end_mark": "1a", "ignore_excess": true}`
+
+  with_herd([], () => {
+    write_file("layout.json", layout)
+    write_file(
+      "HERD.DAT",
+      "H31\n+AB\u{3}Ivyy\u{10}\u{1}J\n*AB\t???????\n 00\u{4}Fern\u{5}\u{0}K\n\u{1a}old bytes",
+    )
+
+    animals = `{"12336":{"name":"Fern","gain":"5","pen":"4b"},`
+      + `"16706":{"name":"Ivy","gain":"272","pen":"4a"}}`
+    expect run_command(check_command) == CommandResult { stdout: "{json.pretty(animals)}\n" }
+  })
+}
+
+test "check names a misspelled count in the layout" with scenarios {
+  with_herd([], () => {
+    write_file("layout.json", ticket_layout.replace("live_count", "life_count"))
+    write_file("HERD.DAT", "01 01\n 01600\n")
+    result = run_command(check_command)
+    expect result.exit_code == 2 and result.stdout == "" and result.stderr.contains("life_count")
+  })
+}
+
 test "each scan adds what has changed since the last" with scenarios {
   with_herd([daisy, fern], () => {
     expect run_command(scan_command)
@@ -1235,6 +1269,47 @@ const second_batch = `{"number":3,"batch_end":4,"at":"2027-01-06T07:30:00.654321
   + `{"number":4,"batch_end":4,"at":"2027-01-06T07:30:00.654321Z","change":"added","tag":"03","from":{},"to":{"kg":"500"}}`
   + "\n"
 
+const batch_of_three = first_batch.replace(`"batch_end":2`, `"batch_end":3`)
+  + `{"number":3,"batch_end":3,"at":"2027-01-04T06:00:00.123456Z","change":"added","tag":"03","from":{},"to":{"kg":"500"}}`
+  + "\n"
+
+test "a saved feed carries on through a repack, a reused slot and a renamed field" with scenarios {
+  scan = "{scan_command} --settle 10ms --removal-settle 20ms --bulk-removal-settle 1h"
+  with_herd([], () => {
+    write_file("layout.json", ticket_layout)
+    write_file("feed/000000000001.jsonl", batch_of_three)
+    write_file("HERD.DAT", "04 03\n 03500\n*09700\n 01600\n 02480\n")
+    expect run_command(scan) == CommandResult {}
+    animals = `{"01":{"kg":"600"},"02":{"kg":"480"},"03":{"kg":"500"}}`
+    expected = json.pretty("\{\"number\":3,\"at\":\"{first_at}\",\"animals\":{animals}}")
+    expect run_command(table_command) == CommandResult { stdout: "{expected}\n" }
+
+    write_file("HERD.DAT", "04 03\n 03500\n*09700\n 01600\n 04480\n")
+    expect run_command(scan)
+      == CommandResult { stderr: "1 removed, 0 edited, 1 added; the feed ends at 5\n" }
+
+    write_file("layout.json", ticket_layout.replace(`"kg"`, `"weight"`))
+    expect run_command(scan)
+      == CommandResult { stderr: "0 removed, 3 edited, 0 added; the feed ends at 8\n" }
+    expect run_command("{feed_command} --after 9")
+      == failure(1, "there's no entry 9, since the feed ends at 8")
+  })
+}
+
+test "table names the entry at which the feed has a gap" with scenarios {
+  with_herd([], () => {
+    write_file("feed/000000000001.jsonl", batch_of_three)
+    write_file(
+      "feed/000000000005.jsonl",
+      `{"number":5,"batch_end":5,"at":"2027-01-04T06:00:00.123456Z","change":"edited","tag":"01","from":{"kg":"600"},"to":{"kg":"615"}}`
+        + "\n",
+    )
+
+    expect run_command(table_command)
+      == failure(1, "the feed has lost the file that begins with entry 4")
+  })
+}
+
 fn with_two_batches(scene: fn()) {
   with_herd([], () => {
     write_file("feed/000000000001.jsonl", first_batch)
@@ -1484,12 +1559,7 @@ test "a batch that begins inside another is refused by name" with scenarios {
   with_herd([], () => {
     write_file("layout.json", ticket_layout)
     write_file("HERD.DAT", "03 03\n 01620\n 02480\n 03500\n")
-    write_file(
-      "feed/000000000001.jsonl",
-      first_batch.replace(`"batch_end":2`, `"batch_end":3`)
-        + `{"number":3,"batch_end":3,"at":"2027-01-04T06:00:00.123456Z","change":"added","tag":"03","from":{},"to":{"kg":"500"}}`
-        + "\n",
-    )
+    write_file("feed/000000000001.jsonl", batch_of_three)
     write_file(
       "feed/000000000003.jsonl",
       `{"number":3,"batch_end":3,"at":"2027-01-06T07:30:00.654321Z","change":"edited","tag":"01","from":{"kg":"600"},"to":{"kg":"615"}}`
