@@ -5,19 +5,16 @@ import json
 import sockets { Signals }
 import tasks
 import unix { FileControl, FileInfo }
-import ./absence { Absence }
 import ./alarm
 import ./backup
 import ./batch
 import ./comparison
 import ./feed
 import ./file_rules { agrees_with_header, is_table_of_tagged, shares_a_tag }
-import ./headcount { Headcount }
 import ./herd { sorted_by_tag }
 import ./herd_file
 import ./layout { Layout }
 import ./links { Writable }
-import ./sharing { Sharing }
 import ./watcher { Still, Wait }
 
 // No command overwrites, renames or removes a file, apart from saving the copy.
@@ -169,8 +166,7 @@ fn target_of(options: Watch, source: watcher.Source) -> backup.Target? {
 // The feed is let go on return, so a copy that waits or hangs can't keep the next watcher out.
 fn look_once(source: watcher.Source, folder: Path) -> Still {
   var writer = feed.Writer.open(folder)
-  var absent = Absence(), sharing = Sharing(), count = Headcount(), status = watcher.Status()
-  watcher.look(source, edit absent, edit sharing, edit count, edit status, edit writer)
+  watcher.look_once(source, edit writer)
 }
 
 fn scan(source: watcher.Source, folder: Path, target: backup.Target?) {
@@ -187,7 +183,7 @@ fn scan(source: watcher.Source, folder: Path, target: backup.Target?) {
 
 fn watch(options: Watch) {
   // Each look is at the file that was named, with its layout and the waits that were asked for.
-  claim before watcher.look(source, _, _, _, _, _) {
+  claim before watcher.look(source, _, _, _) {
     source.path == options.herd.path()
       and (any read_layout(file) returned found {
         file.path() == options.layout.path() and identical(found, source.layout)

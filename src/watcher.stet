@@ -1,18 +1,16 @@
 // Decides which readings of the herd file reach the feed.
 import io
 import tasks
-import ./absence { Absence, missing_tags }
 import ./alarm
 import ./bad_tags { Aside }
 import ./batch { Entry }
 import ./feed
 import ./file_rules { agrees_with_header, is_next_table, is_shared, is_table_of_file, live_total }
-import ./headcount { Headcount }
 import ./herd { Herd }
 import ./herd_file
 import ./layout { Layout }
 import ./reading { Reading }
-import ./sharing { Sharing }
+import ./waits { Sharing, Waits, missing_tags }
 
 pub type Wait = Duration where it > 0s, "must be longer than 0s"
 
@@ -60,11 +58,11 @@ pub fn Status.new() -> Status {
 // a mapping or from another machine. It passes on each reading that the feed has accepted, and ends
 // only if it's canceled or the feed can't be written.
 pub fn watch(source: Source, recheck: Duration, edit writer: feed.Writer, give: fn(Still)) {
-  var absent = Absence(), sharing = Sharing(), count = Headcount(), status = Status()
+  var waits = Waits(), status = Status()
   while not tasks.is_canceled() {
     next_write = alarm.on(source.path)
     delay: Delay? = {
-      give(look(source, edit absent, edit sharing, edit count, edit status, edit writer))
+      give(look(source, edit waits, edit status, edit writer))
       none
     } catch Delay(found) {
       found
@@ -134,12 +132,16 @@ fn delay_after(error: io.Error) -> Delay {
   if error.reason is :changed { :moving } else { :unreadable(error) }
 }
 
+// Takes one look, with every wait starting afresh.
+pub fn look_once(source: Source, edit writer: feed.Writer) -> Still {
+  var waits = Waits(), status = Status()
+  look(source, edit waits, edit status, edit writer)
+}
+
 // Takes one reading, and records and returns it if it holds still and agrees with its header.
 pub fn look(
   source: Source,
-  edit absent: Absence,
-  edit sharing: Sharing,
-  edit count: Headcount,
+  edit waits: Waits,
   edit status: Status,
   edit writer: feed.Writer,
 ) -> Still {
@@ -147,17 +149,15 @@ pub fn look(
     last settled_table returned settled and identical(settled.animals, animals)
   }
 
-  claim before settled_table(from, accepted, so_far, shared_so_far, count_so_far, _) {
+  claim before settled_table(from, accepted, so_far, _) {
     identical(from, source)
       and identical(accepted, old writer.accepted.animals)
-      and so_far == old absent
-      and shared_so_far == old sharing
-      and count_so_far == old count
+      and so_far == old waits
   }
 
   // A table that has settled is never passed over.
   claim if succeeds {
-    any settled_table(_, _, _, _, _, _) returned settled {
+    any settled_table(_, _, _, _) returned settled {
       identical(writer.accepted.animals, settled.animals)
     }
   }
@@ -172,22 +172,16 @@ pub fn look(
   claim if fails { settled_table failed _ or feed.Writer.accept failed _ }
 
   // A file that's refused or can't be read ends any wait.
-  claim if settled_table failed herd_file.Refusal(_) {
-    absent.tags.is_empty() and sharing.since.is_empty() and count.live is none
-  }
+  claim if settled_table failed herd_file.Refusal(_) { waits.have_ended() }
 
-  claim every settled_table(_, _, _, _, _, _) failed problem {
-    if problem is io.Error(error) and error.reason is not :changed {
-      absent.tags.is_empty() and sharing.since.is_empty() and count.live is none
-    }
+  claim every settled_table(_, _, _, _) failed problem {
+    if problem is io.Error(error) and error.reason is not :changed { waits.have_ended() }
   }
 
   Settled { still, animals } = settled_table(
     source,
     writer.accepted.animals,
-    edit absent,
-    edit sharing,
-    edit count,
+    edit waits,
     edit status,
   ) catch e {
     delay = match e {
@@ -197,12 +191,7 @@ pub fn look(
       io.Error(error) => delay_after(error)
     }
 
-    if delay is :refused(_) | :unreadable(_) {
-      absent = Absence()
-      sharing = Sharing()
-      count = Headcount()
-    }
-
+    if delay is :refused(_) | :unreadable(_) { waits = Waits() }
     fail delay
   }
 
@@ -220,16 +209,17 @@ pub fn Source.wait_for(self, gone: Size, herd_size: Size) -> Duration {
 }
 
 // When the last of these waits runs out, which is long past if there are none.
-fn Source.deadline(self, absent: Absence, sharing: Sharing, herd_size: Size) -> MonotonicTime {
-  claim every _, since in sharing.since { result >= since + @bulk_removal_settle }
-  claim absent.tags.is_empty() or result >= absent.since + @wait_for(absent.tags.size, herd_size)
+fn Source.deadline(self, waits: Waits, herd_size: Size) -> MonotonicTime {
+  claim every _, since in waits.sharing.since { result >= since + @bulk_removal_settle }
+  claim waits.absent.tags.is_empty()
+    or result >= waits.absent.since + @wait_for(waits.absent.tags.size, herd_size)
 
   var deadline = MonotonicTime.distant_past()
-  if not absent.tags.is_empty() {
-    deadline = absent.since + @wait_for(absent.tags.size, herd_size)
+  if not waits.absent.tags.is_empty() {
+    deadline = waits.absent.since + @wait_for(waits.absent.tags.size, herd_size)
   }
 
-  for _, since in sharing.since { deadline = max(deadline, since + @bulk_removal_settle) }
+  for _, since in waits.sharing.since { deadline = max(deadline, since + @bulk_removal_settle) }
   deadline
 }
 
@@ -252,26 +242,14 @@ fn confirm(source: Source, seen: Reading, time: Duration) -> MonotonicTime {
 }
 
 // If the file still reads as it did, this ends the waits that it doesn't bear out, and begins none.
-fn end_waits(
-  source: Source,
-  accepted: Herd,
-  seen: Reading,
-  edit absent: Absence,
-  edit sharing: Sharing,
-  edit count: Headcount,
-) {
-  if absent.tags.is_empty() and sharing.since.is_empty() and count.live is none { return }
-  if reading.take_reading(source.path) != seen { return }
+fn end_waits(source: Source, accepted: Herd, seen: Reading, edit waits: Waits) {
+  if waits.is_empty() or reading.take_reading(source.path) != seen { return }
   contents = herd_file.decode(source.layout, seen.bytes, source.sets_aside) catch _ {
-    absent = Absence()
-    sharing = Sharing()
-    count = Headcount()
+    waits = Waits()
     return
   }
 
-  if count.live != contents.live { count = Headcount() }
-  sharing.forget_mended(contents.aside)
-  if missing_tags(accepted, contents.table_after(accepted)) != absent.tags { absent = Absence() }
+  waits.end_disproved(contents, accepted)
 }
 
 // Times and logs what a still reading lacks and shares, and returns the table that it leads to.
@@ -280,17 +258,15 @@ fn note_reading(
   accepted: Herd,
   file: [u8],
   read_at: MonotonicTime,
-  edit absent: Absence,
-  edit sharing: Sharing,
-  edit count: Headcount,
+  edit waits: Waits,
   edit status: Status,
 ) -> Herd {
-  claim if succeeds { is_right_for(source, accepted, file, result, sharing) }
+  claim if succeeds { is_right_for(source, accepted, file, result, waits.sharing) }
 
   contents = herd_file.decode(source.layout, file, source.sets_aside)
-  count.note(contents.live, read_at)
+  waits.count.note(contents.live, read_at)
   status.report_aside(contents.aside)
-  if sharing.note(contents.aside, read_at) {
+  if waits.sharing.note(contents.aside, read_at) {
     status.report_wait("a tag is newly shared", source.bulk_removal_settle)
   }
 
@@ -298,13 +274,13 @@ fn note_reading(
   animals = contents.table_after(accepted)
   proof herd_file.leads_to_the_next_table(source.layout, file, decoded, accepted, animals)
   prove every tag: Text {
-    sharing.since.has(tag) == is_shared(source.layout, file, tag)
+    waits.sharing.since.has(tag) == is_shared(source.layout, file, tag)
   }
 
-  is_new = absent.note(missing_tags(accepted, animals), read_at)
-  gone = absent.tags.size
+  is_new = waits.absent.note(missing_tags(accepted, animals), read_at)
+  gone = waits.absent.tags.size
   prove if not decoded.aside.shared.is_empty() { gone == 0 } by {
-    if gone > 0 { prove absent.tags.has(absent.tags[0]) }
+    if gone > 0 { prove waits.absent.tags.has(waits.absent.tags[0]) }
   }
 
   if is_new and is_bulk(gone, accepted.size) {
@@ -340,9 +316,7 @@ data Settled { still: Still, animals: Herd }
 fn settled_table(
   source: Source,
   accepted: Herd,
-  edit absent: Absence,
-  edit sharing: Sharing,
-  edit count: Headcount,
+  edit waits: Waits,
   edit status: Status,
 ) -> Settled {
   // The table is that of a reading of the herd file, which held still and agrees with its header.
@@ -354,7 +328,7 @@ fn settled_table(
           source.path, seen, source.settle, source.must_be_closed,
         ) returned true
         and herd_file.decode(_, seen.bytes, _) returned _
-        and is_right_for(source, accepted, seen.bytes, result.animals, sharing)
+        and is_right_for(source, accepted, seen.bytes, result.animals, waits.sharing)
     }
   }
 
@@ -375,23 +349,23 @@ fn settled_table(
     or herd_file.decode failed _
     or any herd_file.decode(_, _, _) returned contents {
       if contents.aside.shared.is_empty() {
-        absent.tags == missing_tags(accepted, contents.animals)
+        waits.absent.tags == missing_tags(accepted, contents.animals)
       } else {
-        absent.tags.is_empty()
+        waits.absent.tags.is_empty()
       }
     }
 
   claim if succeeds {
     every tag: Text {
-      absent.tags.has(tag) == (accepted.has(tag) and not result.animals.has(tag))
+      waits.absent.tags.has(tag) == (accepted.has(tag) and not result.animals.has(tag))
     }
   }
 
-  claim if absent.tags == old absent.tags {
-    absent.tags.is_empty() or absent.since == old absent.since
+  claim if waits.absent.tags == old waits.absent.tags {
+    waits.absent.tags.is_empty() or waits.absent.since == old waits.absent.since
   } else {
-    absent.tags.is_empty() or any confirm(_, _, time) returned until {
-      time == source.settle and absent.since == until - time
+    waits.absent.tags.is_empty() or any confirm(_, _, time) returned until {
+      time == source.settle and waits.absent.since == until - time
     }
   }
 
@@ -399,11 +373,13 @@ fn settled_table(
   claim confirm never returned _
     or herd_file.decode failed _
     or any herd_file.decode(_, _, _) returned contents {
-      every tag: Text { sharing.since.has(tag) == contents.aside.shared.has(tag) }
+      every tag: Text {
+        waits.sharing.since.has(tag) == contents.aside.shared.has(tag)
+      }
     }
 
-  claim every tag, since in sharing.since {
-    if (old sharing.since).get(tag) is some(before) {
+  claim every tag, since in waits.sharing.since {
+    if (old waits.sharing.since).get(tag) is some(before) {
       since == before
     } else {
       any confirm(_, _, time) returned until { time == source.settle and since == until - time }
@@ -413,14 +389,14 @@ fn settled_table(
   // So it is with the count of live records.
   claim confirm never returned _
     or herd_file.decode failed _
-    or any herd_file.decode(_, _, _) returned contents { count.live == contents.live }
+    or any herd_file.decode(_, _, _) returned contents { waits.count.live == contents.live }
 
-  claim count.live is none
-    or if count.live == old count.live {
-      count.since == old count.since
+  claim waits.count.live is none
+    or if waits.count.live == old waits.count.live {
+      waits.count.since == old waits.count.since
     } else {
       any confirm(_, _, time) returned until {
-        time == source.settle and count.since == until - time
+        time == source.settle and waits.count.since == until - time
       }
     }
 
@@ -428,33 +404,33 @@ fn settled_table(
   claim if succeeds {
     still = result.still
     still.live == live_total(source.layout, still.seen.bytes)
-      and count.live == still.live
-      and count.since == still.since
+      and waits.count.live == still.live
+      and waits.count.since == still.since
       and any confirm(_, seen, _) returned until { seen == still.seen and until == still.until }
   }
 
   // A write that comes before a reading has held still leaves the waits as they were.
-  claim if fails Delay.moving and confirm never returned _ {
-    absent == old absent and sharing == old sharing and count == old count
-  }
+  claim if fails Delay.moving and confirm never returned _ { waits == old waits }
 
   // The reading lasted until the wait of each tag that it shares had run out.
   claim if succeeds {
-    every _, since in sharing.since {
+    every _, since in waits.sharing.since {
       any confirm(_, _, _) returned until { until >= since + source.bulk_removal_settle }
     }
   }
 
   // If an animal has gone, the reading lasted until her wait had run out.
   claim if succeeds and any tag, _ in accepted { not result.animals.has(tag) } {
-    any confirm(_, _, _) returned until { until >= absent.since + source.removal_settle }
+    any confirm(_, _, _) returned until { until >= waits.absent.since + source.removal_settle }
   }
 
   // If ten have gone, or all of them, it lasted until the bulk wait had.
   claim if succeeds {
     gone = accepted.count((tag, _) => not result.animals.has(tag))
     if gone >= 10 or (gone > 0 and gone == accepted.size) {
-      any confirm(_, _, _) returned until { until >= absent.since + source.bulk_removal_settle }
+      any confirm(_, _, _) returned until {
+        until >= waits.absent.since + source.bulk_removal_settle
+      }
     }
   }
 
@@ -474,34 +450,28 @@ fn settled_table(
   var still_until = confirm(source, first, source.settle) catch reading.NotClosed(why) {
     // An open file begins no wait. But cows that come back to it mustn't go on counting as gone,
     // nor a mended tag as shared.
-    end_waits(source, accepted, first, edit absent, edit sharing, edit count)
+    end_waits(source, accepted, first, edit waits)
     fail why
   }
 
   status.last_still = still_until
   read_at = still_until - source.settle
-  animals = note_reading(
-    source,
-    accepted,
-    first.bytes,
-    read_at,
-    edit absent,
-    edit sharing,
-    edit count,
-    edit status,
-  )
+  animals = note_reading(source, accepted, first.bytes, read_at, edit waits, edit status)
 
   // A repack can agree with its header all the way, and then a pause looks like a tag that's shared
   // or cows that have left. So those have to last for longer. The file is checked in steps, so that
   // after a write the next look can see whether they still do.
-  deadline = source.deadline(absent, sharing, accepted.size)
+  deadline = source.deadline(waits, accepted.size)
   while still_until < deadline {
     still_until = confirm(source, first, min(deadline - still_until, source.settle))
     status.last_still = still_until
   }
 
-  live = count.live else panic("the reading has just been counted")
-  Settled { still: Still { seen: first, live, since: count.since, until: still_until }, animals }
+  live = waits.count.live else panic("the reading has just been counted")
+  Settled {
+    still: Still { seen: first, live, since: waits.count.since, until: still_until },
+    animals,
+  }
 }
 
 fn log_batch(entries: [Entry]) {
