@@ -46,23 +46,26 @@ pub Delay is Shown {
 // A save is usually over in a moment, so only a file that's been moving for this long is reported.
 const patience = 1m
 
-// The delay that was last logged, unless it has ended, what was last logged as set aside, and when
-// the file last held still.
-pub type Status { reported: Text?, aside: Aside, last_still: MonotonicTime }
+// What the watcher remembers, so as to log each thing once.
+type Logbook {
+  reported: Text?,            // the delay that was last logged, unless it has ended
+  aside: Aside,               // what was last logged as set aside
+  last_still: MonotonicTime,  // when the file last held still
+}
 
-pub fn Status.new() -> Status {
-  Status { reported: none, aside: Aside {}, last_still: Clock.monotonic() }
+fn Logbook.new() -> Logbook {
+  Logbook { reported: none, aside: Aside {}, last_still: Clock.monotonic() }
 }
 
 // Looks after each write, and also every `recheck`, since the kernel doesn't report writes through
 // a mapping or from another machine. It passes on each reading that the feed has accepted, and ends
 // only if it's canceled or the feed can't be written.
 pub fn watch(source: Source, recheck: Duration, edit writer: feed.Writer, give: fn(Still)) {
-  var waits = Waits(), status = Status()
+  var waits = Waits(), logbook = Logbook()
   while not tasks.is_canceled() {
     next_write = alarm.on(source.path)
     delay: Delay? = {
-      give(look(source, edit waits, edit status, edit writer))
+      give(look(source, edit waits, edit logbook, edit writer))
       none
     } catch Delay(found) {
       found
@@ -71,14 +74,14 @@ pub fn watch(source: Source, recheck: Duration, edit writer: feed.Writer, give: 
     // A look that was cut short says nothing about the file.
     if tasks.is_canceled() { return }
     is_moving = delay is some(:moving)
-    if not is_moving or Clock.monotonic() - status.last_still >= patience { status.report(delay) }
+    if not is_moving or Clock.monotonic() - logbook.last_still >= patience { logbook.report(delay) }
     next_write.wait(if is_moving { source.settle } else { recheck })
-    if not is_moving { status.last_still = Clock.monotonic() }
+    if not is_moving { logbook.last_still = Clock.monotonic() }
   }
 }
 
 // Logs a delay once, however many looks it lasts for, and then logs its end.
-fn Status.report(edit self, delay: Delay?) {
+fn Logbook.report(edit self, delay: Delay?) {
   message: Text? = delay.map(found => "{found}")
   if message == @reported { return }
   @reported = message
@@ -90,13 +93,13 @@ fn Status.report(edit self, delay: Delay?) {
 }
 
 // A long wait is logged each time that it begins, since it may be for other animals.
-fn Status.report_wait(edit self, cause: LogLine, wait: Duration) {
+fn Logbook.report_wait(edit self, cause: LogLine, wait: Duration) {
   message: LogLine = "{cause}; waiting {wait} in case of a repack"
   Log.line(message)
   @reported = "{message}"
 }
 
-fn Status.report_aside(edit self, aside: Aside) {
+fn Logbook.report_aside(edit self, aside: Aside) {
   if aside == @aside { return }
   Log.line("{aside}")
   @aside = aside
@@ -134,15 +137,15 @@ fn delay_after(error: io.Error) -> Delay {
 
 // Takes one look, with every wait starting afresh.
 pub fn look_once(source: Source, edit writer: feed.Writer) -> Still {
-  var waits = Waits(), status = Status()
-  look(source, edit waits, edit status, edit writer)
+  var waits = Waits(), logbook = Logbook()
+  look(source, edit waits, edit logbook, edit writer)
 }
 
 // Takes one reading, and records and returns it if it holds still and agrees with its header.
 pub fn look(
   source: Source,
   edit waits: Waits,
-  edit status: Status,
+  edit logbook: Logbook,
   edit writer: feed.Writer,
 ) -> Still {
   claim before feed.Writer.accept(_, animals, _) {
@@ -182,7 +185,7 @@ pub fn look(
     source,
     writer.accepted.animals,
     edit waits,
-    edit status,
+    edit logbook,
   ) catch e {
     delay = match e {
       Delay(found) => found
@@ -259,15 +262,15 @@ fn note_reading(
   file: [u8],
   read_at: MonotonicTime,
   edit waits: Waits,
-  edit status: Status,
+  edit logbook: Logbook,
 ) -> Herd {
   claim if succeeds { is_right_for(source, accepted, file, result, waits.sharing) }
 
   contents = herd_file.decode(source.layout, file, source.sets_aside)
   waits.count.note(contents.live, read_at)
-  status.report_aside(contents.aside)
+  logbook.report_aside(contents.aside)
   if waits.sharing.note(contents.aside, read_at) {
-    status.report_wait("a tag is newly shared", source.bulk_removal_settle)
+    logbook.report_wait("a tag is newly shared", source.bulk_removal_settle)
   }
 
   spec decoded = contents
@@ -285,7 +288,7 @@ fn note_reading(
 
   if is_new and is_bulk(gone, accepted.size) {
     wait = source.wait_for(gone, accepted.size)
-    status.report_wait("{gone} gone from a herd of {accepted.size}", wait)
+    logbook.report_wait("{gone} gone from a herd of {accepted.size}", wait)
   }
 
   animals
@@ -317,7 +320,7 @@ fn settled_table(
   source: Source,
   accepted: Herd,
   edit waits: Waits,
-  edit status: Status,
+  edit logbook: Logbook,
 ) -> Settled {
   // The table is that of a reading of the herd file, which held still and agrees with its header.
   claim if succeeds {
@@ -454,9 +457,9 @@ fn settled_table(
     fail why
   }
 
-  status.last_still = still_until
+  logbook.last_still = still_until
   read_at = still_until - source.settle
-  animals = note_reading(source, accepted, first.bytes, read_at, edit waits, edit status)
+  animals = note_reading(source, accepted, first.bytes, read_at, edit waits, edit logbook)
 
   // A repack can agree with its header all the way, and then a pause looks like a tag that's shared
   // or cows that have left. So those have to last for longer. The file is checked in steps, so that
@@ -464,7 +467,7 @@ fn settled_table(
   deadline = source.deadline(waits, accepted.size)
   while still_until < deadline {
     still_until = confirm(source, first, min(deadline - still_until, source.settle))
-    status.last_still = still_until
+    logbook.last_still = still_until
   }
 
   live = waits.count.live else panic("the reading has just been counted")
