@@ -47,7 +47,10 @@ pub fn save_when_due(target: Target, take still: Still) {
   loop {
     save(target, still) catch TooSoon(short) {
       short.report()
-      still.prolong(target.source, short.wait) catch delay { fail Problem.spoiled(delay) }
+      still.prolong(target.source, still.since + short.wait) catch delay {
+        fail Problem.spoiled(delay)
+      }
+
       continue
     }
 

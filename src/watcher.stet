@@ -113,26 +113,22 @@ pub type Still {
   pub readonly until: MonotonicTime,
 }
 
-// Fails with a Delay unless the file stays as it was read until it's had that many for this long.
-pub fn Still.prolong(edit self, source: Source, time: Duration) {
+// Fails with a Delay unless the file stays as it was read until then. It's checked in steps, so
+// that after a write the next look can see which waits still apply.
+pub fn Still.prolong(edit self, source: Source, deadline: MonotonicTime) {
   claim @seen == old @seen and @live == old @live and @since == old @since
   claim @until == old @until
     or any confirm(_, seen, _) returned until { seen == @seen and until == @until }
-  claim if succeeds { @until >= @since + time }
-
-  while @until < @since + time {
-    @until = confirm(source, @seen, min(@since + time - @until, source.settle)) catch e {
-      fail match e {
-        Delay(found) => found
-        reading.NotClosed(why) => Delay.not_closed(why)
-        io.Error(error) => delay_after(error)
-      }
-    }
+  claim if succeeds { @until >= deadline }
+  claim if succeeds {
+    reading.holds_still never returned false and reading.holds_still never failed
   }
-}
 
-fn delay_after(error: io.Error) -> Delay {
-  if error.reason is :changed { :moving } else { :unreadable(error) }
+  claim if was_unreadable() { fails Delay.unreadable(_) }
+
+  while @until < deadline {
+    @until = confirm(source, @seen, min(deadline - @until, source.settle))
+  }
 }
 
 // Takes one look, with every wait starting afresh.
@@ -175,25 +171,14 @@ pub fn look(
   claim if fails { settled_table failed _ or feed.Writer.accept failed _ }
 
   // A file that's refused or can't be read ends any wait.
-  claim if settled_table failed herd_file.Refusal(_) { waits.have_ended() }
-
-  claim every settled_table(_, _, _, _) failed problem {
-    if problem is io.Error(error) and error.reason is not :changed { waits.have_ended() }
-  }
+  claim if herd_file.decode failed _ or was_unreadable() { waits.have_ended() }
 
   Settled { still, animals } = settled_table(
     source,
     writer.accepted.animals,
     edit waits,
     edit logbook,
-  ) catch e {
-    delay = match e {
-      Delay(found) => found
-      reading.NotClosed(why) => Delay.not_closed(why)
-      herd_file.Refusal(refusal) => Delay.refused(refusal)
-      io.Error(error) => delay_after(error)
-    }
-
+  ) catch delay {
     if delay is :refused(_) | :unreadable(_) { waits = Waits() }
     fail delay
   }
@@ -226,6 +211,22 @@ fn Source.deadline(self, waits: Waits, herd_size: Size) -> MonotonicTime {
   deadline
 }
 
+// True if a read has failed, and not just because of a write.
+spec fn was_unreadable() -> Bool {
+  (any reading.take_reading(_) failed error { error.reason is not :changed })
+    or any reading.holds_still(_, _, _, _) failed problem {
+      problem is io.Error(error) and error.reason is not :changed
+    }
+}
+
+fn delay_after(error: io.Error) -> Delay {
+  if error.reason is :changed { :moving } else { :unreadable(error) }
+}
+
+fn read_file(source: Source) -> Reading {
+  reading.take_reading(source.path) catch error { fail delay_after(error) }
+}
+
 // Fails unless the file reads the same after this long, and returns the time that it lasted until.
 fn confirm(source: Source, seen: Reading, time: Duration) -> MonotonicTime {
   claim if succeeds {
@@ -240,13 +241,20 @@ fn confirm(source: Source, seen: Reading, time: Duration) -> MonotonicTime {
   }
 
   start = Clock.monotonic()
-  if not reading.holds_still(source.path, seen, time, source.must_be_closed) { fail Delay.moving }
+  is_still = reading.holds_still(source.path, seen, time, source.must_be_closed) catch e {
+    fail match e {
+      reading.NotClosed(why) => Delay.not_closed(why)
+      io.Error(error) => delay_after(error)
+    }
+  }
+
+  if not is_still { fail Delay.moving }
   start + time
 }
 
 // If the file still reads as it did, this ends the waits that it doesn't bear out, and begins none.
 fn end_waits(source: Source, accepted: Herd, seen: Reading, edit waits: Waits) {
-  if waits.is_empty() or reading.take_reading(source.path) != seen { return }
+  if waits.is_empty() or read_file(source) != seen { return }
   contents = herd_file.decode(source.layout, seen.bytes, source.sets_aside) catch _ {
     waits = Waits()
     return
@@ -255,7 +263,8 @@ fn end_waits(source: Source, accepted: Herd, seen: Reading, edit waits: Waits) {
   waits.end_disproved(contents, accepted)
 }
 
-// Times and logs what a still reading lacks and shares, and returns the table that it leads to.
+// Times and logs what a still reading lacks and shares. Returns the table that it leads to, and how
+// many live records it has.
 fn note_reading(
   source: Source,
   accepted: Herd,
@@ -263,11 +272,17 @@ fn note_reading(
   read_at: MonotonicTime,
   edit waits: Waits,
   edit logbook: Logbook,
-) -> Herd {
-  claim if succeeds { is_right_for(source, accepted, file, result, waits.sharing) }
+) -> (Herd, Size) {
+  claim if succeeds {
+    is_right_for(source, accepted, file, result.0, waits.sharing)
+  }
 
-  contents = herd_file.decode(source.layout, file, source.sets_aside)
-  waits.count.note(contents.live, read_at)
+  contents = herd_file.decode(source.layout, file, source.sets_aside) catch refusal {
+    fail Delay.refused(refusal)
+  }
+
+  live = contents.live
+  waits.count.note(live, read_at)
   logbook.report_aside(contents.aside)
   if waits.sharing.note(contents.aside, read_at) {
     logbook.report_wait("a tag is newly shared", source.bulk_removal_settle)
@@ -291,7 +306,7 @@ fn note_reading(
     logbook.report_wait("{gone} gone from a herd of {accepted.size}", wait)
   }
 
-  animals
+  (animals, live)
 }
 
 // True if the file agrees with its header and leads to this table, and just the tags that it shares
@@ -449,32 +464,30 @@ fn settled_table(
       or herd_file.decode failed _
   }
 
-  first = reading.take_reading(source.path)
-  var still_until = confirm(source, first, source.settle) catch reading.NotClosed(why) {
+  // The delay tells `look` whether the file was refused or couldn't be read.
+  claim if herd_file.decode failed _ { waits.have_ended() or fails Delay.refused(_) }
+  claim if was_unreadable() { fails Delay.unreadable(_) }
+
+  first = read_file(source)
+  still_until = confirm(source, first, source.settle) catch delay {
     // An open file begins no wait. But cows that come back to it mustn't go on counting as gone,
     // nor a mended tag as shared.
-    end_waits(source, accepted, first, edit waits)
-    fail why
+    if delay is :not_closed(_) { end_waits(source, accepted, first, edit waits) }
+    fail delay
   }
 
-  logbook.last_still = still_until
   read_at = still_until - source.settle
-  animals = note_reading(source, accepted, first.bytes, read_at, edit waits, edit logbook)
+  (animals, live) = note_reading(source, accepted, first.bytes, read_at, edit waits, edit logbook)
 
   // A repack can agree with its header all the way, and then a pause looks like a tag that's shared
-  // or cows that have left. So those have to last for longer. The file is checked in steps, so that
-  // after a write the next look can see whether they still do.
-  deadline = source.deadline(waits, accepted.size)
-  while still_until < deadline {
-    still_until = confirm(source, first, min(deadline - still_until, source.settle))
-    logbook.last_still = still_until
+  // or cows that have left. So those have to last for longer.
+  var still = Still { seen: first, live, since: waits.count.since, until: still_until }
+  still.prolong(source, source.deadline(waits, accepted.size)) catch delay {
+    logbook.last_still = still.until
+    fail delay
   }
 
-  live = waits.count.live else panic("the reading has just been counted")
-  Settled {
-    still: Still { seen: first, live, since: waits.count.since, until: still_until },
-    animals,
-  }
+  Settled { still, animals }
 }
 
 fn log_batch(entries: [Entry]) {
