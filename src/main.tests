@@ -1,25 +1,28 @@
 // These tests run the real main on a simulated machine.
 import file_details
-import server/scenarios {
-  CommandResult, check_all_or_nothing, check_concurrent, main_host, power_loss, remove_file,
-  set_disk_fault, run_command, start_command, wait, write_file,
-}
 import system
 import unix
+import server/scenarios {
+  CommandResult, check_all_or_nothing, check_concurrent, main_host, power_loss, remove_file,
+  run_command, set_disk_fault, start_command, wait, write_file,
+}
 import ./formats { Format }
 import ./samples {
-  Cow, calf, daisy, deleted, example_layout, fern, file_of, herd_of, maud, table_of,
+  Cow, Few, Step, calf, daisy, deleted, example_layout, fern, file_of, herd_of, maud, play,
+  table_of, tagged, weighing, with_own_tags,
+}
+import ./scenes/helpers {
+  as_of, check_command, copying_scan_command, copying_watch_command, entries_after, failure,
+  feed_command, lenient_copying_command, lenient_watch_command, replayed, save, save_and_scan,
+  scan_command, show_descriptor, stat_of_copy, status_command, status_line, summary, swap_feed,
+  table_command, the_copy, watch_command,
+}
+import ./scenes/text_samples {
+  batch_of_three, first_at, first_batch, second_at, second_batch, text_layout,
 }
 
-const check_command = "check --layout layout.json --herd HERD.DAT"
-const watch_command = "watch --layout layout.json --herd HERD.DAT --feed feed"
-const scan_command = "{watch_command} --once"
-const feed_command = "feed --feed feed"
-const table_command = "table --feed feed"
-const status_command = "status --layout layout.json --herd HERD.DAT --feed feed"
-
 // Runs a scene on a machine whose herd file starts with these slots.
-fn with_herd(cows: [Cow], scene: fn()) {
+pub fn with_herd(cows: [Cow], scene: fn()) {
   file = file_of(cows)
   scenarios.run(
     main,
@@ -27,39 +30,6 @@ fn with_herd(cows: [Cow], scene: fn()) {
     files: [("layout.json", example_layout), ("HERD.DAT", file[..])],
     scene,
   )
-}
-
-fn failure(exit_code: Int, message: Str) -> CommandResult {
-  CommandResult { exit_code, stderr: "herdwatch: {message}\n" }
-}
-
-fn save(cows: [Cow]) { write_file("HERD.DAT", file_of(cows)) }
-
-fn replayed() -> feed.Table { json.decode<feed.Table>(run_command(table_command).stdout) }
-
-fn as_of(number: Size, cows: [Cow]) -> feed.Table {
-  lines = run_command(feed_command).stdout
-  at = lines.lines().last().map(line => json.decode<batch.Entry>(line).at)
-  feed.Table { number, at, animals: table_of(cows) }
-}
-
-// Returns a few words for each line of a feed, such as "3 removed UK102".
-fn summary(lines: Str) -> List<Text> {
-  lines.lines().map(line => {
-    entry = json.decode<batch.Entry>(line)
-    "{entry.number} {entry.kind.name} {entry.tag}"
-  })
-}
-
-fn entries_after(number: Int) -> List<Text> {
-  result = run_command("{feed_command} --after {number}")
-  expect result.exit_code == 0
-  summary(result.stdout)
-}
-
-fn save_and_scan(cows: [Cow]) {
-  save(cows)
-  expect run_command(scan_command).exit_code == 0
 }
 
 test "check prints the animals by tag" with scenarios {
@@ -128,7 +98,7 @@ test "check reads numbers, counted text and hex, up to an end mark with old byte
 
 test "check names a misspelled count in the layout" with scenarios {
   with_herd([], () => {
-    write_file("layout.json", ticket_layout.replace("live_count", "life_count"))
+    write_file("layout.json", text_layout.replace("live_count", "life_count"))
     write_file("HERD.DAT", "01 01\n 01600\n")
     result = run_command(check_command)
     expect result.exit_code == 2 and result.stdout == "" and result.stderr.contains("life_count")
@@ -539,7 +509,6 @@ test "a repack that puts a cow back every 3 s makes no entries, however long it 
   })
 }
 
-type Few = Int where 0 <= it <= 2
 type Leavers = Int where 1 <= it <= 12
 
 test "cows that are missing leave the feed after their whole wait, and not if they come back" (
@@ -568,44 +537,7 @@ test "cows that are missing leave the feed after their whole wait, and not if th
   })
 }
 
-type Tag = Int where 0 <= it <= 3
-type Step = add(Tag, weight: u16) | weigh(Tag, weight: u16) | delete(Tag) | pack | reverse | restart
 type Steps = List<Step> where it.size <= 12
-
-// Does a step as the herd program would, and returns the entry that it deserves.
-fn play(step: Step, edit slots: List<Cow>) -> Text? {
-  match step {
-    :add(tag, weight) => {
-      if find_live(slots, tag) is not none { return none }
-      cow = Cow { tag: "UK{tag}", name: "Cow {tag}", weight }
-      if slots.find_where(slot => slot.is_deleted) is some(at) {
-        slots[at] = cow
-      } else {
-        slots.push(cow)
-      }
-
-      return "added UK{tag}"
-    }
-    :weigh(tag, weight) => {
-      at = try find_live(slots, tag)
-      if replace(edit slots[at].weight, weight) != weight { return "edited UK{tag}" }
-    }
-    :delete(tag) => {
-      at = try find_live(slots, tag)
-      slots[at].is_deleted = true
-      return "removed UK{tag}"
-    }
-    :pack => slots.retain(slot => not slot.is_deleted)
-    :reverse => slots.reverse()
-    :restart => {}
-  }
-
-  none
-}
-
-fn find_live(slots: [Cow], tag: Tag) -> Int? {
-  slots.find_where(slot => slot.tag == "UK{tag}" and not slot.is_deleted)
-}
 
 // Writes over the file a few bytes at a time, so that the watcher sees torn records and headers.
 fn save_slowly(cows: [Cow]) {
@@ -665,13 +597,6 @@ test "the feed tells just what the herd program did, in any format" (
     expect entries_after(0) == expected
     expect replayed() == as_of(expected.size, slots)
   })
-}
-
-// The simulated machine has no /proc, so this shows a process's descriptor there as Linux would.
-fn show_descriptor(process: Str, flags: Str) {
-  inode = main_host().run_function(() => file_details.metadata_of(io.open("HERD.DAT")).inode)
-  write_file("/proc/{process}/fdinfo/3", "flags:\t{flags}\nmnt_id:\t32\nino:\t{inode}\n")
-  write_file("/proc/{process}/mountinfo", "32 1 254:0 / / rw - ext4 /dev/vda rw\n")
 }
 
 test "with --wait-for-close, nothing is accepted if there's no telling" with scenarios {
@@ -774,11 +699,6 @@ test "a removal comes when its wait has run out and no sooner, whatever is writt
     }
   })
 }
-
-const lenient_watch_command = "{watch_command} --set-aside"
-
-fn weighing(cow: Cow, weight: Int) -> Cow { Cow { ..cow, weight: u16(weight) } }
-fn tagged(cow: Cow, tag: Str) -> Cow { Cow { ..cow, tag } }
 
 test "an untagged calf holds nothing back, and is added when she gets her tag" with scenarios {
   with_herd(herd_of(100) + [daisy], () => {
@@ -984,10 +904,6 @@ fn records_with(copies: Copies, first_weight: Int) -> List<Cow> {
   cows
 }
 
-fn with_own_tags(cows: [Cow]) -> List<Cow> {
-  cows.filter(cow => cow.tag != "" and cows.count(other => other.tag == cow.tag) == 1)
-}
-
 // The rules for --set-aside, in the same beats as Model. A shared tag needs four of them.
 data LenientModel {
   accepted: List<Cow>,
@@ -1116,10 +1032,6 @@ test "with --set-aside, the feed and the copy have what the rules say and when, 
   })
 }
 
-fn status_line(exit_code: Int, line: Str) -> CommandResult {
-  CommandResult { exit_code, stdout: "{line}\n" }
-}
-
 test "status sorts tags as text, and numbers slots from 1" with scenarios {
   with_herd([], () => {
     save_and_scan([tagged(daisy, "9"), tagged(fern, "8")])
@@ -1163,12 +1075,10 @@ test "status doesn't wait for a watcher, or spoil its wait" with scenarios {
   })
 }
 
-const ticket_layout = `{"header": {"size": 6, "slot_count": {"offset": 0, "size": 2, "type": "text"}, "live_count": {"offset": 3, "size": 2, "type": "text"}}, "record": {"size": 7, "live": {"offset": 0, "hex": "20"}, "deleted": {"offset": 0, "hex": "2a"}, "tag": {"offset": 1, "size": 2, "type": "text"}, "fields": {"kg": {"offset": 3, "size": 3, "type": "text"}}}}`
-
 test "bad tags are set aside and then mended, and status follows along" with scenarios {
   scan = "{scan_command} --settle 10ms --removal-settle 20ms --bulk-removal-settle"
   with_herd([], () => {
-    write_file("layout.json", ticket_layout)
+    write_file("layout.json", text_layout)
     write_file("HERD.DAT", "03 03\n 01600\n 02480\n 03500\n")
     expect run_command(scan_command).exit_code == 0
 
@@ -1217,7 +1127,7 @@ test "a tag whose length is too big is called unreadable" with scenarios {
   with_herd([], () => {
     write_file(
       "layout.json",
-      ticket_layout.replace(`1, "size": 2, "type": "text"`, `1, "size": 2, "type": "pascal_text"`),
+      text_layout.replace(`1, "size": 2, "type": "text"`, `1, "size": 2, "type": "pascal_text"`),
     )
     write_file("HERD.DAT", "02 02\n \u{1}A600\n \u{2}B480\n")
     command = each<Text>(check_command, "{check_command} --set-aside", status_command)
@@ -1256,27 +1166,10 @@ test "a follower stops if the feed goes back" with scenarios {
   })
 }
 
-const first_at = "2027-01-04T06:00:00.123456Z"
-const second_at = "2027-01-06T07:30:00.654321Z"
-
-const first_batch = `{"number":1,"batch_end":2,"at":"2027-01-04T06:00:00.123456Z","change":"added","tag":"01","from":{},"to":{"kg":"600"}}`
-  + "\n"
-  + `{"number":2,"batch_end":2,"at":"2027-01-04T06:00:00.123456Z","change":"added","tag":"02","from":{},"to":{"kg":"480"}}`
-  + "\n"
-
-const second_batch = `{"number":3,"batch_end":4,"at":"2027-01-06T07:30:00.654321Z","change":"edited","tag":"01","from":{"kg":"600"},"to":{"kg":"615"}}`
-  + "\n"
-  + `{"number":4,"batch_end":4,"at":"2027-01-06T07:30:00.654321Z","change":"added","tag":"03","from":{},"to":{"kg":"500"}}`
-  + "\n"
-
-const batch_of_three = first_batch.replace(`"batch_end":2`, `"batch_end":3`)
-  + `{"number":3,"batch_end":3,"at":"2027-01-04T06:00:00.123456Z","change":"added","tag":"03","from":{},"to":{"kg":"500"}}`
-  + "\n"
-
 test "a saved feed carries on through a repack, a reused slot and a renamed field" with scenarios {
   scan = "{scan_command} --settle 10ms --removal-settle 20ms --bulk-removal-settle 1h"
   with_herd([], () => {
-    write_file("layout.json", ticket_layout)
+    write_file("layout.json", text_layout)
     write_file("feed/000000000001.jsonl", batch_of_three)
     write_file("HERD.DAT", "04 03\n 03500\n*09700\n 01600\n 02480\n")
     expect run_command(scan) == CommandResult {}
@@ -1288,7 +1181,7 @@ test "a saved feed carries on through a repack, a reused slot and a renamed fiel
     expect run_command(scan)
       == CommandResult { stderr: "1 removed, 0 edited, 1 added; the feed ends at 5\n" }
 
-    write_file("layout.json", ticket_layout.replace(`"kg"`, `"weight"`))
+    write_file("layout.json", text_layout.replace(`"kg"`, `"weight"`))
     expect run_command(scan)
       == CommandResult { stderr: "0 removed, 3 edited, 0 added; the feed ends at 8\n" }
     expect run_command("{feed_command} --after 9")
@@ -1448,15 +1341,6 @@ test "a tool has the feed's own entries, or is stopped just when its last one ha
   })
 }
 
-// Moves the feed to `aside`, and puts a copy in its place.
-fn swap_feed(aside: Str) {
-  main_host().run_function(() => {
-    io.rename("feed", "./{aside}")
-    io.make_folders("feed")
-    for name in io.list_names("./{aside}") { io.copy_file("./{aside}/{name}", "feed/{name}") }
-  })
-}
-
 test "a watcher stops if its folder is replaced, and leaves the old one alone" with scenarios {
   with_herd([daisy], () => {
     process = start_command(watch_command)
@@ -1557,7 +1441,7 @@ test "a watcher stops if a backup is copied over its new feed, and adds nothing 
 
 test "a batch that begins inside another is refused by name" with scenarios {
   with_herd([], () => {
-    write_file("layout.json", ticket_layout)
+    write_file("layout.json", text_layout)
     write_file("HERD.DAT", "03 03\n 01620\n 02480\n 03500\n")
     write_file("feed/000000000001.jsonl", batch_of_three)
     write_file(
@@ -1639,16 +1523,12 @@ test "whatever is restored, a watcher adds only to its own feed, and no number h
   })
 }
 
-const copying_scan_command = "{scan_command} --copy-to copies"
-
-fn the_copy() -> List<u8>? { scenarios.read_file_bytes("copies/HERD.DAT") }
-
 test "a scan copies each reading that it accepts, and its entries stay if it can't" with scenarios {
   scan = "watch --once --set-aside --layout layout.json --herd pc/HERD.DAT --feed feed"
     + " --settle 10ms --removal-settle 20ms --bulk-removal-settle 200ms --copy-to"
   status = "status --layout layout.json --herd copies/HERD.DAT --feed feed"
   with_herd([], () => {
-    write_file("layout.json", ticket_layout)
+    write_file("layout.json", text_layout)
     write_file("pc/HERD.DAT", "04 03\n 01600\n*09700\n 02480\n   040\n")
     expect run_command("{scan} copies") == CommandResult {
       stderr: "set aside: no tag in slot 4\n0 removed, 0 edited, 2 added; the feed ends at 2\n",
@@ -1751,10 +1631,6 @@ test "whatever fails, the copy is a whole reading, and is never ahead of the fee
     expect main_host().run_function(() => io.list_names("copies")) == ["HERD.DAT"]
   })
 }
-
-const copying_watch_command = "{watch_command} --copy-to copies"
-
-fn stat_of_copy() -> io.Stat? { main_host().run_function(() => io.stat("copies/HERD.DAT")) }
 
 test "a watcher copies a repack, but not the same bytes again until it's restarted" with scenarios {
   with_herd([daisy, deleted(fern), maud], () => {
@@ -1918,8 +1794,6 @@ test "whatever fails, a running watcher's copy is whole, and catches up" with sc
   })
 }
 
-const lenient_copying_command = "{copying_watch_command} --set-aside"
-
 test "a repack that stalls for 2.5 s leaves the copy whole, though the feed has no wait for it"
     with scenarios {
   (cows, stalls_at, has_new_feed) = each<(List<Cow>, Int, Bool)>(
@@ -1955,7 +1829,7 @@ test "a scan waits to copy fewer live records, whatever their tags and the delet
     "{copying_scan_command} --set-aside --settle 10ms --bulk-removal-settle 1h --removal-settle"
   status = "status --layout layout.json --herd copies/HERD.DAT --feed feed"
   with_herd([], () => {
-    write_file("layout.json", ticket_layout)
+    write_file("layout.json", text_layout)
     write_file("copies/HERD.DAT", "04 04\n 01600\n 02480\n   040\n   038\n")
     write_file("HERD.DAT", "03 03\n 01600\n 02480\n   040\n")
     process = start_command("{scan} 300ms")

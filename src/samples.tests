@@ -34,3 +34,56 @@ pub fn table_of(cows: [Cow]) -> Map<Text, Map<Text, Text>> {
     cow => (copy cow.tag, Map.of_pairs([("name", copy cow.name), ("weight", "{cow.weight}")])),
   )
 }
+
+pub fn weighing(cow: Cow, weight: Int) -> Cow { Cow { ..cow, weight: u16(weight) } }
+pub fn tagged(cow: Cow, tag: Str) -> Cow { Cow { ..cow, tag } }
+
+pub fn with_own_tags(cows: [Cow]) -> List<Cow> {
+  cows.filter(cow => cow.tag != "" and cows.count(other => other.tag == cow.tag) == 1)
+}
+
+pub type Few = Int where 0 <= it <= 2
+pub type Tag = Int where 0 <= it <= 3
+
+pub type Step =
+  | add(Tag, weight: u16)
+  | weigh(Tag, weight: u16)
+  | delete(Tag)
+  | pack
+  | reverse
+  | restart
+
+// Does a step as the herd program would, and returns the entry that it deserves.
+pub fn play(step: Step, edit slots: List<Cow>) -> Text? {
+  match step {
+    :add(tag, weight) => {
+      if find_live(slots, tag) is not none { return none }
+      cow = Cow { tag: "UK{tag}", name: "Cow {tag}", weight }
+      if slots.find_where(slot => slot.is_deleted) is some(at) {
+        slots[at] = cow
+      } else {
+        slots.push(cow)
+      }
+
+      return "added UK{tag}"
+    }
+    :weigh(tag, weight) => {
+      at = try find_live(slots, tag)
+      if replace(edit slots[at].weight, weight) != weight { return "edited UK{tag}" }
+    }
+    :delete(tag) => {
+      at = try find_live(slots, tag)
+      slots[at].is_deleted = true
+      return "removed UK{tag}"
+    }
+    :pack => slots.retain(slot => not slot.is_deleted)
+    :reverse => slots.reverse()
+    :restart => {}
+  }
+
+  none
+}
+
+fn find_live(slots: [Cow], tag: Tag) -> Int? {
+  slots.find_where(slot => slot.tag == "UK{tag}" and not slot.is_deleted)
+}
