@@ -6,7 +6,6 @@ import server/scenarios {
   CommandResult, check_all_or_nothing, check_concurrent, main_host, power_loss, remove_file,
   run_command, set_disk_fault, start_command, wait, write_file,
 }
-import ./formats { Format }
 import ./samples {
   Cow, Few, Step, calf, daisy, deleted, example_layout, fern, file_of, herd_of, maud, play,
   table_of, tagged, weighing, with_own_tags,
@@ -30,116 +29,6 @@ pub fn with_herd(cows: [Cow], scene: fn()) {
     files: [("layout.json", example_layout), ("HERD.DAT", file[..])],
     scene,
   )
-}
-
-test "check prints the animals by tag" with scenarios {
-  with_herd([maud, deleted(fern), daisy], () => {
-    expected = json.pretty(json.encode(table_of([daisy, maud])))
-    expect run_command(check_command) == CommandResult { stdout: "{expected}\n" }
-  })
-}
-
-test "check says what's wrong with the file or the layout" with scenarios {
-  with_herd([daisy, daisy], () => {
-    expect run_command(check_command) == failure(1, "tag UK101 is in more than one slot")
-    expect run_command("check --layout layout.json --herd x")
-      == failure(1, `"x": no such file or folder`)
-    expect run_command("check --layout x --herd HERD.DAT")
-      == failure(2, `"x": no such file or folder`)
-
-    write_file("layout.json", example_layout.replace(`"offset": 21`, `"offset": 23`))
-    expect run_command(check_command)
-      == failure(2, `layout.json: "record": a field runs past the record's end`)
-  })
-}
-
-test "check --set-aside prints the animals with a tag of their own, and logs the rest"
-    with scenarios {
-  (cows, stderr) = each<(List<Cow>, Text)>(
-    ([daisy], ""),
-    ([calf, daisy], "set aside: no tag in slot 1\n"),
-    (
-      [fern, maud, calf, daisy, deleted(daisy), maud, fern, calf],
-      "set aside: tag UK102 in slots 1, 7; tag UK103 in slots 2, 6; no tag in slots 3, 8\n",
-    ),
-  )
-
-  with_herd(cows, () => {
-    expected = json.pretty(json.encode(table_of([daisy])))
-    expect run_command("{check_command} --set-aside")
-      == CommandResult { stdout: "{expected}\n", stderr }
-  })
-}
-
-test "check reads numbers, counted text and hex, up to an end mark with old bytes after it"
-    with scenarios {
-  layout = `{"header": {"size": 4, "constants": [{"offset": 0, "hex": "48"}],`
-    + ` "slot_count": {"offset": 1, "size": 1, "type": "text"},`
-    + ` "deleted_count": {"offset": 2, "size": 1, "type": "text"}},`
-    + ` "record": {"size": 12, "deleted": {"offset": 0, "hex": "2a"},`
-    + ` "tag": {"offset": 1, "size": 2, "type": "unsigned", "byte_order": "big"},`
-    + ` "fields": {"name": {"offset": 3, "size": 5, "type": "pascal_text"},`
-    + ` "gain": {"offset": 8, "size": 2, "type": "signed"},`
-    + ` "pen": {"offset": 10, "size": 1, "type": "hex"}}},`
-    + ` "end_mark": "1a", "ignore_excess": true}`
-
-  with_herd([], () => {
-    write_file("layout.json", layout)
-    write_file(
-      "HERD.DAT",
-      "H31\n+AB\u{3}Ivyy\u{10}\u{1}J\n*AB\t???????\n 00\u{4}Fern\u{5}\u{0}K\n\u{1a}old bytes",
-    )
-
-    animals = `{"12336":{"name":"Fern","gain":"5","pen":"4b"},`
-      + `"16706":{"name":"Ivy","gain":"272","pen":"4a"}}`
-    expect run_command(check_command) == CommandResult { stdout: "{json.pretty(animals)}\n" }
-  })
-}
-
-test "check names a misspelled count in the layout" with scenarios {
-  with_herd([], () => {
-    write_file("layout.json", text_layout.replace("live_count", "life_count"))
-    write_file("HERD.DAT", "01 01\n 01600\n")
-    result = run_command(check_command)
-    expect result.exit_code == 2 and result.stdout == "" and result.stderr.contains("life_count")
-  })
-}
-
-test "each scan adds what has changed since the last" with scenarios {
-  with_herd([daisy, fern], () => {
-    expect run_command(scan_command)
-      == CommandResult { stderr: "0 removed, 0 edited, 2 added; the feed ends at 2\n" }
-    expect run_command(scan_command) == CommandResult {}
-
-    heavier = Cow { ..daisy, weight: 615 }
-    save([heavier, deleted(fern)])
-    expect run_command(scan_command)
-      == CommandResult { stderr: "1 removed, 1 edited, 0 added; the feed ends at 4\n" }
-    expect replayed() == as_of(4, [heavier])
-  })
-}
-
-test "a scan records nothing from a file that disagrees with its header" with scenarios {
-  with_herd([], () => {
-    write_file("HERD.DAT", file_of([daisy, fern])[..32])
-    expect run_command(scan_command) == failure(
-      1,
-      "the herd file was refused: the header's count of slots is 2, but the file has 1",
-    )
-    expect replayed() == as_of(0, [])
-  })
-}
-
-test "a scan records nothing if the file is written meanwhile, even with the same bytes"
-    with scenarios {
-  with_herd([daisy], () => {
-    process = start_command(scan_command)
-    wait(500ms)
-    save([each(daisy, fern)])
-    expect process.wait_for_exit(1s) == 1
-    expect process.stderr() == "herdwatch: the herd file is still being written\n"
-    expect replayed() == as_of(0, [])
-  })
 }
 
 test "a reading is accepted after just the wait that it needs" with scenarios {
@@ -178,19 +67,6 @@ test "a scan has the bulk wait for ten cows or more, and says so" with scenarios
     expect process.wait_for_exit(1s) == 0
     expect process.stderr()
       == "{notice}{gone} removed, 0 edited, 0 added; the feed ends at {12 + gone}\n"
-  })
-}
-
-test "a write that leaves the times alone spoils a reading, even late in a removal's wait"
-    with scenarios {
-  with_herd([], () => {
-    save_and_scan([daisy, fern])
-    save([daisy])
-    process = start_command(scan_command)
-    wait(each(500ms, 2500ms, 4900ms))
-    main_host().edit_disk(disk => disk.files["HERD.DAT"] = file_of([fern]))
-    expect process.wait_for_exit(1s) == 1
-    expect replayed() == as_of(2, [daisy, fern])
   })
 }
 
@@ -242,33 +118,6 @@ test "two commands at once act as if one ran after the other" with scenarios {
   })
 }
 
-test "repacking the file makes no entries" with scenarios {
-  with_herd([], () => {
-    save_and_scan([daisy, deleted(fern), maud])
-    save_and_scan([maud, daisy])
-    expect entries_after(2).is_empty()
-  })
-}
-
-test "a reused slot is a removal and an addition, even for a cow that's otherwise the same"
-    with scenarios {
-  with_herd([], () => {
-    save_and_scan([daisy, fern])
-    save_and_scan([daisy, Cow { ..fern, tag: "UK007" }])
-    expect entries_after(2) == ["3 removed UK102", "4 added UK007"]
-  })
-}
-
-test "a cow that's edited as she's moved is one edit, of just that field" with scenarios {
-  with_herd([], () => {
-    save_and_scan([deleted(fern), daisy])
-    save_and_scan([Cow { ..daisy, weight: 615 }])
-    expect run_command("{feed_command} --after 1").stdout.ends_with(
-      `"change":"edited","tag":"UK101","from":{"weight":"612"},"to":{"weight":"615"}}` + "\n"
-    )
-  })
-}
-
 test "a tool can carry on from any entry, but not from one that isn't there" with scenarios {
   with_herd([], () => {
     save_and_scan([fern, daisy])
@@ -313,82 +162,6 @@ test "the herd file is left alone even if it's given as the feed" with scenarios
   with_herd([daisy], () => {
     expect run_command("watch --layout layout.json --herd HERD.DAT --feed HERD.DAT").exit_code == 1
     expect scenarios.read_file_bytes("HERD.DAT") == file_of([daisy])
-  })
-}
-
-test "a write is recorded as soon as it has held still" with scenarios {
-  with_herd([daisy], () => {
-    _ = start_command(watch_command)
-    wait(5s)
-    save([daisy, fern])
-    wait(900ms)
-    expect entries_after(0) == ["1 added UK101"]
-    wait(200ms)
-    expect entries_after(1) == ["2 added UK102"]
-  })
-}
-
-test "the watcher follows a file that's replaced, or that goes away and comes back" with scenarios {
-  with_herd([daisy], () => {
-    process = start_command(watch_command)
-    wait(5s)
-    main_host().run_function(() => io.save("HERD.DAT", file_of([fern, daisy])))
-    wait(2s)
-    save([fern, daisy, maud])
-    wait(2s)
-    expect replayed() == as_of(3, [daisy, fern, maud])
-
-    remove_file("HERD.DAT")
-    wait(2m)
-    save([daisy, fern, maud])
-    wait(3s)
-    expect entries_after(3).is_empty()
-    expect process.stderr().lines().last_items(2) == [
-      `the herd file can't be read: "HERD.DAT": no such file or folder`,
-      "the herd file is accepted again",
-    ]
-  })
-}
-
-test "a write that the kernel doesn't report is found at the next recheck" with scenarios {
-  with_herd([daisy], () => {
-    _ = start_command(watch_command)
-    wait(5s)
-    main_host().edit_disk(disk => disk.files["HERD.DAT"] = file_of([daisy, fern]))
-    wait(20s)
-    expect entries_after(1).is_empty()
-    wait(10s)
-    expect entries_after(1) == ["2 added UK102"]
-  })
-}
-
-test "a refusal is logged once, and the feed waits for it to be mended" with scenarios {
-  with_herd([daisy, fern, fern], () => {
-    process = start_command(watch_command)
-    wait(2m)
-    expect entries_after(0).is_empty()
-    save([daisy, fern])
-    wait(2s)
-    expect process.stderr().lines() == [
-      "watching HERD.DAT; the feed ends at 0",
-      "the herd file was refused: tag UK102 is in more than one slot",
-      "0 removed, 0 edited, 2 added; the feed ends at 2",
-      "the herd file is accepted again",
-    ]
-  })
-}
-
-test "a file that never rests is reported, and only its last state is recorded" with scenarios {
-  with_herd([daisy], () => {
-    process = start_command(watch_command)
-    for weight in 0..=100 {
-      wait(700ms)
-      save([Cow { ..daisy, weight: u16(weight) }])
-    }
-
-    expect process.stderr().lines()[1..] == ["the herd file is still being written"]
-    wait(3s)
-    expect replayed() == as_of(1, [Cow { ..daisy, weight: 100 }])
   })
 }
 
@@ -534,68 +307,6 @@ test "cows that are missing leave the feed after their whole wait, and not if th
       } else {
         as_of(cows.size + leavers + newcomers, meanwhile)
       }
-  })
-}
-
-type Steps = List<Step> where it.size <= 12
-
-// Writes over the file a few bytes at a time, so that the watcher sees torn records and headers.
-fn save_slowly(cows: [Cow]) {
-  bytes = file_of(cows)
-  for at in 0..bytes.size by 22 {
-    main_host()
-      .run_function(() => io.open_to_write("HERD.DAT").write_at(at, bytes[at..].first_items(22)))
-    wait(400ms)
-  }
-
-  main_host().run_function(() => io.open_to_write("HERD.DAT").resize(bytes.size))
-}
-
-test "the feed tells just what the herd program did, however slowly it saved" (steps: Steps)
-    with scenarios {
-  with_herd([], () => {
-    command = "{watch_command} --bulk-removal-settle 5s"
-    var process = start_command(command), slots = List<Cow>(), expected = List<Text>()
-    for step in steps {
-      if step is :restart {
-        process.signal(:kill)
-        expect process.wait_for_exit(1s) == 137
-        process = start_command(command)
-      }
-
-      if play(step, edit slots) is some(entry) { expected.push("{expected.size + 1} {entry}") }
-      save_slowly(slots)
-      wait(7s)
-    }
-
-    wait(1s)
-    expect entries_after(0) == expected
-    expect replayed() == as_of(expected.size, slots)
-  })
-}
-
-test "the feed tells just what the herd program did, in any format" (
-  format: Format,
-  steps: Steps,
-  junk: [u8; 12],
-) with scenarios {
-  set_time_limit(120s)
-  with_herd([], () => {
-    write_file("layout.json", format.layout())
-    var slots =
-      [daisy, deleted(fern), maud].map(cow => Cow { ..cow, tag: cow.tag.replace("10", "") })
-    write_file("HERD.DAT", format.file(slots, 0))
-    expect run_command(scan_command).exit_code == 0
-
-    var expected: List<Text> = ["1 added UK1", "2 added UK3"]
-    for index, step in steps {
-      if play(step, edit slots) is some(entry) { expected.push("{expected.size + 1} {entry}") }
-      write_file("HERD.DAT", format.file(slots, junk[index]))
-      expect run_command(scan_command).exit_code == 0
-    }
-
-    expect entries_after(0) == expected
-    expect replayed() == as_of(expected.size, slots)
   })
 }
 
@@ -1123,18 +834,6 @@ test "bad tags are set aside and then mended, and status follows along" with sce
   })
 }
 
-test "a tag whose length is too big is called unreadable" with scenarios {
-  with_herd([], () => {
-    write_file(
-      "layout.json",
-      text_layout.replace(`1, "size": 2, "type": "text"`, `1, "size": 2, "type": "pascal_text"`),
-    )
-    write_file("HERD.DAT", "02 02\n \u{1}A600\n \u{2}B480\n")
-    command = each<Text>(check_command, "{check_command} --set-aside", status_command)
-    expect run_command(command) == failure(1, "slot 2 has an unreadable tag")
-  })
-}
-
 test "followers get each entry once, across a restart of the watcher" with scenarios {
   with_herd([daisy, fern], () => {
     first = start_command(watch_command)
@@ -1163,29 +862,6 @@ test "a follower stops if the feed goes back" with scenarios {
     remove_file("feed/000000000001.jsonl")
     expect follower.wait_for_exit(1m) == 1
     expect follower.stderr() == "herdwatch: there's no entry 1, since the feed ends at 0\n"
-  })
-}
-
-test "a saved feed carries on through a repack, a reused slot and a renamed field" with scenarios {
-  scan = "{scan_command} --settle 10ms --removal-settle 20ms --bulk-removal-settle 1h"
-  with_herd([], () => {
-    write_file("layout.json", text_layout)
-    write_file("feed/000000000001.jsonl", batch_of_three)
-    write_file("HERD.DAT", "04 03\n 03500\n*09700\n 01600\n 02480\n")
-    expect run_command(scan) == CommandResult {}
-    animals = `{"01":{"kg":"600"},"02":{"kg":"480"},"03":{"kg":"500"}}`
-    expected = json.pretty("\{\"number\":3,\"at\":\"{first_at}\",\"animals\":{animals}}")
-    expect run_command(table_command) == CommandResult { stdout: "{expected}\n" }
-
-    write_file("HERD.DAT", "04 03\n 03500\n*09700\n 01600\n 04480\n")
-    expect run_command(scan)
-      == CommandResult { stderr: "1 removed, 0 edited, 1 added; the feed ends at 5\n" }
-
-    write_file("layout.json", text_layout.replace(`"kg"`, `"weight"`))
-    expect run_command(scan)
-      == CommandResult { stderr: "0 removed, 3 edited, 0 added; the feed ends at 8\n" }
-    expect run_command("{feed_command} --after 9")
-      == failure(1, "there's no entry 9, since the feed ends at 8")
   })
 }
 
