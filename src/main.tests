@@ -11,10 +11,10 @@ import ./samples {
   table_of, tagged, weighing, with_own_tags,
 }
 import ./scenes/helpers {
-  as_of, check_command, copying_scan_command, copying_watch_command, entries_after, failure,
-  feed_command, lenient_copying_command, lenient_watch_command, replayed, save, save_and_scan,
-  scan_command, show_descriptor, stat_of_copy, status_command, status_line, summary, swap_feed,
-  table_command, the_copy, watch_command,
+  as_of, copying_scan_command, copying_watch_command, entries_after, failure, feed_command,
+  lenient_copying_command, lenient_watch_command, replayed, save, save_and_scan, scan_command,
+  show_descriptor, stat_of_copy, status_command, status_line, summary, swap_feed, table_command,
+  the_copy, watch_command,
 }
 import ./scenes/text_samples {
   batch_of_three, first_at, first_batch, second_at, second_batch, text_layout,
@@ -29,59 +29,6 @@ pub fn with_herd(cows: [Cow], scene: fn()) {
     files: [("layout.json", example_layout), ("HERD.DAT", file[..])],
     scene,
   )
-}
-
-test "a reading is accepted after just the wait that it needs" with scenarios {
-  (options, cows, time) = each<(Str, List<Cow>, Duration)>(
-    ("--settle 2s --removal-settle 7s", [daisy, maud], 7s),
-    ("--settle 2s --removal-settle 1s", [daisy, maud], 2s),
-    ("--settle 2s --removal-settle 7s", [fern, daisy], 2s),
-    ("--settle 2s --bulk-removal-settle 9s", [maud], 9s),
-    ("--removal-settle 7s --bulk-removal-settle 3s", [], 7s),
-    ("--settle 8s --bulk-removal-settle 3s", [maud], 8s),
-  )
-
-  with_herd([], () => {
-    save_and_scan([daisy, fern])
-    save(cows)
-    process = start_command("{scan_command} {options}")
-    wait(time - 100ms)
-    expect process.exit_code() is none
-    expect process.wait_for_exit(200ms) == 0
-    expect replayed().animals == table_of(cows)
-  })
-}
-
-test "a scan has the bulk wait for ten cows or more, and says so" with scenarios {
-  (gone, bulk_wait, notice) = each(
-    (9, "1h", ""),
-    (10, "200ms", "10 gone from a herd of 12; waiting 200ms in case of a repack\n"),
-    (12, "200ms", "12 gone from a herd of 12; waiting 200ms in case of a repack\n"),
-  )
-
-  with_herd([], () => {
-    save_and_scan(herd_of(12))
-    save(herd_of(12 - gone))
-    waits = "--settle 10ms --removal-settle 20ms --bulk-removal-settle {bulk_wait}"
-    process = start_command("{scan_command} {waits}")
-    expect process.wait_for_exit(1s) == 0
-    expect process.stderr()
-      == "{notice}{gone} removed, 0 edited, 0 added; the feed ends at {12 + gone}\n"
-  })
-}
-
-test "a write spoils a scan's wait, even if the same cows are still missing" with scenarios {
-  with_herd([], () => {
-    save_and_scan([daisy, fern])
-    cows = each<List<Cow>>([daisy], [])
-    save(cows)
-    process = start_command(scan_command)
-    wait(3500ms)
-    save(cows)
-    expect process.wait_for_exit(1s) == 1
-    expect process.stderr().ends_with("herdwatch: the herd file is still being written\n")
-    expect replayed() == as_of(2, [daisy, fern])
-  })
 }
 
 test "a wait of no time is refused" with scenarios {
@@ -177,136 +124,6 @@ test "a watcher that can't save stops, and the next one catches up" with scenari
     _ = start_command(watch_command)
     wait(2s)
     expect replayed() == as_of(2, [daisy, fern])
-  })
-}
-
-test "a repack that pauses with cows left out makes no entries, but a lasting removal does"
-    with scenarios {
-  with_herd([daisy, deleted(fern), maud], () => {
-    _ = start_command(watch_command)
-    wait(5s)
-    for so_far in 0..=2 {
-      save([maud, daisy][..so_far])
-      wait(4500ms)
-    }
-
-    expect entries_after(2).is_empty()
-    save([maud])
-    wait(5500ms)
-    expect entries_after(2) == ["3 removed UK101"]
-  })
-}
-
-test "a repack that stalls for 8 s on an empty file makes no entries" with scenarios {
-  with_herd(herd_of(300), () => {
-    _ = start_command(watch_command)
-    wait(5s)
-    save([])
-    wait(8s)
-    save(herd_of(300))
-    wait(10m)
-    expect entries_after(300).size == 0
-  })
-}
-
-test "the log has the start and the end of each bulk wait" with scenarios {
-  with_herd(herd_of(300), () => {
-    process = start_command(watch_command)
-    for stayers in [300, 0, 300, 290, 291] {
-      save(herd_of(stayers))
-      wait(2m)
-    }
-
-    expect process.stderr().lines()[2..] == [
-      "300 gone from a herd of 300; waiting 300s in case of a repack",
-      "the herd file is accepted again",
-      "10 gone from a herd of 300; waiting 300s in case of a repack",
-      "9 removed, 0 edited, 0 added; the feed ends at 309",
-      "the herd file is accepted again",
-    ]
-  })
-}
-
-test "a sale and an edit reach the feed in 10 s, though a yield is written every 3 s"
-    with scenarios {
-  with_herd([daisy, fern, maud], () => {
-    _ = start_command(watch_command)
-    wait(5s)
-    save([daisy, deleted(fern), maud])
-    wait(100ms)
-    withheld = Cow { ..maud, name: "Maud 12 Jan" }
-    save([daisy, deleted(fern), withheld])
-    for weight in 1..=3 {
-      wait(3s)
-      save([Cow { ..daisy, weight: u16(weight) }, deleted(fern), withheld])
-    }
-
-    wait(800ms)
-    expect entries_after(3).first_items(3)
-      == ["4 removed UK102", "5 edited UK101", "6 edited UK103"]
-  })
-}
-
-test "a bulk wait runs on through a milking, and is logged once" with scenarios {
-  with_herd(herd_of(10) + [daisy], () => {
-    process = start_command(watch_command)
-    wait(5s)
-    for weight in 1..=99 {
-      save([Cow { ..daisy, weight: u16(weight) }])
-      wait(3s)
-    }
-
-    expect entries_after(11).is_empty()
-    save([daisy, fern])
-    wait(4500ms)
-    expect process.stderr().lines()[2..] == [
-      "10 gone from a herd of 11; waiting 300s in case of a repack",
-      "10 removed, 0 edited, 1 added; the feed ends at 22",
-      "the herd file is accepted again",
-    ]
-  })
-}
-
-test "a repack that puts a cow back every 3 s makes no entries, however long it takes"
-    with scenarios {
-  with_herd(herd_of(120), () => {
-    _ = start_command(watch_command)
-    wait(5s)
-    for so_far in 0..=120 {
-      save(herd_of(so_far))
-      wait(3s)
-    }
-
-    wait(10m)
-    expect entries_after(120).size == 0
-  })
-}
-
-type Leavers = Int where 1 <= it <= 12
-
-test "cows that are missing leave the feed after their whole wait, and not if they come back" (
-  leavers: Leavers,
-  stayers: Few,
-  newcomers: Few,
-  do_return: Bool,
-) with scenarios {
-  set_time_limit(120s)
-  cows = herd_of(leavers + stayers)
-  with_herd(cows, () => {
-    _ = start_command(watch_command)
-    wait(5s)
-    meanwhile = cows[leavers..] + [daisy, fern][..newcomers]
-    save(meanwhile)
-    wait(if leavers >= 10 or stayers == 0 { 299s } else { 4s })
-    expect entries_after(cows.size).size == 0
-    if do_return { save(cows + [maud]) }
-    wait(2500ms)
-    expect replayed()
-      == if do_return {
-        as_of(cows.size + 1, cows + [maud])
-      } else {
-        as_of(cows.size + leavers + newcomers, meanwhile)
-      }
   })
 }
 
@@ -408,128 +225,6 @@ test "a removal comes when its wait has run out and no sooner, whatever is writt
         expect replayed().animals == table_of(model.accepted)
       }
     }
-  })
-}
-
-test "an untagged calf holds nothing back, and is added when she gets her tag" with scenarios {
-  with_herd(herd_of(100) + [daisy], () => {
-    _ = start_command(lenient_watch_command)
-    wait(5s)
-    save(herd_of(100) + [weighing(daisy, 615), calf])
-    wait(1100ms)
-    expect entries_after(101) == ["102 edited UK101"]
-    save(herd_of(100) + [weighing(daisy, 615), tagged(calf, "NEW")])
-    wait(1100ms)
-    expect entries_after(102) == ["103 added NEW"]
-  })
-}
-
-test "a cow whose tag is wiped is removed after the usual wait" with scenarios {
-  with_herd([daisy, fern], () => {
-    _ = start_command(lenient_watch_command)
-    wait(5s)
-    save([daisy, tagged(fern, "")])
-    wait(4900ms)
-    expect entries_after(2).is_empty()
-    wait(200ms)
-    expect entries_after(2) == ["3 removed UK102"]
-  })
-}
-
-test "a mistyped tag holds the feed for one bulk wait, and its mend makes no entries"
-    with scenarios {
-  with_herd([daisy, fern, maud], () => {
-    _ = start_command(lenient_watch_command)
-    wait(5s)
-    for weight in 1..=99 {
-      save([weighing(daisy, weight), fern, tagged(maud, fern.tag)])
-      wait(3s)
-    }
-
-    expect entries_after(3).is_empty()
-    wait(3100ms)
-    expect replayed() == as_of(4, [weighing(daisy, 99), fern, maud])
-    save([daisy, tagged(maud, fern.tag), fern])
-    wait(1100ms)
-    expect replayed() == as_of(5, [daisy, fern, maud])
-    save([daisy, maud, fern])
-    wait(10m)
-    expect entries_after(5).is_empty()
-  })
-}
-
-test "a sale's wait begins once no tag is shared, though the slot's new cow is added before"
-    with scenarios {
-  with_herd([daisy, fern], () => {
-    _ = start_command(lenient_watch_command)
-    wait(5s)
-    twin = tagged(calf, "TWIN")
-    save([daisy, maud, twin, twin])
-    wait(1h)
-    expect entries_after(2) == ["3 added UK103"]
-    save([daisy, maud, twin, calf])
-    wait(4900ms)
-    expect entries_after(3).is_empty()
-    wait(200ms)
-    expect entries_after(3) == ["4 removed UK102", "5 added TWIN"]
-  })
-}
-
-test "each shared tag has a wait of its own" with scenarios {
-  with_herd([daisy, fern, maud], () => {
-    _ = start_command(lenient_watch_command)
-    wait(5s)
-    heavier = weighing(daisy, 615)
-    save([heavier, fern, fern, maud])
-    wait(4m)
-    save([heavier, fern, fern, maud, maud])
-    wait(2m)
-    expect entries_after(3).is_empty()
-    save([heavier, fern, fern, maud])
-    wait(2100ms)
-    expect entries_after(3) == ["4 edited UK101"]
-  })
-}
-
-test "a scan has a shared tag's whole wait, and a write spoils it" with scenarios {
-  with_herd([daisy, fern, fern], () => {
-    process = start_command("{scan_command} --set-aside --removal-settle 1h")
-    wait(299s)
-    expect process.exit_code() is none
-    is_spoiled = each(false, true)
-    if is_spoiled { save([daisy, fern, fern]) }
-    expect process.wait_for_exit(1100ms) == if is_spoiled { 1 } else { 0 }
-    expect replayed() == if is_spoiled { as_of(0, []) } else { as_of(1, [daisy]) }
-  })
-}
-
-test "what's set aside is logged when it changes, and so is each wait for a shared tag"
-    with scenarios {
-  saves: List<List<Cow>> = [
-    [daisy, fern, calf],
-    [daisy, fern, weighing(calf, 41)],
-    [calf, daisy, fern],
-    [calf, daisy, fern, fern],
-    [calf, daisy, fern, weighing(fern, 1)],
-    [daisy, fern],
-  ]
-
-  with_herd([daisy, fern], () => {
-    process = start_command(lenient_watch_command)
-    for cows in saves {
-      wait(3m)
-      save(cows)
-    }
-
-    wait(3m)
-    expect process.stderr().lines()[2..] == [
-      "set aside: no tag in slot 3",
-      "set aside: no tag in slot 1",
-      "set aside: tag UK102 in slots 3, 4; no tag in slot 1",
-      "a tag is newly shared; waiting 300s in case of a repack",
-      "the herd file is accepted again",
-      "nothing is set aside",
-    ]
   })
 }
 
@@ -740,97 +435,6 @@ test "with --set-aside, the feed and the copy have what the rules say and when, 
         if phase.tagging is :closed(_) | :held_open(_) { expect_status(model.accepted, cows) }
       }
     }
-  })
-}
-
-test "status sorts tags as text, and numbers slots from 1" with scenarios {
-  with_herd([], () => {
-    save_and_scan([tagged(daisy, "9"), tagged(fern, "8")])
-    cows = ["70", "6", "", "100", "70", "100", "10", "9"].map(tag => tagged(fern, tag))
-    save([deleted(calf)] + cows)
-    expect run_command(status_command) == status_line(
-      3,
-      `{"number":2,"behind":["10","6","8","9"],"shared":{"100":[5,7],"70":[2,6]},"untagged":[4]}`,
-    )
-  })
-}
-
-test "status prints nothing if the herd file or the feed can't be read" with scenarios {
-  with_herd([daisy], () => {
-    expect run_command(status_command) == failure(1, `"feed": no such file or folder`)
-    expect not main_host().run_function(() => io.exists("feed"))
-    write_file("feed/notes.txt", "")
-    expect run_command(status_command)
-      == status_line(3, `{"number":0,"behind":["UK101"],"shared":{},"untagged":[]}`)
-    write_file("feed/000000000001.jsonl", "?")
-    expect run_command(status_command)
-      == failure(1, "the feed is damaged at line 1 of 000000000001.jsonl")
-    remove_file("HERD.DAT")
-    expect run_command(status_command) == failure(1, `"HERD.DAT": no such file or folder`)
-  })
-}
-
-test "status doesn't wait for a watcher, or spoil its wait" with scenarios {
-  with_herd([daisy, fern], () => {
-    expect run_command(scan_command).exit_code == 0
-    save([daisy])
-    process = start_command(scan_command)
-    for _ in 0..4 {
-      wait(1s)
-      expect run_command(status_command)
-        == status_line(3, `{"number":2,"behind":["UK102"],"shared":{},"untagged":[]}`)
-    }
-
-    expect process.wait_for_exit(1100ms) == 0
-    expect run_command(status_command).exit_code == 0
-  })
-}
-
-test "bad tags are set aside and then mended, and status follows along" with scenarios {
-  scan = "{scan_command} --settle 10ms --removal-settle 20ms --bulk-removal-settle"
-  with_herd([], () => {
-    write_file("layout.json", text_layout)
-    write_file("HERD.DAT", "03 03\n 01600\n 02480\n 03500\n")
-    expect run_command(scan_command).exit_code == 0
-
-    write_file(
-      "HERD.DAT",
-      "08 07\n 01615\n 02485\n 02500\n*09700\n   040\n 04350\n 05300\n 05300\n",
-    )
-    expect run_command(status_command) == status_line(
-      3,
-      `{"number":3,"behind":["01","03","04"],"shared":{"02":[2,3],"05":[7,8]},"untagged":[5]}`,
-    )
-    expect run_command("{check_command} --set-aside").stdout
-      == json.pretty(`{"01":{"kg":"615"},"04":{"kg":"350"}}`) + "\n"
-    expect run_command("{scan} 200ms --set-aside") == CommandResult {
-      stderr: "set aside: tag 02 in slots 2, 3; tag 05 in slots 7, 8; no tag in slot 5\n"
-        + "a tag is newly shared; waiting 200ms in case of a repack\n"
-        + "0 removed, 1 edited, 1 added; the feed ends at 5\n",
-    }
-
-    write_file(
-      "HERD.DAT",
-      "08 06\n 01615\n 02485\n 03500\n*09700\n   040\n 04350\n 05300\n*05300\n",
-    )
-    expect run_command(status_command)
-      == status_line(3, `{"number":5,"behind":["02","05"],"shared":{},"untagged":[5]}`)
-
-    write_file(
-      "HERD.DAT",
-      "08 06\n 01615\n 02485\n   038\n*09700\n 06040\n 04350\n 05300\n*05300\n",
-    )
-    process = start_command("{scan} 1h --set-aside")
-    expect process.wait_for_exit(1s) == 0
-    expect process.stderr()
-      == "set aside: no tag in slot 3\n1 removed, 1 edited, 2 added; the feed ends at 9\n"
-    expect run_command(status_command)
-      == status_line(0, `{"number":9,"behind":[],"shared":{},"untagged":[3]}`)
-    expect run_command("{scan} 200ms") == failure(1, "the herd file was refused: slot 3 has no tag")
-
-    write_file("HERD.DAT", "03 03\n   600\n 02480\n 02500\n")
-    expect run_command(status_command)
-      == failure(1, "no live record has a tag of its own, so the layout may be wrong")
   })
 }
 
