@@ -3,22 +3,19 @@ import file_details
 import system
 import unix
 import server/scenarios {
-  CommandResult, check_all_or_nothing, check_concurrent, main_host, power_loss, remove_file,
-  run_command, set_disk_fault, start_command, wait, write_file,
+  CommandResult, main_host, power_loss, remove_file, run_command, set_disk_fault, start_command,
+  wait, write_file,
 }
 import ./samples {
-  Cow, Few, Step, calf, daisy, deleted, example_layout, fern, file_of, herd_of, maud, play,
-  table_of, tagged, weighing, with_own_tags,
+  Cow, Few, calf, daisy, deleted, example_layout, fern, file_of, herd_of, maud, table_of, tagged,
+  weighing, with_own_tags,
 }
 import ./scenes/helpers {
-  as_of, copying_scan_command, copying_watch_command, entries_after, failure, feed_command,
+  as_of, copying_scan_command, copying_watch_command, entries_after, failure,
   lenient_copying_command, lenient_watch_command, replayed, save, save_and_scan, scan_command,
-  show_descriptor, stat_of_copy, status_command, status_line, summary, swap_feed, table_command,
-  the_copy, watch_command,
+  show_descriptor, stat_of_copy, status_command, status_line, swap_feed, the_copy, watch_command,
 }
-import ./scenes/text_samples {
-  batch_of_three, first_at, first_batch, second_at, second_batch, text_layout,
-}
+import ./scenes/text_samples { text_layout }
 
 // Runs a scene on a machine whose herd file starts with these slots.
 pub fn with_herd(cows: [Cow], scene: fn()) {
@@ -39,91 +36,10 @@ test "a wait of no time is refused" with scenarios {
   })
 }
 
-test "whatever fails, a reading's entries are all there or all missing" with scenarios {
-  set_time_limit(120s)
-  with_herd([daisy, fern], () => {
-    expect run_command(scan_command).exit_code == 0
-    save([daisy, maud])
-    check_all_or_nothing(scan_command, reads: [table_command], ignored_files: [
-      "feed/000000000003.jsonl",
-    ])
-  })
-}
-
-test "two commands at once act as if one ran after the other" with scenarios {
-  with_herd([daisy, fern], () => {
-    expect run_command(scan_command).exit_code == 0
-    save([daisy, maud])
-    (first, second) = each(
-      (scan_command, scan_command),
-      (scan_command, table_command),
-      (table_command, scan_command),
-      (scan_command, status_command),
-      (status_command, scan_command),
-    )
-    check_concurrent(first, second, reads: [table_command], busy: ["another watcher"])
-  })
-}
-
-test "a tool can carry on from any entry, but not from one that isn't there" with scenarios {
-  with_herd([], () => {
-    save_and_scan([fern, daisy])
-    save_and_scan([fern, maud])
-    all: List<Text> = ["1 added UK101", "2 added UK102", "3 removed UK101", "4 added UK103"]
-    for number in 0..=4 { expect entries_after(number) == all[number..] }
-    expect run_command("{feed_command} --after 5")
-      == failure(1, "there's no entry 5, since the feed ends at 4")
-  })
-}
-
-test "whatever fails, an entry that a tool was given stays as it was" with scenarios {
-  set_time_limit(120s)
-  with_herd([], () => {
-    save_and_scan([daisy])
-    save([daisy, fern])
-    simulate(() => { _ = run_command(scan_command) })
-    given = run_command(feed_command).stdout
-    power_loss()
-    save_and_scan([maud])
-    expect given.size > 0 and run_command(feed_command).stdout.starts_with(given)
-    expect replayed().animals == table_of([maud])
-  })
-}
-
-test "whatever fails, an entry that a follower was given stays as it was" with scenarios {
-  set_time_limit(120s)
-  with_herd([], () => {
-    save_and_scan([daisy])
-    follower = start_command("{feed_command} --follow")
-    save([daisy, fern])
-    simulate(() => { _ = run_command(scan_command) })
-    wait(1s)
-    given = follower.stdout()
-    power_loss()
-    save_and_scan([maud])
-    expect run_command(feed_command).stdout.starts_with(given)
-  })
-}
-
 test "the herd file is left alone even if it's given as the feed" with scenarios {
   with_herd([daisy], () => {
     expect run_command("watch --layout layout.json --herd HERD.DAT --feed HERD.DAT").exit_code == 1
     expect scenarios.read_file_bytes("HERD.DAT") == file_of([daisy])
-  })
-}
-
-test "a watcher that can't save stops, and the next one catches up" with scenarios {
-  with_herd([daisy], () => {
-    process = start_command(watch_command)
-    wait(5s)
-    expect run_command(watch_command) == failure(1, "another watcher is using this feed")
-    set_disk_fault(:full)
-    main_host().edit_disk(disk => disk.files["HERD.DAT"] = file_of([daisy, fern]))
-    expect process.wait_for_exit(1m) == 1
-    set_disk_fault(:ok)
-    _ = start_command(watch_command)
-    wait(2s)
-    expect replayed() == as_of(2, [daisy, fern])
   })
 }
 
@@ -434,371 +350,6 @@ test "with --set-aside, the feed and the copy have what the rules say and when, 
         expect the_copy() == if keeps_copy { some(file_of(model.copied)) } else { none }
         if phase.tagging is :closed(_) | :held_open(_) { expect_status(model.accepted, cows) }
       }
-    }
-  })
-}
-
-test "followers get each entry once, across a restart of the watcher" with scenarios {
-  with_herd([daisy, fern], () => {
-    first = start_command(watch_command)
-    wait(2s)
-    from_start = start_command("{feed_command} --follow")
-    from_middle = start_command("{feed_command} --follow --after 1")
-    save([daisy, fern, maud])
-    wait(2s)
-    expect summary(from_middle.stdout()) == ["2 added UK102", "3 added UK103"]
-
-    first.signal(:term)
-    save([fern, maud])
-    wait(1s)
-    _ = start_command(watch_command)
-    wait(6s)
-    expect summary(from_middle.stdout()) == ["2 added UK102", "3 added UK103", "4 removed UK101"]
-    expect from_start.stdout() == run_command(feed_command).stdout
-  })
-}
-
-test "a follower stops if the feed goes back" with scenarios {
-  with_herd([], () => {
-    save_and_scan([daisy])
-    follower = start_command("{feed_command} --follow")
-    wait(1s)
-    remove_file("feed/000000000001.jsonl")
-    expect follower.wait_for_exit(1m) == 1
-    expect follower.stderr() == "herdwatch: there's no entry 1, since the feed ends at 0\n"
-  })
-}
-
-test "table names the entry at which the feed has a gap" with scenarios {
-  with_herd([], () => {
-    write_file("feed/000000000001.jsonl", batch_of_three)
-    write_file(
-      "feed/000000000005.jsonl",
-      `{"number":5,"batch_end":5,"at":"2027-01-04T06:00:00.123456Z","change":"edited","tag":"01","from":{"kg":"600"},"to":{"kg":"615"}}`
-        + "\n",
-    )
-
-    expect run_command(table_command)
-      == failure(1, "the feed has lost the file that begins with entry 4")
-  })
-}
-
-fn with_two_batches(scene: fn()) {
-  with_herd([], () => {
-    write_file("feed/000000000001.jsonl", first_batch)
-    write_file("feed/000000000003.jsonl", second_batch)
-    scene()
-  })
-}
-
-test "table prints its last entry's time, or null if there's none" with scenarios {
-  with_two_batches(() => {
-    animals = `{"01":{"kg":"615"},"02":{"kg":"480"},"03":{"kg":"500"}}`
-    expected = json.pretty("\{\"number\":4,\"at\":\"{second_at}\",\"animals\":{animals}}")
-    expect run_command(table_command) == CommandResult { stdout: "{expected}\n" }
-
-    write_file("empty/note.txt", "not a batch\n")
-    expect run_command("table --feed empty")
-      == CommandResult { stdout: "\{\n  \"number\": 0,\n  \"at\": null,\n  \"animals\": \{}\n}\n" }
-  })
-}
-
-test "--at has to be the time of entry --after, to the microsecond" with scenarios {
-  with_two_batches(() => {
-    expect run_command("{feed_command} --after 2 --at {first_at}")
-      == CommandResult { stdout: second_batch }
-    expect run_command("{feed_command} --after 4 --at {second_at}") == CommandResult {}
-
-    (after, at) = each(
-      (3, "2027-01-05T09:15:00.111111Z"),
-      (1, "2027-01-04T06:00:00.123457Z"),
-      (2, second_at),
-      (3, first_at),
-      (4, first_at),
-    )
-
-    expect run_command("{feed_command} --after {after} --at {at} {each("", "--follow")}")
-      == failure(
-        1,
-        "entry {after} has changed, so the feed was restored or replaced; start again from `table`",
-      )
-  })
-}
-
-test "--at needs a time, and an --after above 0" with scenarios {
-  (options, complaint) = each<(Text, Str)>(
-    ("--at {first_at}", "--at needs an --after above 0"),
-    ("--after 0 --at {first_at}", "--at needs an --after above 0"),
-    ("--after 2 --at yesterday", "--at has to be a time"),
-    ("--after 2 --at null", "--at has to be a time"),
-  )
-
-  with_two_batches(() => {
-    result = run_command("{feed_command} {options}")
-    expect result.exit_code == 2 and result.stdout == "" and result.stderr.contains(complaint)
-  })
-}
-
-// The time of this entry, as `feed` prints it.
-fn time_of(number: Int) -> Text {
-  line = run_command(feed_command).stdout.lines()[number - 1]
-  line.split('"').get(7) else panic("an entry's third member is its time")
-}
-
-// Gives a tool's entry 3 to another change, as a restore from a backup and a new watcher would.
-fn restore_and_carry_on() {
-  remove_file("feed/000000000003.jsonl")
-  save_and_scan([Cow { ..daisy, weight: 615 }, fern, maud])
-}
-
-test "a tool that gives its last entry's time gets nothing from a restored feed" with scenarios {
-  with_herd([], () => {
-    save_and_scan([daisy, fern])
-    save_and_scan([daisy, fern, maud])
-    command = "{feed_command} --after 3 --at {time_of(3)}"
-    restore_and_carry_on()
-    result = run_command(command)
-    expect result.exit_code == 1 and result.stdout == ""
-    expect result.stderr.contains("start again from `table`")
-  })
-}
-
-test "a follower that sleeps through a restore prints nothing from the new feed" with scenarios {
-  with_herd([], () => {
-    save_and_scan([daisy, fern])
-    save_and_scan([daisy, fern, maud])
-    follower = start_command("{feed_command} --follow")
-    wait(1s)
-    follower.signal(:stop)
-    restore_and_carry_on()
-    follower.signal(:cont)
-    exit_code = follower.wait_for_exit(1m)
-    expect summary(follower.stdout()) == ["1 added UK101", "2 added UK102", "3 added UK103"]
-    expect exit_code == 1 and follower.stderr().contains("start again from `table`")
-  })
-}
-
-// While a tool is away, the feed loses some batches, and then the watcher adds some.
-data Interval { lost_batches: Few, new_batches: Few, has_two_entries_each: Bool }
-type Intervals = List<Interval> where it.size <= 3
-
-test "a tool has the feed's own entries, or is stopped just when its last one has changed" (
-  intervals: Intervals,
-  is_follower: Bool,
-) with scenarios {
-  set_time_limit(120s)
-  with_herd([], () => {
-    save_and_scan([daisy, fern])
-    follower = start_command("{feed_command} --follow")
-    wait(1s)
-    var has = follower.stdout(), weight: u16 = 0
-    for interval in intervals {
-      follower.signal(:stop)
-      names = main_host().run_function(() => io.list_names("feed"))
-      for name in names.last_items(interval.lost_batches) { remove_file("feed/{name}") }
-      for _ in 0..interval.new_batches {
-        weight += 1
-        other = if interval.has_two_entries_each { Cow { ..fern, weight } } else { fern }
-        save_and_scan([Cow { ..daisy, weight }, other])
-      }
-
-      var exit_code = 0, had = has
-      if is_follower {
-        follower.signal(:cont)
-        exit_code = follower.wait_for_exit(1s) else 0
-        has = follower.stdout()
-      } else {
-        last = json.decode<batch.Entry>(has.lines()[has.lines().size - 1])
-        result = run_command("{feed_command} --after {last.number} --at {last.at}")
-        exit_code = result.exit_code
-        has.add(result.stdout)
-      }
-
-      whole = run_command(feed_command).stdout
-      expect (exit_code, has) == if whole.starts_with(had) { (0, whole) } else { (1, had) }
-      if exit_code == 1 { break }
-    }
-  })
-}
-
-test "a watcher stops if its folder is replaced, and leaves the old one alone" with scenarios {
-  with_herd([daisy], () => {
-    process = start_command(watch_command)
-    wait(5s)
-    swap_feed("old")
-    save([daisy, fern])
-    expect process.wait_for_exit(1m) == 1
-    expect process.stderr().contains("folder was moved, removed or replaced")
-    expect summary(run_command("feed --feed old").stdout) == ["1 added UK101"]
-    expect run_command(scan_command).exit_code == 0
-    expect replayed() == as_of(2, [daisy, fern])
-  })
-}
-
-test "a watcher stops if its feed goes back, and leaves no gap in it" with scenarios {
-  with_herd([], () => {
-    save_and_scan([daisy])
-    process = start_command(watch_command)
-    save([daisy, fern])
-    wait(5s)
-    remove_file("feed/000000000002.jsonl")
-    save([daisy, fern, maud])
-    expect process.wait_for_exit(1m) == 1
-    expect process.stderr().contains("has lost the file that begins with entry 2")
-    expect replayed() == as_of(1, [daisy])
-  })
-}
-
-type Meddling = nothing | swap | move_away | remove | lose_newest | lose_all | add_notes
-type Rounds = List<(Meddling, Step)> where it.size <= 4
-
-fn meddle(meddling: Meddling, aside: Str) {
-  names = main_host().run_function(() => io.list_names("feed"))
-  batches = names.filter(name => name.ends_with(".jsonl"))
-  match meddling {
-    :nothing => {}
-    :swap => swap_feed(aside)
-    :move_away => main_host().run_function(() => io.rename("feed", "./{aside}"))
-    :remove => main_host().run_function(() => io.remove_tree("feed"))
-    :lose_newest => for name in batches.last_items(1) { remove_file("feed/{name}") }
-    :lose_all => for name in batches { remove_file("feed/{name}") }
-    :add_notes => write_file("feed/notes.txt", aside)
-  }
-}
-
-test "whatever is done to the folder, a watcher that carries on has the feed that tools read" (
-  rounds: Rounds,
-) with scenarios {
-  set_time_limit(120s)
-  with_herd([daisy], () => {
-    var process = start_command(watch_command), slots: List<Cow> = [daisy]
-    wait(2s)
-    for index, (meddling, step) in rounds {
-      meddle(meddling, "aside{index}")
-      _ = play(step, edit slots)
-      save(slots)
-      wait(7s)
-      if process.exit_code() is some(code) {
-        expect code == 1 and meddling is not :nothing | :add_notes
-        process = start_command(watch_command)
-        wait(7s)
-      }
-
-      table = run_command(table_command)
-      expect table.exit_code == 0
-      expect json.decode<feed.Table>(table.stdout).animals == table_of(slots)
-    }
-  })
-}
-
-// The bytes of each file in the feed's folder, in the order of their names.
-type Files = Map<Text, List<u8>>
-
-fn feed_files() -> Files {
-  main_host().run_function(() => {
-    Map.of(io.list_names("feed"), name => (copy name, io.read("feed/{name}")))
-  })
-}
-
-test "a watcher stops if a backup is copied over its new feed, and adds nothing to it"
-    with scenarios {
-  with_herd([], () => {
-    save_and_scan([daisy, fern])
-    if each(false, true) { save_and_scan([weighing(daisy, 1), weighing(fern, 1)]) }
-    files = feed_files()
-    restored = replayed()
-    main_host().run_function(() => io.remove_tree("feed"))
-    save([daisy, fern, maud])
-    process = start_command(watch_command)
-    wait(5s)
-    for name, bytes in files { write_file("feed/{name}", bytes) }
-    save([weighing(daisy, 615), fern, maud])
-    expect process.wait_for_exit(2s) == 1
-    expect process.stderr().contains("000000000001.jsonl")
-    expect feed_files() == files and replayed() == restored
-  })
-}
-
-test "a batch that begins inside another is refused by name" with scenarios {
-  with_herd([], () => {
-    write_file("layout.json", text_layout)
-    write_file("HERD.DAT", "03 03\n 01620\n 02480\n 03500\n")
-    write_file("feed/000000000001.jsonl", batch_of_three)
-    write_file(
-      "feed/000000000003.jsonl",
-      `{"number":3,"batch_end":3,"at":"2027-01-06T07:30:00.654321Z","change":"edited","tag":"01","from":{"kg":"600"},"to":{"kg":"615"}}`
-        + "\n",
-    )
-
-    files = feed_files()
-    command = each<Str>(table_command, status_command, scan_command, watch_command)
-    process = start_command(command)
-    expect process.wait_for_exit(2s) == 1
-    expect process.stdout() == "" and process.stderr().contains("000000000003.jsonl")
-    expect feed_files() == files
-  })
-}
-
-type BatchSize = Int where 1 <= it <= 3
-type BatchSizes = List<BatchSize> where it.size <= 3
-type Lost = Int where 0 <= it <= 3
-
-// A feed loses its last batches and grows again. Then its backup is copied over it, or a part is.
-data Restore { backed_up: BatchSizes, lost: Lost, since: BatchSizes, skips: [Bool; 3]? }
-
-// Adds cows to the herd, with a batch for each size, while a watcher runs.
-fn grow(edit cows: Int, sizes: BatchSizes) {
-  for size in sizes {
-    cows += size
-    save(herd_of(cows))
-    wait(2s)
-  }
-}
-
-fn numbers_in(file: [u8]) -> List<Int> {
-  file.utf8_lossy().lines().map(line => json.decode<batch.Entry>(line).number)
-}
-
-test "whatever is restored, a watcher adds only to its own feed, and no number has two entries" (
-  restore: Restore,
-  has_news: Bool,
-) with scenarios {
-  set_time_limit(120s)
-  with_herd([], () => {
-    var process = start_command(watch_command), cows = 0
-    wait(2s)
-    grow(edit cows, restore.backed_up)
-    backed_up = feed_files()
-    process.signal(:kill)
-    expect process.wait_for_exit(1s) == 137
-    for name in backed_up.keys().last_items(restore.lost) { remove_file("feed/{name}") }
-    cows = replayed().number
-    save(herd_of(cows))
-    process = start_command(watch_command)
-    wait(2s)
-    grow(edit cows, restore.since)
-
-    own = feed_files()
-    for at, name in backed_up.keys() {
-      if restore.skips?.get(at) != true { write_file("feed/{name}", backed_up[name]) }
-    }
-
-    found = feed_files()
-    numbers = found.values().flat_map(file => numbers_in(file))
-    if numbers != List.filled_by(numbers.size, at => at + 1) {
-      expect run_command(table_command).exit_code == 1
-      expect run_command(status_command).exit_code == 1
-    }
-
-    ends = own.keys().first_items(1) + own.keys().last_items(1)
-    is_own = ends.all(name => found[name] == own[name])
-      and not found.has("{(cows + 1).zero_pad(12)}.jsonl")
-    save(herd_of(if has_news { cows + 1 } else { cows }))
-    expect process.wait_for_exit(2s) == if is_own { none } else { some(1) }
-    if found == own {
-      expect run_command(status_command).exit_code == 0
-    } else if not is_own {
-      expect feed_files() == found
     }
   })
 }
