@@ -1,0 +1,223 @@
+// Compares a running watcher with slow models of its waits, on drawn histories.
+import json
+import server/scenarios { remove_file, run_command, start_command, wait, write_file }
+import ../comparison
+import ../main { with_herd }
+import ../samples {
+  Cow, Few, daisy, fern, file_of, maud, table_of, tagged, weighing, with_own_tags,
+}
+import ./helpers {
+  lenient_watch_command, replayed, save, show_descriptor, status_command, the_copy, watch_command,
+}
+
+// Which of three cows the file has, or what else is going on.
+type State = holds([Bool; 3]) | is_held_open([Bool; 3]) | is_refused | is_missing
+type Beats = Int where 1 <= it <= 4
+
+// The file is written at each beat. If it flickers, it has every cow for a moment before that.
+data Spell { state: State, beats: Beats, flickers: Bool, has_new_watcher: Bool }
+type Spells = List<Spell> where it.size <= 6
+
+// The rule for the waits, in beats of 4 s. A removal needs two of them, and a bulk removal four.
+data Model { accepted: List<Cow>, gone: List<Text> = [], beats: Int = 0 }
+
+fn Model.beat(edit self, state: State, cows: [Cow]) {
+  gone = @accepted.map(cow => cow.tag).filter(tag => not cows.any(cow => cow.tag == tag))
+  if state is not :holds(_) | :is_held_open(_) or gone != @gone { @beats = 0 }
+  @gone = gone
+  if state is :holds(_) or @beats > 0 { @beats += 1 }
+  needed = if gone.is_empty() { 1 } else if gone.size == @accepted.size { 4 } else { 2 }
+  if state is :holds(_) and @beats >= needed { @accepted = cows }
+}
+
+fn cows_in(state: State, weight: u16) -> List<Cow> {
+  match state {
+    :holds(has) | :is_held_open(has) =>
+      [0, 1, 2].filter(at => has[at]).map(at => Cow { ..[daisy, fern, maud][at], weight })
+    :is_refused | :is_missing => [daisy, daisy]
+  }
+}
+
+test "a removal comes when its wait has run out and no sooner, whatever is written meanwhile" (
+  spells: Spells,
+) with scenarios {
+  set_time_limit(120s)
+  with_herd([daisy, fern, maud], () => {
+    var command = "{watch_command} --removal-settle 6s --bulk-removal-settle 14s"
+    if spells.any(spell => spell.state is :is_held_open(_)) { command.add(" --wait-for-close") }
+    write_file("/proc/self/status", "CapEff:\t000001ffffffffff\n")
+    show_descriptor("self", "0100000")
+    var process = start_command(command), model = Model { accepted: [daisy, fern, maud] }
+    wait(2s)
+    for index, spell in spells {
+      for beat in 0..spell.beats {
+        save([daisy, fern, maud])
+        show_descriptor("self", "0100000")
+        show_descriptor("70", if spell.state is :is_held_open(_) { "0100002" } else { "0100000" })
+        if spell.flickers { wait(300ms) }
+        cows = cows_in(spell.state, u16(4 * index + beat))
+        if spell.state is :is_missing { remove_file("HERD.DAT") } else { save(cows) }
+        if spell.has_new_watcher and beat == 0 {
+          process.signal(:kill)
+          expect process.wait_for_exit(1s) == 137
+          process = start_command(command)
+          model.beats = 0
+        }
+
+        wait(if spell.flickers { 3700ms } else { 4s })
+        model.beat(spell.state, cows)
+        expect replayed().animals == table_of(model.accepted)
+      }
+    }
+  })
+}
+
+// How many records have each of three tags, and how many have none.
+type Copies = [Few; 4]
+type Tagging = closed(Copies) | held_open(Copies) | cut_short | no_file
+data Phase { tagging: Tagging, beats: Beats, flickers: Bool, has_new_watcher: Bool }
+type Phases = List<Phase> where it.size <= 6
+
+const drawn_tags: List<Text> = ["UK101", "UK102", "UK103", ""]
+
+// No two records have the same weight, so a value that leaks from any of them shows.
+fn records_with(copies: Copies, first_weight: Int) -> List<Cow> {
+  var cows = List<Cow>()
+  for round in 0..2 {
+    for at, tag in drawn_tags {
+      if round < copies[at] {
+        cows.push(weighing(tagged(daisy, tag), first_weight + cows.size))
+      }
+    }
+  }
+
+  cows
+}
+
+// The rules for --set-aside, in the same beats as Model. A shared tag needs four of them.
+data LenientModel {
+  accepted: List<Cow>,
+  gone: List<Text> = [],
+  gone_beats: Int = 0,
+  shared_beats: [Int; 3] = [0; 3],
+  copied: List<Cow>,  // all the slots of the copy
+  live: Int = 0,
+  live_beats: Int = 0,
+}
+
+// A copy may come at any time between the end of its wait and the next reading.
+fn LenientModel.offer_copy(edit self, cows: [Cow]) {
+  needed = if cows.size >= @copied.size { 0 } else if cows.is_empty() { 4 } else { 2 }
+  if @live_beats > needed or (@live_beats == needed and the_copy() == file_of(cows)) {
+    @copied = cows
+  }
+}
+
+fn LenientModel.restart(edit self) { self = LenientModel { accepted: @accepted, copied: @copied } }
+
+fn LenientModel.beat(edit self, tagging: Tagging, cows: [Cow]) {
+  (:closed(copies) | :held_open(copies)) = tagging else return @restart()
+  own = with_own_tags(cows)
+  if own.is_empty() and not cows.is_empty() { return @restart() }
+  is_closed = tagging is :closed(_)
+  if cows.size != @live { @live_beats = 0 }
+  @live = cows.size
+  if is_closed or @live_beats > 0 { @live_beats += 1 }
+  for at in 0..3 {
+    runs = copies[at] > 1 and (is_closed or @shared_beats[at] > 0)
+    @shared_beats[at] = if runs { @shared_beats[at] + 1 } else { 0 }
+  }
+
+  lacking = @accepted.filter(cow => not own.any(other => other.tag == cow.tag))
+  if copies[..3].has(2) {
+    @gone_beats = 0
+    if is_closed and @shared_beats.all(beats => beats == 0 or beats >= 4) {
+      @accepted = own + lacking
+      @offer_copy(cows)
+    }
+
+    return
+  }
+
+  gone = lacking.map(cow => cow.tag)
+  if gone != @gone { @gone_beats = 0 }
+  @gone = gone
+  if is_closed or @gone_beats > 0 { @gone_beats += 1 }
+  needed = if gone.is_empty() { 1 } else if gone.size == @accepted.size { 4 } else { 2 }
+  if is_closed and @gone_beats >= needed {
+    @accepted = own
+    @offer_copy(cows)
+  }
+}
+
+fn expect_status(accepted: [Cow], cows: [Cow]) {
+  result = run_command(status_command)
+  own = with_own_tags(cows)
+  if own.is_empty() and not cows.is_empty() {
+    expect (result.exit_code, result.stdout) == (1, "")
+    return
+  }
+
+  numbers = Map.of(drawn_tags, tag => {
+    (
+      copy tag,
+      List.filled_by(cows.size, at => at + 1).filter(number => cows[number - 1].tag == tag),
+    )
+  })
+
+  shared = numbers.filter((tag, slots) => tag != "" and slots.size > 1)
+  behind = drawn_tags.filter(tag => {
+    not shared.has(tag) and table_of(accepted).get(tag) != table_of(own).get(tag)
+  })
+
+  expect result.exit_code == if behind.is_empty() and shared.is_empty() { 0 } else { 3 }
+  expect json.decode<comparison.Comparison>(result.stdout)
+    == comparison.Comparison { number: replayed().number, behind, shared, untagged: numbers[""] }
+}
+
+test "with --set-aside, the feed and the copy have what the rules say and when, whatever is done to the tags" (
+  phases: Phases,
+  keeps_copy: Bool,
+) with scenarios {
+  set_time_limit(120s)
+  with_herd([daisy, fern], () => {
+    var command = "{lenient_watch_command} --removal-settle 6s --bulk-removal-settle 14s"
+    if keeps_copy { command.add(" --copy-to copies") }
+    if phases.any(phase => phase.tagging is :held_open(_)) { command.add(" --wait-for-close") }
+    write_file("/proc/self/status", "CapEff:\t000001ffffffffff\n")
+    show_descriptor("self", "0100000")
+    var process = start_command(command)
+    var model = LenientModel { accepted: [daisy, fern], copied: [daisy, fern] }
+    wait(2s)
+    for index, phase in phases {
+      for beat in 0..phase.beats {
+        save([daisy, fern, maud])
+        show_descriptor("self", "0100000")
+        show_descriptor("70", if phase.tagging is :held_open(_) { "0100002" } else { "0100000" })
+        if phase.flickers { wait(300ms) }
+        var cows = List<Cow>()
+        match phase.tagging {
+          :closed(copies) | :held_open(copies) => {
+            cows = records_with(copies, 8 * (4 * index + beat))
+            save(cows)
+          }
+          :cut_short => write_file("HERD.DAT", file_of([daisy])[..20])
+          :no_file => remove_file("HERD.DAT")
+        }
+
+        if phase.has_new_watcher and beat == 0 {
+          process.signal(:kill)
+          expect process.wait_for_exit(1s) == 137
+          process = start_command(command)
+          model.restart()
+        }
+
+        wait(if phase.flickers { 3700ms } else { 4s })
+        model.beat(phase.tagging, cows)
+        expect replayed().animals == table_of(model.accepted)
+        expect the_copy() == if keeps_copy { some(file_of(model.copied)) } else { none }
+        if phase.tagging is :closed(_) | :held_open(_) { expect_status(model.accepted, cows) }
+      }
+    }
+  })
+}
