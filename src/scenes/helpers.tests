@@ -1,5 +1,4 @@
 // The command lines that the scenes run, and their ways to change and look at the machine.
-import file_details
 import io
 import json
 import server/scenarios { CommandResult, main_host, run_command, write_file }
@@ -67,10 +66,3 @@ pub fn swap_feed(aside: Str) {
 pub fn the_copy() -> List<u8>? { scenarios.read_file_bytes("copies/HERD.DAT") }
 
 pub fn stat_of_copy() -> io.Stat? { main_host().run_function(() => io.stat("copies/HERD.DAT")) }
-
-// The simulated machine has no /proc, so this shows a process's descriptor there as Linux would.
-pub fn show_descriptor(process: Str, flags: Str) {
-  inode = main_host().run_function(() => file_details.metadata_of(io.open("HERD.DAT")).inode)
-  write_file("/proc/{process}/fdinfo/3", "flags:\t{flags}\nmnt_id:\t32\nino:\t{inode}\n")
-  write_file("/proc/{process}/mountinfo", "32 1 254:0 / / rw - ext4 /dev/vda rw\n")
-}

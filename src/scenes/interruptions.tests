@@ -3,9 +3,9 @@ import server/scenarios { remove_file, start_command, wait, write_file }
 import ../main { with_herd }
 import ../samples { calf, daisy, deleted, fern, file_of, herd_of, maud, tagged }
 import ./helpers {
-  entries_after, lenient_copying_command, lenient_watch_command, replayed, save, show_descriptor,
-  the_copy,
+  entries_after, lenient_copying_command, lenient_watch_command, replayed, save, the_copy,
 }
+import ./pretend_proc { Access, show_proc }
 
 test "a shared tag's wait starts again after a still mend, a refusal or a lost file, and nothing else"
     with scenarios {
@@ -21,11 +21,10 @@ test "a shared tag's wait starts again after a still mend, a refusal or a lost f
   )
 
   with_herd([daisy, fern, fern], () => {
-    write_file("/proc/self/status", "CapEff:\t000001ffffffffff\n")
-    show_descriptor("self", "0100000")
+    show_proc(:closed)
     _ = start_command("{lenient_watch_command} --wait-for-close --bulk-removal-settle 20s")
     wait(each(10s, 1m))  // The wait may have run out already.
-    if meanwhile.contains("open") { show_descriptor("70", "0100002") }
+    if meanwhile.contains("open") { show_proc(:writing) }
     if meanwhile == "no file" {
       remove_file("HERD.DAT")
     } else if meanwhile.contains("mend") {
@@ -36,8 +35,7 @@ test "a shared tag's wait starts again after a still mend, a refusal or a lost f
 
     wait(if meanwhile.contains("glimpse") { 300ms } else { 3s })
     save([daisy, fern, fern, maud])
-    show_descriptor("self", "0100000")
-    show_descriptor("70", "0100000")
+    show_proc(:reading)
     wait(12s)
     expect replayed().animals.has(maud.tag) == not starts_again
     wait(10s)
@@ -48,17 +46,16 @@ test "a shared tag's wait starts again after a still mend, a refusal or a lost f
 test "a tag that's shared for a moment starts a removal's wait again, even in an open file"
     with scenarios {
   with_herd([daisy, fern, maud], () => {
-    write_file("/proc/self/status", "CapEff:\t000001ffffffffff\n")
-    show_descriptor("self", "0100000")
+    show_proc(:closed)
     _ = start_command("{lenient_watch_command} --wait-for-close --removal-settle 20s")
     wait(5s)
     save([daisy, fern])
     wait(10s)
-    show_descriptor("70", each("0100000", "0100002"))
+    show_proc(each<Access>(:reading, :writing))
     twin = tagged(calf, "TWIN")
     save([daisy, fern, twin, twin])
     wait(3s)
-    show_descriptor("70", "0100000")
+    show_proc(:reading)
     save([daisy, fern])
     wait(19s)
     expect entries_after(3).is_empty()
@@ -84,11 +81,10 @@ test "the copy's wait starts again after another count, a refusal, a lost file o
   command = "{lenient_copying_command} --wait-for-close --removal-settle 20s --recheck 1s"
   with_herd([daisy, calf], () => {
     write_file("copies/HERD.DAT", file_of(herd_of(4)))
-    write_file("/proc/self/status", "CapEff:\t000001ffffffffff\n")
-    show_descriptor("self", "0100000")
+    show_proc(:closed)
     process = start_command(command)
     wait(10s)
-    if meanwhile.contains("open") { show_descriptor("70", "0100002") }
+    if meanwhile.contains("open") { show_proc(:writing) }
     if meanwhile == "no file" {
       remove_file("HERD.DAT")
     } else if meanwhile == "a restart" {
@@ -101,8 +97,7 @@ test "the copy's wait starts again after another count, a refusal, a lost file o
 
     wait(if meanwhile.contains("glimpse") { 300ms } else { 3s })
     save([daisy, fern])
-    show_descriptor("self", "0100000")
-    show_descriptor("70", "0100000")
+    show_proc(:reading)
     if meanwhile == "a restart" { _ = start_command(command) }
     wait(15s)
     expect the_copy() == file_of(if starts_again { herd_of(4) } else { [daisy, fern] })

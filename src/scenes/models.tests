@@ -6,9 +6,8 @@ import ../main { with_herd }
 import ../samples {
   Cow, Few, daisy, fern, file_of, maud, table_of, tagged, weighing, with_own_tags,
 }
-import ./helpers {
-  lenient_watch_command, replayed, save, show_descriptor, status_command, the_copy, watch_command,
-}
+import ./helpers { lenient_watch_command, replayed, save, status_command, the_copy, watch_command }
+import ./pretend_proc { show_proc }
 
 // Which of three cows the file has, or what else is going on.
 type State = holds([Bool; 3]) | is_held_open([Bool; 3]) | is_refused | is_missing
@@ -45,15 +44,13 @@ test "a removal comes when its wait has run out and no sooner, whatever is writt
   with_herd([daisy, fern, maud], () => {
     var command = "{watch_command} --removal-settle 6s --bulk-removal-settle 14s"
     if spells.any(spell => spell.state is :is_held_open(_)) { command.add(" --wait-for-close") }
-    write_file("/proc/self/status", "CapEff:\t000001ffffffffff\n")
-    show_descriptor("self", "0100000")
+    show_proc(:closed)
     var process = start_command(command), model = Model { accepted: [daisy, fern, maud] }
     wait(2s)
     for index, spell in spells {
       for beat in 0..spell.beats {
         save([daisy, fern, maud])
-        show_descriptor("self", "0100000")
-        show_descriptor("70", if spell.state is :is_held_open(_) { "0100002" } else { "0100000" })
+        show_proc(if spell.state is :is_held_open(_) { :writing } else { :reading })
         if spell.flickers { wait(300ms) }
         cows = cows_in(spell.state, u16(4 * index + beat))
         if spell.state is :is_missing { remove_file("HERD.DAT") } else { save(cows) }
@@ -184,16 +181,14 @@ test "with --set-aside, the feed and the copy have what the rules say and when, 
     var command = "{lenient_watch_command} --removal-settle 6s --bulk-removal-settle 14s"
     if keeps_copy { command.add(" --copy-to copies") }
     if phases.any(phase => phase.tagging is :held_open(_)) { command.add(" --wait-for-close") }
-    write_file("/proc/self/status", "CapEff:\t000001ffffffffff\n")
-    show_descriptor("self", "0100000")
+    show_proc(:closed)
     var process = start_command(command)
     var model = LenientModel { accepted: [daisy, fern], copied: [daisy, fern] }
     wait(2s)
     for index, phase in phases {
       for beat in 0..phase.beats {
         save([daisy, fern, maud])
-        show_descriptor("self", "0100000")
-        show_descriptor("70", if phase.tagging is :held_open(_) { "0100002" } else { "0100000" })
+        show_proc(if phase.tagging is :held_open(_) { :writing } else { :reading })
         if phase.flickers { wait(300ms) }
         var cows = List<Cow>()
         match phase.tagging {

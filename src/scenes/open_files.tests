@@ -1,17 +1,17 @@
 // What --wait-for-close does. src/writers.tests tries the search for writers itself.
 import io
-import server/scenarios { main_host, remove_file, run_command, start_command, wait, write_file }
+import server/scenarios { main_host, run_command, start_command, wait }
 import ../main { with_herd }
 import ../samples { daisy, deleted, fern, file_of, maud }
-import ./helpers { as_of, entries_after, replayed, scan_command, show_descriptor, watch_command }
+import ./helpers { as_of, entries_after, replayed, scan_command, watch_command }
+import ./pretend_proc { show_proc }
 
 test "with --wait-for-close, a repack may pause for as long as it likes" with scenarios {
   with_herd([daisy, deleted(fern), maud], () => {
-    show_descriptor("self", "0100000")
-    write_file("/proc/self/status", "CapEff:\t000001ffffffffff\n")
+    show_proc(:closed)
     process = start_command("{watch_command} --wait-for-close")
     wait(5s)
-    show_descriptor("70", "0100002")
+    show_proc(:writing)
     main_host().run_function(() => {
       file = io.open_to_write("HERD.DAT")
       file.resize(0)
@@ -22,7 +22,7 @@ test "with --wait-for-close, a repack may pause for as long as it likes" with sc
       file.close()
     })
 
-    remove_file("/proc/70/fdinfo/3")
+    show_proc(:closed)
     wait(2s)
     expect entries_after(2) == ["3 added UK102"]
     expect process.stderr().contains("the herd file is still open for writing")
