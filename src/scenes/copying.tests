@@ -10,8 +10,8 @@ import server/scenarios {
 import ../main { with_herd }
 import ../samples { daisy, deleted, fern, file_of, maud, weighing }
 import ./helpers {
-  as_of, copying_scan_command, copying_watch_command, entries_after, failure, replayed, save,
-  save_and_scan, scan_command, stat_of_copy, status_line, swap_feed, the_copy,
+  Watcher, as_of, copying_scan_command, copying_watch_command, entries_after, failure, replayed,
+  save, save_and_scan, scan_command, stat_of_copy, status_line, swap_feed, the_copy,
 }
 import ./text_samples { text_layout }
 
@@ -59,7 +59,7 @@ test "a scan copies each reading that it accepts, and its entries stay if it can
 
 test "a watcher copies a repack, but not the same bytes again until it's restarted" with scenarios {
   with_herd([daisy, deleted(fern), maud], () => {
-    process = start_command(copying_watch_command)
+    var watcher = Watcher.start(copying_watch_command)
     wait(5s)
     expect the_copy() == file_of([daisy, deleted(fern), maud])
     save([maud, daisy])
@@ -71,9 +71,7 @@ test "a watcher copies a repack, but not the same bytes again until it's restart
     wait(5m)
     expect stat_of_copy() == before
 
-    process.signal(:kill)
-    expect process.wait_for_exit(1s) == 137
-    _ = start_command(copying_watch_command)
+    watcher.restart()
     wait(1100ms)
     expect stat_of_copy() != before and the_copy() == file_of([maud, daisy])
   })

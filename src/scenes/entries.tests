@@ -1,12 +1,12 @@
 // Which entries the herd program's changes make.
 import io
 import json
-import server/scenarios { CommandResult, main_host, run_command, start_command, wait, write_file }
+import server/scenarios { CommandResult, main_host, run_command, wait, write_file }
 import ../formats { Format }
 import ../main { with_herd }
 import ../samples { Cow, Step, daisy, deleted, fern, file_of, maud, play }
 import ./helpers {
-  as_of, entries_after, failure, feed_command, replayed, save, save_and_scan, scan_command,
+  Watcher, as_of, entries_after, failure, feed_command, replayed, save, save_and_scan, scan_command,
   table_command, watch_command,
 }
 import ./text_samples { batch_of_three, first_at, text_layout }
@@ -92,15 +92,10 @@ fn save_slowly(cows: [Cow]) {
 test "the feed tells just what the herd program did, however slowly it saved" (steps: Steps)
     with scenarios {
   with_herd([], () => {
-    command = "{watch_command} --bulk-removal-settle 5s"
-    var process = start_command(command), slots = List<Cow>(), expected = List<Text>()
+    var watcher = Watcher.start("{watch_command} --bulk-removal-settle 5s")
+    var slots = List<Cow>(), expected = List<Text>()
     for step in steps {
-      if step is :restart {
-        process.signal(:kill)
-        expect process.wait_for_exit(1s) == 137
-        process = start_command(command)
-      }
-
+      if step is :restart { watcher.restart() }
       if play(step, edit slots) is some(entry) { expected.push("{expected.size + 1} {entry}") }
       save_slowly(slots)
       wait(7s)

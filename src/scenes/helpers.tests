@@ -1,7 +1,9 @@
 // The command lines that the scenes run, and their ways to change and look at the machine.
 import io
 import json
-import server/scenarios { CommandResult, main_host, run_command, write_file }
+import server/scenarios {
+  CommandResult, HostProcess, main_host, run_command, start_command, write_file,
+}
 import ../batch
 import ../feed
 import ../samples { Cow, file_of, table_of }
@@ -66,3 +68,20 @@ pub fn swap_feed(aside: Str) {
 pub fn the_copy() -> List<u8>? { scenarios.read_file_bytes("copies/HERD.DAT") }
 
 pub fn stat_of_copy() -> io.Stat? { main_host().run_function(() => io.stat("copies/HERD.DAT")) }
+
+// A watcher that a scene can kill and start again.
+pub data Watcher { command: Text, process: HostProcess }
+
+pub fn Watcher.start(command: Str) -> Watcher {
+  Watcher { command, process: start_command(command) }
+}
+
+pub fn Watcher.kill(self) {
+  @process.signal(:kill)
+  expect @process.wait_for_exit(1s) == 137
+}
+
+pub fn Watcher.restart(edit self) {
+  @kill()
+  @process = start_command(@command)
+}

@@ -26,7 +26,14 @@ pub fn show_proc(access: Access) {
 }
 
 fn show_descriptor(process: Str, flags: Str) {
-  inode = main_host().run_function(() => file_details.metadata_of(io.open("HERD.DAT")).inode)
+  inode = main_host().run_function(() => {
+    // If the file is just dropped, the simulated inotify doesn't report a removal that follows.
+    file = io.open("HERD.DAT")
+    found = file_details.metadata_of(file).inode
+    file.close()
+    found
+  })
+
   write_file("/proc/{process}/fdinfo/3", "flags:\t{flags}\nmnt_id:\t32\nino:\t{inode}\n")
   write_file("/proc/{process}/mountinfo", "32 1 254:0 / / rw - ext4 /dev/vda rw\n")
 }
