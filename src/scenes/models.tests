@@ -1,40 +1,82 @@
 // Compares a running watcher with slow models of its waits, on drawn histories.
 import json
-import server/scenarios { remove_file, run_command, start_command, wait, write_file }
+import server/scenarios { remove_file, run_command, wait, write_file }
 import ../comparison
 import ../main { with_herd }
 import ../samples {
   Cow, Few, daisy, fern, file_of, maud, table_of, tagged, weighing, with_own_tags,
 }
-import ./helpers { lenient_watch_command, replayed, save, status_command, the_copy, watch_command }
+import ./helpers {
+  Watcher, lenient_copying_command, lenient_watch_command, replayed, save, status_command, the_copy,
+  watch_command,
+}
 import ./pretend_proc { show_proc }
 
-// Which of three cows the file has, or what else is going on.
-type State = holds([Bool; 3]) | is_held_open([Bool; 3]) | is_refused | is_missing
+// What the herd file has, as each model describes that, or what else is going on.
+type State<T> = closed(T) | held_open(T) | refused | missing
 type Beats = Int where 1 <= it <= 4
 
-// The file is written at each beat. If it flickers, it has every cow for a moment before that.
-data Spell { state: State, beats: Beats, flickers: Bool, has_new_watcher: Bool }
-type Spells = List<Spell> where it.size <= 6
+// The file is written at each beat of 4 s. If it flickers, it has three cows for a moment first.
+data Spell<T> { state: State<T>, beats: Beats, flickers: Bool, has_new_watcher: Bool }
 
-// The rule for the waits, in beats of 4 s. A removal needs two of them, and a bulk removal four.
-data Model { accepted: List<Cow>, gone: List<Text> = [], beats: Int = 0 }
+// What a beat left in the file, and whether the watcher was restarted at its beginning.
+data Beat<T> { state: State<T>, cows: List<Cow>, has_new_watcher: Bool }
 
-fn Model.beat(edit self, state: State, cows: [Cow]) {
-  gone = @accepted.map(cow => cow.tag).filter(tag => not cows.any(cow => cow.tag == tag))
-  if state is not :holds(_) | :is_held_open(_) or gone != @gone { @beats = 0 }
-  @gone = gone
-  if state is :holds(_) or @beats > 0 { @beats += 1 }
-  needed = if gone.is_empty() { 1 } else if gone.size == @accepted.size { 4 } else { 2 }
-  if state is :holds(_) and @beats >= needed { @accepted = cows }
+// Plays the spells to a watcher, and calls `check` at the end of each beat. `cows_in` is given a
+// new number each time, from which to make new weights.
+fn play_spells<T: Copy>(
+  command: Str,
+  spells: [Spell<T>],
+  refused_file: [u8],
+  cows_in: fn(T, Int) -> List<Cow>,
+  check: fn(Beat<T>),
+) {
+  var options = "--removal-settle 6s --bulk-removal-settle 14s"
+  if spells.any(spell => spell.state is :held_open(_)) { options.add(" --wait-for-close") }
+  show_proc(:closed)
+  var watcher = Watcher.start("{command} {options}")
+  wait(2s)
+  for index, spell in spells {
+    for beat in 0..spell.beats {
+      save([daisy, fern, maud])
+      show_proc(if spell.state is :held_open(_) { :writing } else { :reading })
+      if spell.flickers { wait(300ms) }
+      var cows = List<Cow>()
+      match spell.state {
+        :closed(contents) | :held_open(contents) => {
+          cows = cows_in(contents, 4 * index + beat)
+          save(cows)
+        }
+        :refused => write_file("HERD.DAT", refused_file)
+        :missing => remove_file("HERD.DAT")
+      }
+
+      has_new_watcher = spell.has_new_watcher and beat == 0
+      if has_new_watcher { watcher.restart() }
+      wait(if spell.flickers { 3700ms } else { 4s })
+      check(Beat { state: spell.state, cows, has_new_watcher })
+    }
+  }
 }
 
-fn cows_in(state: State, weight: u16) -> List<Cow> {
-  match state {
-    :holds(has) | :is_held_open(has) =>
-      [0, 1, 2].filter(at => has[at]).map(at => Cow { ..[daisy, fern, maud][at], weight })
-    :is_refused | :is_missing => [daisy, daisy]
-  }
+// Which of three cows the file has.
+type Present = [Bool; 3]
+type Spells = List<Spell<Present>> where it.size <= 6
+
+fn present_cows(present: Present, weight: Int) -> List<Cow> {
+  [0, 1, 2].filter(at => present[at]).map(at => weighing([daisy, fern, maud][at], weight))
+}
+
+// The rule for the waits, in beats. A removal needs two of them, and a bulk removal four.
+data Model { accepted: List<Cow>, gone: List<Text> = [], beats: Int = 0 }
+
+fn Model.beat(edit self, state: State<Present>, cows: [Cow]) {
+  gone = @accepted.map(cow => cow.tag).filter(tag => not cows.any(cow => cow.tag == tag))
+  if state is not :closed(_) | :held_open(_) or gone != @gone { @beats = 0 }
+  @gone = gone
+  if state is :closed(_) or @beats > 0 { @beats += 1 }
+  needed = if gone.is_empty() { 1 } else if gone.size == @accepted.size { 4 } else { 2 }
+  if state is :closed(_) and @beats >= needed { @accepted = cows }
 }
 
 test "a removal comes when its wait has run out and no sooner, whatever is written meanwhile" (
@@ -42,48 +84,28 @@ test "a removal comes when its wait has run out and no sooner, whatever is writt
 ) with scenarios {
   set_time_limit(120s)
   with_herd([daisy, fern, maud], () => {
-    var command = "{watch_command} --removal-settle 6s --bulk-removal-settle 14s"
-    if spells.any(spell => spell.state is :is_held_open(_)) { command.add(" --wait-for-close") }
-    show_proc(:closed)
-    var process = start_command(command), model = Model { accepted: [daisy, fern, maud] }
-    wait(2s)
-    for index, spell in spells {
-      for beat in 0..spell.beats {
-        save([daisy, fern, maud])
-        show_proc(if spell.state is :is_held_open(_) { :writing } else { :reading })
-        if spell.flickers { wait(300ms) }
-        cows = cows_in(spell.state, u16(4 * index + beat))
-        if spell.state is :is_missing { remove_file("HERD.DAT") } else { save(cows) }
-        if spell.has_new_watcher and beat == 0 {
-          process.signal(:kill)
-          expect process.wait_for_exit(1s) == 137
-          process = start_command(command)
-          model.beats = 0
-        }
-
-        wait(if spell.flickers { 3700ms } else { 4s })
-        model.beat(spell.state, cows)
-        expect replayed().animals == table_of(model.accepted)
-      }
-    }
+    var model = Model { accepted: [daisy, fern, maud] }
+    play_spells(watch_command, spells, file_of([daisy, daisy]), present_cows, beat => {
+      if beat.has_new_watcher { model.beats = 0 }
+      model.beat(beat.state, beat.cows)
+      expect replayed().animals == table_of(model.accepted)
+    })
   })
 }
 
 // How many records have each of three tags, and how many have none.
 type Copies = [Few; 4]
-type Tagging = closed(Copies) | held_open(Copies) | cut_short | no_file
-data Phase { tagging: Tagging, beats: Beats, flickers: Bool, has_new_watcher: Bool }
-type Phases = List<Phase> where it.size <= 6
+type LenientSpells = List<Spell<Copies>> where it.size <= 6
 
 const drawn_tags: List<Text> = ["UK101", "UK102", "UK103", ""]
 
 // No two records have the same weight, so a value that leaks from any of them shows.
-fn records_with(copies: Copies, first_weight: Int) -> List<Cow> {
+fn records_with(copies: Copies, beat: Int) -> List<Cow> {
   var cows = List<Cow>()
   for round in 0..2 {
     for at, tag in drawn_tags {
       if round < copies[at] {
-        cows.push(weighing(tagged(daisy, tag), first_weight + cows.size))
+        cows.push(weighing(tagged(daisy, tag), 8 * beat + cows.size))
       }
     }
   }
@@ -112,11 +134,11 @@ fn LenientModel.offer_copy(edit self, cows: [Cow]) {
 
 fn LenientModel.restart(edit self) { self = LenientModel { accepted: @accepted, copied: @copied } }
 
-fn LenientModel.beat(edit self, tagging: Tagging, cows: [Cow]) {
-  (:closed(copies) | :held_open(copies)) = tagging else return @restart()
+fn LenientModel.beat(edit self, state: State<Copies>, cows: [Cow]) {
+  (:closed(copies) | :held_open(copies)) = state else return @restart()
   own = with_own_tags(cows)
   if own.is_empty() and not cows.is_empty() { return @restart() }
-  is_closed = tagging is :closed(_)
+  is_closed = state is :closed(_)
   if cows.size != @live { @live_beats = 0 }
   @live = cows.size
   if is_closed or @live_beats > 0 { @live_beats += 1 }
@@ -173,46 +195,20 @@ fn expect_status(accepted: [Cow], cows: [Cow]) {
 }
 
 test "with --set-aside, the feed and the copy have what the rules say and when, whatever is done to the tags" (
-  phases: Phases,
+  spells: LenientSpells,
   keeps_copy: Bool,
 ) with scenarios {
   set_time_limit(120s)
+  command = if keeps_copy { lenient_copying_command } else { lenient_watch_command }
+  cut_short = file_of([daisy]).first_items(20)
   with_herd([daisy, fern], () => {
-    var command = "{lenient_watch_command} --removal-settle 6s --bulk-removal-settle 14s"
-    if keeps_copy { command.add(" --copy-to copies") }
-    if phases.any(phase => phase.tagging is :held_open(_)) { command.add(" --wait-for-close") }
-    show_proc(:closed)
-    var process = start_command(command)
     var model = LenientModel { accepted: [daisy, fern], copied: [daisy, fern] }
-    wait(2s)
-    for index, phase in phases {
-      for beat in 0..phase.beats {
-        save([daisy, fern, maud])
-        show_proc(if phase.tagging is :held_open(_) { :writing } else { :reading })
-        if phase.flickers { wait(300ms) }
-        var cows = List<Cow>()
-        match phase.tagging {
-          :closed(copies) | :held_open(copies) => {
-            cows = records_with(copies, 8 * (4 * index + beat))
-            save(cows)
-          }
-          :cut_short => write_file("HERD.DAT", file_of([daisy])[..20])
-          :no_file => remove_file("HERD.DAT")
-        }
-
-        if phase.has_new_watcher and beat == 0 {
-          process.signal(:kill)
-          expect process.wait_for_exit(1s) == 137
-          process = start_command(command)
-          model.restart()
-        }
-
-        wait(if phase.flickers { 3700ms } else { 4s })
-        model.beat(phase.tagging, cows)
-        expect replayed().animals == table_of(model.accepted)
-        expect the_copy() == if keeps_copy { some(file_of(model.copied)) } else { none }
-        if phase.tagging is :closed(_) | :held_open(_) { expect_status(model.accepted, cows) }
-      }
-    }
+    play_spells(command, spells, cut_short, records_with, beat => {
+      if beat.has_new_watcher { model.restart() }
+      model.beat(beat.state, beat.cows)
+      expect replayed().animals == table_of(model.accepted)
+      expect the_copy() == if keeps_copy { some(file_of(model.copied)) } else { none }
+      if beat.state is :closed(_) | :held_open(_) { expect_status(model.accepted, beat.cows) }
+    })
   })
 }
