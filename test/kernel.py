@@ -1,8 +1,13 @@
 #!/usr/bin/env python3
-"""Runs the built program against the real kernel: inotify, mappings, /proc, locks and kills."""
+"""Runs the built program against the real kernel: inotify, mappings, /proc, locks and kills.
+
+Run it by `stet test --thorough --scripts`. Without --thorough it gets a development build, whose
+extra log lines fail the tests of hangs.
+"""
 import contextlib
 import ctypes
 import fcntl
+import functools
 import itertools
 import json
 import mmap
@@ -20,8 +25,37 @@ sys.dont_write_bytecode = True
 from herd import HEADER, LIVE, HerdFile
 
 PROGRAM = os.environ["PROGRAM"]
-SOURCE = ["--layout", os.path.join(EXAMPLE, "layout.json"), "--herd", "HERD.DAT"]
-STATUS = ["status", *SOURCE, "--feed", "feed"]
+LAYOUT = os.path.join(EXAMPLE, "layout.json")
+CHECK = ["check", "--layout", LAYOUT, "--herd", "HERD.DAT"]
+
+PR_CAPBSET_DROP = 24
+CAP_DAC_OVERRIDE, CAP_DAC_READ_SEARCH, CAP_SYS_PTRACE = 1, 2, 19
+
+
+def path_options(herd="HERD.DAT", feed="feed", layout=LAYOUT):
+    return ["--layout", layout, "--herd", herd, "--feed", feed]
+
+
+def status_command(**paths):
+    return ["status", *path_options(**paths)]
+
+
+def watch_command(*options, settle="1ms", **paths):
+    return ["watch", *path_options(**paths), "--settle", settle, *options]
+
+
+def scan_command(*options, **paths):
+    return watch_command("--once", *options, **paths)
+
+
+def without(*capabilities):
+    """Returns a preexec_fn, after which even root lacks these. Other users never had them."""
+
+    def drop():
+        for capability in capabilities:
+            ctypes.CDLL(None).prctl(PR_CAPBSET_DROP, ctypes.c_ulong(capability))
+
+    return drop
 
 
 def output(*arguments):
@@ -41,8 +75,8 @@ def running(*arguments, **streams):
 
 def watching(*options, recheck="1h"):
     """With a recheck of an hour, only inotify can wake the watcher."""
-    waits = ["--settle", "20ms", "--removal-settle", "40ms", "--bulk-removal-settle", "60ms"]
-    return running("watch", *SOURCE, "--feed", "feed", *waits, "--recheck", recheck, *options)
+    waits = ["--removal-settle", "40ms", "--bulk-removal-settle", "60ms", "--recheck", recheck]
+    return running(*watch_command(*waits, *options, settle="20ms"))
 
 
 def entries():
@@ -89,7 +123,7 @@ def test_a_file_that_is_late_written_in_place_and_replaced():
         wait_for(summary, ["added A", "added B", "added C"])
         add("D")
         wait_for(summary, ["added A", "added B", "added C", "added D"])
-    assert json.loads(output("check", *SOURCE))["A"] == {"name": "Rösli", "weight": "480"}
+    assert json.loads(output(*CHECK))["A"] == {"name": "Rösli", "weight": "480"}
 
 
 def test_a_file_behind_a_link():
@@ -115,7 +149,7 @@ def test_a_write_through_a_mapping():
 
 def test_bad_tags_with_a_watcher_and_a_tool_that_keeps_asking_for_the_status():
     def status():
-        result = subprocess.run([PROGRAM, *STATUS], stdout=subprocess.PIPE)
+        result = subprocess.run([PROGRAM, *status_command()], stdout=subprocess.PIPE)
         return result.returncode, json.loads(result.stdout)
 
     add("A")
@@ -133,8 +167,8 @@ def test_bad_tags_with_a_watcher_and_a_tool_that_keeps_asking_for_the_status():
 
 def scan_and_copy(folder, herd="HERD.DAT"):
     """Takes one reading, and returns the complaint if that fails."""
-    command = ["watch", *SOURCE[:-1], herd, "--feed", "feed", "--once", "--settle", "1ms"]
-    result = subprocess.run([PROGRAM, *command, "--copy-to", folder], stderr=subprocess.PIPE)
+    command = scan_command("--copy-to", folder, herd=herd)
+    result = subprocess.run([PROGRAM, *command], stderr=subprocess.PIPE)
     return result.stderr if result.returncode else None
 
 
@@ -208,10 +242,10 @@ def test_a_link_that_leads_out_of_the_copys_or_the_feeds_folder():
     os.mkdir("farm")
     add("A", path="pc/HERD.DAT")
     os.symlink("../pc", "farm/pc")
-    source = [*SOURCE[:-1], "farm/pc/HERD.DAT"]
-    expect_link_refused("--copy-to", "watch", *source, "--feed", "new", "--copy-to", "farm")
-    expect_link_refused("--feed", "watch", *source, "--feed", "farm")
-    expect_link_refused("--feed", "status", *source, "--feed", "farm")
+    herd = "farm/pc/HERD.DAT"
+    expect_link_refused("--copy-to", *watch_command("--copy-to", "farm", herd=herd, feed="new"))
+    expect_link_refused("--feed", *watch_command(herd=herd, feed="farm"))
+    expect_link_refused("--feed", *status_command(herd=herd, feed="farm"))
 
 
 def test_each_path_through_each_link_either_works_or_is_refused_at_once():
@@ -220,16 +254,16 @@ def test_each_path_through_each_link_either_works_or_is_refused_at_once():
     inside = ["real", "../{holder}/real", "{here}/{holder}/real", "../back"]
     outside = ["../pc", "{here}/pc", "../nowhere"]
     spellings = ["{holder}/link", "./{holder}//link", "{here}/{holder}/link", "pc/../{holder}/link", "alias"]
-    names = {"--herd": "HERD.DAT", "--layout": "layout.json", "--feed": "batches"}
+    names = {"herd": "HERD.DAT", "layout": "layout.json", "feed": "batches"}
     cases = itertools.product(holders, inside + outside, spellings, names)
     for number, (holder, destination, spelling, option) in enumerate(cases):
-        if (holder, option) == ("feed", "--feed") or (holder, destination) == ("other", "../nowhere"):
+        if (holder, option) == ("feed", "feed") or (holder, destination) == ("other", "../nowhere"):
             continue
         here = os.path.join(top, str(number))
         for folder in ["pc", *(f"{name}/real" for name in holders)]:
             os.makedirs(f"{here}/{folder}")
             add("A", path=f"{here}/{folder}/HERD.DAT")
-            shutil.copy(SOURCE[1], f"{here}/{folder}")
+            shutil.copy(LAYOUT, f"{here}/{folder}")
         os.chdir(here)
         os.symlink(destination.format(holder=holder, here=here), f"{holder}/link")
         os.symlink(f"{holder}/real", "back")
@@ -238,10 +272,10 @@ def test_each_path_through_each_link_either_works_or_is_refused_at_once():
             for folder in holders:
                 os.symlink("../pc", f"{folder}/unused")
 
-        paths = {"--herd": "pc/HERD.DAT", "--layout": "pc/layout.json", "--feed": "feed"}
+        paths = {"herd": "pc/HERD.DAT", "layout": "pc/layout.json", "feed": "feed"}
         paths[option] = f"{spelling.format(holder=holder, here=here)}/{names[option]}"
-        status = ["status", *itertools.chain(*paths.items())]
-        watch = ["watch", *status[1:], "--copy-to", "copies", "--settle", "1ms"]
+        status = status_command(**paths)
+        watch = watch_command("--copy-to", "copies", **paths)
         if holders[holder] and destination in outside:
             for command in [watch, [*watch, "--once"]] + [status] * (holder == "feed"):
                 expect_link_refused(holders[holder], *command)
@@ -257,27 +291,25 @@ def test_links_in_a_folder_that_is_inside_the_other_or_is_reached_through_itself
     add("A", path="farm/pc/HERD.DAT")
     os.symlink("../pc", "farm/inner/pc")
     os.symlink("..", "farm/up")
-    watch = ["watch", *SOURCE[:-1], "farm/inner/pc/HERD.DAT", "--once", "--settle", "1ms"]
-    output(*watch, "--feed", "farm", "--copy-to", "farm/inner")
-    output(*watch, "--feed", "farm/inner", "--copy-to", "farm")
-    expect_link_refused("--feed", *watch, "--feed", "farm/inner")
-    expect_link_refused("--feed", *watch, "--feed", "farm/up/farm")
+    scan = functools.partial(scan_command, herd="farm/inner/pc/HERD.DAT")
+    output(*scan("--copy-to", "farm/inner", feed="farm"))
+    output(*scan("--copy-to", "farm", feed="farm/inner"))
+    expect_link_refused("--feed", *scan(feed="farm/inner"))
+    expect_link_refused("--feed", *scan(feed="farm/up/farm"))
 
     # This only fails the copy.
-    result = subprocess.run([PROGRAM, *watch, "--feed", "farm", "--copy-to", "farm/up/copies"])
+    result = subprocess.run([PROGRAM, *scan("--copy-to", "farm/up/copies", feed="farm")])
     assert result.returncode == 1
 
 
 def test_a_herd_file_that_permissions_hide_is_not_blamed_on_a_link():
-    def drop_the_right_to_read_anything():
-        PR_CAPBSET_DROP, CAP_DAC_OVERRIDE, CAP_DAC_READ_SEARCH = 24, 1, 2
-        for capability in [CAP_DAC_OVERRIDE, CAP_DAC_READ_SEARCH]:
-            ctypes.CDLL(None).prctl(PR_CAPBSET_DROP, ctypes.c_ulong(capability))
-
     os.mkdir("feed/pc", 0o600)
     os.symlink("pc", "feed/link")
-    command = [PROGRAM, "watch", *SOURCE[:-1], "feed/link/HERD.DAT", "--feed", "feed", "--once"]
-    result = subprocess.run(command, stderr=subprocess.PIPE, preexec_fn=drop_the_right_to_read_anything)
+    result = subprocess.run(
+        [PROGRAM, *scan_command(herd="feed/link/HERD.DAT")],
+        stderr=subprocess.PIPE,
+        preexec_fn=without(CAP_DAC_OVERRIDE, CAP_DAC_READ_SEARCH),
+    )
     assert result.returncode == 1 and b"access is denied" in result.stderr, result
 
 
@@ -317,11 +349,10 @@ def restart_during_a_hang(stop, calls, only_on=None):
             signal.signal(kind, signal.SIG_DFL)
 
     def is_feed_free():
-        scan = [PROGRAM, "watch", *SOURCE, "--feed", "feed", "--once", "--settle", "1ms"]
-        return subprocess.run(scan, stderr=subprocess.DEVNULL).returncode == 0
+        return subprocess.run([PROGRAM, *scan_command()], stderr=subprocess.DEVNULL).returncode == 0
 
     add(f"A{len(entries())}")
-    command = [PROGRAM, "watch", *SOURCE, "--feed", "feed", "--settle", "20ms", "--copy-to", "copies"]
+    command = [PROGRAM, *watch_command("--copy-to", "copies", settle="20ms")]
     with contextlib.ExitStack() as stack:
         old = stack.enter_context(subprocess.Popen(command, stderr=subprocess.PIPE, preexec_fn=heed_signals))
         stack.callback(old.kill)
@@ -352,7 +383,8 @@ def restart_during_a_hang(stop, calls, only_on=None):
 
         # It ends by sending itself the signal, or with the shell's code for that if strace delays it.
         assert old.wait(10) in [-stop, 128 + stop] and summary() == before
-        assert len(old.stderr.read().splitlines()) == 2, "it logs its start and its batch, and no more"
+        log = old.stderr.read().splitlines()
+        assert len(log) == 2, f"it should log its start and its batch, and no more: {stop.name}, {calls}, {log}"
     assert is_feed_free() and summary() == [*before, f"added B{len(before)}"]
 
 
@@ -378,8 +410,8 @@ def test_any_request_to_stop_frees_the_feed_wherever_the_copy_hangs():
 
 def test_output_to_a_full_disk():
     add("A")
-    output("watch", *SOURCE, "--feed", "feed", "--once", "--settle", "1ms")
-    for command in [["feed", "--feed", "feed"], ["table", "--feed", "feed"], ["check", *SOURCE], STATUS]:
+    output(*scan_command())
+    for command in [["feed", "--feed", "feed"], ["table", "--feed", "feed"], CHECK, status_command()]:
         with open("/dev/full", "wb") as full:
             result = subprocess.run([PROGRAM, *command], stdout=full, stderr=subprocess.PIPE)
         assert result.returncode == 1 and b"the disk is full" in result.stderr, result
@@ -401,7 +433,7 @@ def test_a_repack_that_stalls_with_the_file_open():
 
 def complaint_about_closing(**start):
     """Takes one reading with --wait-for-close, and returns why it wasn't accepted."""
-    command = ["watch", *SOURCE, "--feed", "feed", "--once", "--wait-for-close", "--settle", "1ms"]
+    command = scan_command("--wait-for-close")
     result = subprocess.run([PROGRAM, *command], stderr=subprocess.PIPE, text=True, **start)
     return result.stderr if result.returncode else None
 
@@ -456,18 +488,13 @@ def test_a_writer_whose_first_thread_has_ended():
     assert complaint_about_closing() is None
 
 
-def drop_the_right_to_trace():
-    """Root loses it under Docker or a hardened service. Other users don't have it to begin with."""
-    PR_CAPBSET_DROP, CAP_SYS_PTRACE = 24, 19
-    ctypes.CDLL(None).prctl(PR_CAPBSET_DROP, ctypes.c_ulong(CAP_SYS_PTRACE))
-
-
 def test_a_watcher_that_may_not_look_into_other_programs():
+    """Root loses that right under Docker or a hardened service."""
     add("A")
     for mode in [0o666, 0o644]:
         os.chmod("HERD.DAT", mode)
         with open("HERD.DAT", "r+b"):
-            complaint = complaint_about_closing(preexec_fn=drop_the_right_to_trace)
+            complaint = complaint_about_closing(preexec_fn=without(CAP_SYS_PTRACE))
         assert complaint and "--wait-for-close needs" in complaint, complaint
 
 
@@ -488,8 +515,7 @@ def test_the_herd_program_is_never_locked_out():
     add("A")
     saved = read("HERD.DAT"), os.stat("HERD.DAT").st_ctime_ns
     for options in [[], ["--wait-for-close"], ["--copy-to", "copies"], ["--copy-to", "."]]:
-        waits = ["--settle", "1ms", "--recheck", "1ms"]
-        with running("watch", *SOURCE, "--feed", "feed", *waits, *options):
+        with running(*watch_command("--recheck", "1ms", *options)):
             wait_for(summary, ["added A"])
             deadline = time.monotonic() + 3
             while time.monotonic() < deadline:
