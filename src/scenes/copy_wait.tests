@@ -1,7 +1,9 @@
 // How long a reading with fewer live records waits before it replaces the copy.
 import file_details
 import io
-import server/scenarios { CommandResult, main_host, run_command, start_command, wait, write_file }
+import server/scenarios {
+  CommandResult, main_host, run_command, set_disk_fault, start_command, wait, write_file,
+}
 import ../main { with_herd }
 import ../samples {
   Cow, Few, calf, daisy, deleted, fern, file_of, herd_of, maud, table_of, tagged, weighing,
@@ -116,6 +118,38 @@ test "the copy's wait runs on through a milking, holds up no entry, and is logge
     expect the_copy() == file_of([weighing(daisy, 99)])
     expect process.stderr().lines().filter(line => line.contains("copy"))
       == ["the copy has 11 live records, and the herd file 1; waiting 300s in case of a repack"]
+  })
+}
+
+test "a copy that hangs and then has to wait counts as failing until one is written"
+    with scenarios {
+  cows = [daisy] + List.filled(10, calf)
+  with_herd(cows, () => {
+    process = start_command(lenient_copying_command)
+    wait(5s)
+    before = stat_of_copy()
+    set_disk_fault(:stalled("copies"))
+    save([daisy])
+    wait(2m)
+    set_disk_fault(:ok)
+    wait(1m)
+    save([])
+    wait(2s)
+    save([daisy])
+    wait(1m)
+    expect stat_of_copy() == before
+
+    // These are the bytes that were last copied.
+    save(cows)
+    wait(2s)
+    expect stat_of_copy() != before and the_copy() == file_of(cows)
+    notice = "the copy has 11 live records, and the herd file 1; waiting 300s in case of a repack"
+    expect process.stderr().lines().filter(line => line.contains("copy")) == [
+      "the copy can't be made: the disk hasn't answered for 60s",
+      notice,
+      notice,
+      "copying works again",
+    ]
   })
 }
 
