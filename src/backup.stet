@@ -12,6 +12,7 @@ import ./file_rules { agrees_with_header, can_be_followed_in_part, live_total }
 import ./herd_file
 import ./layout { Layout }
 import ./reading { Reading }
+import ./waits
 import ./watcher { Delay, Source, Still }
 
 // The folder for the copy, and the herd file and the feed, which it mustn't harm.
@@ -30,50 +31,47 @@ pub Problem is Shown {
   }
 }
 
-// The copy has more live records than the reading, and their wait hasn't run out.
-data TooSoon { had: Size, has: Size, wait: Duration }
+// The copy has more live records than the reading, whose wait began at `since` and hasn't run out.
+pub data Shortfall { had: Size, has: Size, since: MonotonicTime, wait: Duration }
 
 // As with the feed, only the bulk wait is logged.
-fn TooSoon.report(self) {
+fn Shortfall.report(self) {
   if watcher.is_bulk(@had - @has, @had) {
-    counts: LogLine = "the copy has {@had} live records, and the herd file {@has}"
-    Log.line("{counts}; waiting {@wait} in case of a repack")
+    Log.line(waits.notice("the copy has {@had} live records, and the herd file {@has}", @wait))
   }
 }
+
+// What came of one try at a copy. After a failure, the folder has the old copy or the new one.
+pub type Outcome = saved | must_wait(Shortfall) | failed(Problem)
 
 // Copies the reading once it has had any wait. Another watcher may replace the copy meanwhile, so
 // that's looked at again.
 pub fn save_when_due(target: Target, take still: Still) {
   loop {
-    save(target, still) catch TooSoon(short) {
-      short.report()
-      still.prolong(target.source, still.since + short.wait) catch delay {
-        fail Problem.spoiled(delay)
+    match save(target, still) {
+      :saved => return
+      :failed(problem) => fail problem
+      :must_wait(shortfall) => {
+        shortfall.report()
+        still.prolong(target.source, shortfall.since + shortfall.wait) catch delay {
+          fail Problem.spoiled(delay)
+        }
       }
-
-      continue
     }
-
-    return
   }
 }
 
 // Runs `watch`, and copies the readings that it passes on. Another task does that, so even a disk
 // that has hung can't hold up the feed.
 pub fn keep_during<E>(target: Target, watch: fn(fn(Still)) fails E) {
-  claim before State.keep(_, to, _) { identical(to, target) }
+  claim before Copier.offer(_, to, _) { identical(to, target) }
 
   queue.Queue<Still>.new(1).with_handle(waiting => {
     tasks.cancel_when(
       () => watch(still => hand_over(waiting, still)),
       () => {
-        var state = State.new, reported: MonotonicTime? = none
-        while queue.pop(waiting) is :ok(still) {
-          // The next reading, or the next recheck, shows whether the wait has run out.
-          state.keep(target, still) catch short {
-            if replace(edit reported, still.since) != still.since { short.report() }
-          }
-        }
+        var copier = Copier {}
+        while queue.pop(waiting) is :ok(still) { copier.offer(target, still) }
       },
     )
   })
@@ -85,67 +83,84 @@ fn hand_over(waiting: fn(take queue.Request<Still>) -> queue.Response<Still>, st
   _ = queue.try_put(waiting, still)
 }
 
-// A copy that failed may still have taken the last one's place, so that one is forgotten.
-type State = new | copied(Reading) | failing
+// What a running watcher remembers from one copy to the next.
+type Copier {
+  copied: Reading? = none,            // the last copy, unless one has failed since
+  is_failing: Bool = false,           // true if the log says that copying doesn't work
+  wait_since: MonotonicTime? = none,  // when the last wait that was reported began
+}
 
-fn State.keep(edit self, target: Target, still: Still) {
+// A reading that has to wait is dropped. The next one, or the next recheck's, shows whether the
+// wait has run out.
+fn Copier.offer(edit self, target: Target, still: Still) {
   // It tries unless these are the bytes that it last copied, and remembers only a copy that worked.
-  claim if old self is :copied(last) and last.bytes == still.seen.bytes {
+  claim if old @copied is some(last) and last.bytes == still.seen.bytes {
     try_to_save never called and self == old self
   } else {
     any try_to_save(_, tried) returned outcome {
       tried == still and match outcome {
-        :saved => self == :copied(tried.seen)
-        :too_soon(_) => self == old self or self is :failing
-        :failed(_) | :canceled => self is :failing
+        some(:saved) => @copied == tried.seen and not @is_failing
+        some(:must_wait(_)) => if @is_failing { @copied is none } else { @copied == old @copied }
+        some(:failed(_)) => @copied is none and @is_failing
+        none => @copied is none
       }
     }
   }
 
   claim before save(to, saved) { identical(to, target) and saved == still }
 
-  if self is :copied(last) and last.bytes == still.seen.bytes { return }
-  was_failing = self is :failing
-  (outcome, is_reported) =
+  if @copied is some(last) and last.bytes == still.seen.bytes { return }
+  was_failing = @is_failing
+  (outcome, is_failing) =
     tasks.race(() => try_to_save(target, still), () => report_hang(was_failing))
-  if outcome is :too_soon(short) {
-    if is_reported { self = :failing }
-    fail short
-  }
+  @is_failing = is_failing
+  if outcome is some(ended) { @report(ended) }
 
-  self = if outcome is :saved { :copied(still.seen) } else { :failing }
-  if outcome is :saved and is_reported { Log.line("copying works again") }
-  if outcome is :failed(problem) and not is_reported { Log.line("{problem}") }
+  // A copy that failed or was given up may still have taken the last one's place.
+  if outcome is some(:saved) {
+    @copied = still.seen
+  } else if @is_failing or outcome is none {
+    @copied = none
+  }
+}
+
+// Logs the first failure of a series, the copy that ends the series, and each wait once.
+fn Copier.report(edit self, outcome: Outcome) {
+  match outcome {
+    :saved => {
+      if @is_failing { Log.line("copying works again") }
+      @is_failing = false
+    }
+    :must_wait(shortfall) => {
+      if @wait_since != shortfall.since { shortfall.report() }
+      @wait_since = shortfall.since
+    }
+    :failed(problem) => {
+      if not @is_failing { Log.line("{problem}") }
+      @is_failing = true
+    }
+  }
 }
 
 // A copy is usually made in a moment, so only one that has taken this long is reported.
 const patience = 1m
 
 // Runs until it's canceled, and returns true if the log then says that copying doesn't work.
-fn report_hang(is_reported: Bool) -> Bool {
-  hangs = not is_reported and tasks.sleep(patience) is :woke
+fn report_hang(was_failing: Bool) -> Bool {
+  hangs = not was_failing and tasks.sleep(patience) is :woke
   if hangs {
     Log.line("the copy can't be made: the disk hasn't answered for {patience}")
   }
 
   _ = tasks.sleep(forever)
-  is_reported or hangs
+  was_failing or hangs
 }
 
-type Outcome = saved | too_soon(TooSoon) | failed(Problem) | canceled
+// Returns none if the watcher stops first.
+fn try_to_save(target: Target, still: Still) -> Outcome? {
+  claim if result is some(outcome) { save returned outcome }
 
-fn try_to_save(target: Target, still: Still) -> Outcome {
-  claim if result is :saved { save returned _ }
-
-  cores.without_blocking(() => save(target, still)) catch e {
-    return match e {
-      TooSoon(short) => :too_soon(short)
-      Problem(problem) => :failed(problem)
-      cores.Interrupted(_) => :canceled
-    }
-  }
-
-  :saved
+  cores.without_blocking(() => save(target, still)) catch cores.Interrupted(_) { none }
 }
 
 // True if this reading may replace a copy that had so many live records.
@@ -156,10 +171,9 @@ spec fn has_waited(source: Source, had: Size, still: Still) -> Bool {
     }
 }
 
-// After a failure, the folder has the old copy or the new one.
-pub fn save(target: Target, still: Still) {
+pub fn save(target: Target, still: Still) -> Outcome {
   // All of the reading's bytes go under the herd file's name, in the folder that was named.
-  claim if succeeds { replace_file returned _ }
+  claim if result is :saved { replace_file returned _ }
   claim before replace_file(folder, name, bytes) {
     bytes == still.seen.bytes
       and target.source.path.name() is some(own)
@@ -190,20 +204,23 @@ pub fn save(target: Target, still: Still) {
     herd_place = io.real_path(target.source.path)
     name = "{target.source.path.name() else fail io.error(target.source.path, :is_folder)}"
     folder = io.Folder.open_or_create(target.folder)
-    if is_herd_file(target, herd_place, folder, name) { fail Problem.is_herd_file }
+    if is_herd_file(target, herd_place, folder, name) { return :failed(:is_herd_file) }
     if feed.is_batch_name(name) and io.is_same_file(target.folder, target.feed) {
-      fail Problem.is_batch
+      return :failed(:is_batch)
     }
 
     had = live_in_copy(target, folder, name)
     if had > still.live {
       wait = target.source.wait_for(had - still.live, had)
-      if still.until < still.since + wait { fail TooSoon { had, has: still.live, wait } }
+      if still.until < still.since + wait {
+        return :must_wait(Shortfall { had, has: still.live, since: still.since, wait })
+      }
     }
 
     replace_file(folder, name, still.seen.bytes)
-  } catch io.Error(error) {
-    fail Problem.cannot_save(error)
+    :saved
+  } catch error {
+    :failed(:cannot_save(error))
   }
 }
 

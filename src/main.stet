@@ -175,7 +175,7 @@ fn scan(source: watcher.Source, folder: Path, target: backup.Target?) {
     last watcher.look returned accepted and accepted.seen == still.seen
   }
 
-  claim if succeeds and target is not none { backup.save returned _ }
+  claim if succeeds and target is not none { backup.save returned :saved }
 
   still = look_once(source, folder)
   if target is some(to) { backup.save_when_due(to, still) }
@@ -205,7 +205,7 @@ fn watch(options: Watch) {
       and target.feed == options.feed.path()
   }
 
-  claim if succeeds and options.once and options.copy_to is not none { backup.save returned _ }
+  claim if succeeds and options.once and options.copy_to is not none { backup.save returned :saved }
 
   // The feed isn't made or locked until the links have been checked.
   claim before feed.Writer.open(_) { check_links returned _ }

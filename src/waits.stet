@@ -28,6 +28,11 @@ pub fn Waits.end_disproved(edit self, take contents: Contents, accepted: Herd) {
   if missing_tags(accepted, contents.table_after(accepted)) != @absent.tags { @absent = Absence() }
 }
 
+// What the log says when a long wait begins, for the feed or for the copy.
+pub fn notice(cause: LogLine, wait: Duration) -> LogLine {
+  "{cause}; waiting {wait} in case of a repack"
+}
+
 // The accepted animals that the last still reading lacked, and when they were first found missing.
 pub type Absence { pub readonly tags: List<Text>, pub readonly since: MonotonicTime }
 

@@ -10,7 +10,7 @@ import ./herd { Herd }
 import ./herd_file
 import ./layout { Layout }
 import ./reading { Reading }
-import ./waits { Sharing, Waits, missing_tags }
+import ./waits { Sharing, Waits, missing_tags, notice }
 
 pub type Wait = Duration where it > 0s, "must be longer than 0s"
 
@@ -94,7 +94,7 @@ fn Logbook.report(edit self, delay: Delay?) {
 
 // A long wait is logged each time that it begins, since it may be for other animals.
 fn Logbook.report_wait(edit self, cause: LogLine, wait: Duration) {
-  message: LogLine = "{cause}; waiting {wait} in case of a repack"
+  message = notice(cause, wait)
   Log.line(message)
   @reported = "{message}"
 }
