@@ -1,10 +1,11 @@
 // The limits in package.stet don't follow a link out of a folder that the program may write. This
 // finds that out at the start, since no later try would do better.
+import cli
 import io
 import unix { FileInfo }
 
 // A folder that the program may write, and the option that named it.
-pub data Writable { option: LogLine, path: Path }
+data Writable { option: LogLine, path: Path }
 
 pub type LeadsOut { path: Text, options: LogLine }
 
@@ -15,11 +16,25 @@ pub LeadsOut is Shown {
   }
 }
 
-// Only the limits can tell, since they allow a link that leaves and comes back, and the program
-// can't see what's outside. Any other failure is left for whoever uses the path.
-pub fn check(path: Path, folders: [Writable]) {
+pub fn check(layout: cli.File, herd: cli.File, feed: cli.File, copy_to: cli.File?) {
   claim never uses files except [files.read]
 
+  var folders: List<Writable> = [Writable { option: "--feed", path: feed.path() }]
+  if copy_to is some(folder) {
+    folders.push(Writable { option: "--copy-to", path: folder.path() })
+  }
+
+  // The feed comes first, since the others may be inside it.
+  check_path(feed.path(), folders)
+  check_path(layout.path(), folders)
+  check_path(herd.path(), folders)
+}
+
+// Only the limits can tell, since they allow a link that leaves and comes back, and the program
+// can't see what's outside. Any other failure is left for whoever uses the path.
+fn check_path(path: Path, folders: [Writable]) {
+  // The limits and the file's permissions both fail with `denied`, but only the permissions leave a
+  // system error as the cause. An earlier failure's cause mustn't be taken for this one's.
   FileInfo.forget_causes()
   _ = io.stat(path) catch e {
     if e.reason is :denied and FileInfo.take_cause(e.reason) is none {

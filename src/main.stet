@@ -14,7 +14,7 @@ import ./file_rules { agrees_with_header, is_table_of_tagged, shares_a_tag }
 import ./herd { sorted_by_tag }
 import ./herd_file
 import ./layout { Layout }
-import ./links { Writable }
+import ./links
 import ./watcher { Still, Wait }
 
 // No command overwrites, renames or removes a file, apart from saving the copy.
@@ -124,18 +124,6 @@ fn read_layout(file: cli.File) -> Layout {
   layout.parse(source) catch e { fail BadLayout { message: "{file}: {e}" } }
 }
 
-fn check_links(layout: cli.File, herd: cli.File, feed: cli.File, copy_to: cli.File?) {
-  var folders: List<Writable> = [Writable { option: "--feed", path: feed.path() }]
-  if copy_to is some(folder) {
-    folders.push(Writable { option: "--copy-to", path: folder.path() })
-  }
-
-  // The feed comes first, since the others may be inside it.
-  links.check(feed.path(), folders)
-  links.check(layout.path(), folders)
-  links.check(herd.path(), folders)
-}
-
 // Unlike `Console.print`, this fails if the output is lost.
 fn print_json(text: Str) { io.with_stdout(add => add("{json.pretty(text)}\n")) }
 
@@ -161,24 +149,6 @@ fn source_of(options: Watch) -> watcher.Source {
 fn target_of(options: Watch, source: watcher.Source) -> backup.Target? {
   folder = try options.copy_to
   backup.Target { folder: folder.path(), source, feed: options.feed.path() }
-}
-
-// The feed is let go on return, so a copy that waits or hangs can't keep the next watcher out.
-fn look_once(source: watcher.Source, folder: Path) -> Still {
-  var writer = feed.Writer.open(folder)
-  watcher.look_once(source, edit writer)
-}
-
-fn scan(source: watcher.Source, folder: Path, target: backup.Target?) {
-  // It copies the reading that the feed has just accepted, and succeeds only if that was saved.
-  claim before backup.save(_, still) {
-    last watcher.look returned accepted and accepted.seen == still.seen
-  }
-
-  claim if succeeds and target is not none { backup.save returned :saved }
-
-  still = look_once(source, folder)
-  if target is some(to) { backup.save_when_due(to, still) }
 }
 
 fn watch(options: Watch) {
@@ -208,23 +178,50 @@ fn watch(options: Watch) {
   claim if succeeds and options.once and options.copy_to is not none { backup.save returned :saved }
 
   // The feed isn't made or locked until the links have been checked.
-  claim before feed.Writer.open(_) { check_links returned _ }
+  claim before feed.Writer.open(_) { links.check returned _ }
 
   // A running watcher hands over only the reading that the feed has just accepted.
   claim before backup.hand_over(_, still) { last watcher.look returned still }
 
-  check_links(options.layout, options.herd, options.feed, options.copy_to)
+  links.check(options.layout, options.herd, options.feed, options.copy_to)
   source = source_of(options)
-  if options.once {
-    return scan(source, options.feed.path(), target_of(options, source))
+  match (options.once, target_of(options, source)) {
+    (true, none) => _ = record_once(options, source)
+    (true, some(target)) => record_and_copy_once(options, source, target)
+    (false, none) => keep_recording(options, source, _ => {})
+    (false, some(target)) => keep_recording_and_copying(options, source, target)
+  }
+}
+
+// The feed is let go on return, so a copy that waits or hangs can't keep the next watcher out.
+fn record_once(options: Watch, source: watcher.Source) -> Still {
+  var writer = feed.Writer.open(options.feed.path())
+  watcher.look_once(source, edit writer)
+}
+
+fn record_and_copy_once(options: Watch, source: watcher.Source, target: backup.Target) {
+  // It copies the reading that the feed has just accepted, and succeeds only if that was saved.
+  claim before backup.save(_, still) {
+    last watcher.look returned accepted and accepted.seen == still.seen
   }
 
-  target = target_of(options, source) else return keep_feed(options, source, _ => {})
+  claim if succeeds { backup.save returned :saved }
 
-  // A process can't end, and so keeps its lock, while one of its threads waits for a hung disk. So
-  // a signal has to stop the watching first.
+  backup.save_when_due(target, record_once(options, source))
+}
+
+// The feed is let go on return, without waiting for the copy.
+fn keep_recording(options: Watch, source: watcher.Source, give: fn(Still)) {
+  var writer = feed.Writer.open(options.feed.path())
+  Log.line("watching {options.herd}; the feed ends at {writer.accepted.number}")
+  watcher.watch(source, options.recheck, edit writer, give)
+}
+
+// A process can't end, and so keeps its lock, while one of its threads waits for a hung disk. So a
+// signal has to stop the recording first.
+fn keep_recording_and_copying(options: Watch, source: watcher.Source, target: backup.Target) {
   (_, received) = sockets.until_signal([:term, :int, :hup], time_to_stop, () => {
-    backup.keep_during(target, give => keep_feed(options, source, give)) catch e {
+    backup.keep_during(target, give => keep_recording(options, source, give)) catch e {
       if not tasks.is_canceled() { fail e }
     }
   })
@@ -234,13 +231,6 @@ fn watch(options: Watch) {
 
 // After this, the signal ends a watcher that's still busy, so that the feed is free within 2 s.
 const time_to_stop = 1500ms
-
-// The feed is let go on return, without waiting for the copy.
-fn keep_feed(options: Watch, source: watcher.Source, give: fn(Still)) {
-  var writer = feed.Writer.open(options.feed.path())
-  Log.line("watching {options.herd}; the feed ends at {writer.accepted.number}")
-  watcher.watch(source, options.recheck, edit writer, give)
-}
 
 fn print_entries(folder: Path, after: feed.Place) -> feed.Place {
   feed.read_after(folder, after, entries => print_batch(entries))
@@ -319,7 +309,7 @@ fn print_status(options: Status) -> u8 {
   // It takes no lock and writes nothing, so it can't disturb a watcher.
   claim never uses files except [files.read, io.Folder.sync]
 
-  check_links(options.layout, options.herd, options.feed, copy_to: none)
+  links.check(options.layout, options.herd, options.feed, copy_to: none)
   layout = read_layout(options.layout)
   file = io.read(options.herd.path())
   contents = herd_file.decode(layout, file, sets_aside: true)
