@@ -111,20 +111,35 @@ fn first_number_in(name: Str) -> Size? {
 
 pub fn is_batch_name(name: Str) -> Bool { first_number_in(name) is not none }
 
-// Gives the batches in order. `newest` is the first entry of the last file that was there at the
-// start, so one that's missing before it is a gap, and not the end.
+// The first entry of each batch that the folder has, in ascending order.
+fn batch_starts(folder: io.Folder) -> List<Size> {
+  claim if succeeds { result.is_sorted() }
+
+  folder.list_names().filter_map(name => first_number_in(name)).sorted()
+}
+
+// A batch's file as it was read or saved, by which to tell later whether it has changed.
+data BatchFile { previous: Size, lines: List<u8> }
+
+fn BatchFile.read(folder: io.Folder, previous: Size) -> BatchFile {
+  BatchFile { previous, lines: folder.read(file_after(previous)) }
+}
+
+// Gives the batches in order.
 type Reader {
   folder: io.Folder,
   position: Size,
-  newest: Size,
-  starts: List<Size>,    // the first entry of each file that was there at the start
-  lines: List<u8> = [],  // the file that it read last
+  starts: List<Size>,  // the folder's batch_starts when it was opened
 }
+
+// The first entry of the last file that was there at the start, or 0. A file that's missing before
+// it is a gap, and not the end.
+fn Reader.newest(self) -> Size { @starts.last() else 0 }
 
 // True if it's between two batches or at an end, and expects no file that the history lacks.
 spec fn Reader.is_in_step(self, past: History) -> Bool {
   (past.has_batch_after(@position) or @position == past.entries.size)
-    and @newest <= past.entries.size
+    and @newest() <= past.entries.size
 }
 
 // The first batch that it gives is the one that has entry `from`, or else the last that there is.
@@ -136,38 +151,40 @@ fn Reader.open(path: Path, from: Size) -> Reader {
     }
   }
 
-  // The folder is synced after it's listed, and `newest` is a file that was in that listing.
+  // The folder is synced after it's listed, and its newest file was in that listing.
   claim if succeeds {
     after io.Folder.list_names(_, _) returned _ { io.Folder.sync returned _ }
   }
 
-  claim if succeeds and result.newest > 0 {
+  claim if succeeds and result.newest() > 0 {
     any io.Folder.list_names(_, _) returned names {
-      any name in names { name == name_after(result.newest - 1) }
+      any name in names { name == name_after(result.newest() - 1) }
     }
   }
 
   folder = io.Folder.open_to_read(path)
-  starts = folder.list_names().filter_map(name => first_number_in(name))
+  starts = batch_starts(folder)
 
   // The watcher may not have synced its latest file yet, or may have been killed before it could.
   // A power cut mustn't take back entries that we pass on or build on.
   folder.sync()
   start = starts.filter(start => start <= from).max() else 1
-  Reader { folder, position: start - 1, newest: starts.max() else 0, starts }
+  Reader { folder, position: start - 1, starts }
 }
 
-// Returns the next batch, or none if there isn't one yet.
-fn Reader.next(edit self) -> List<Entry>? {
-  claim if succeeds and result is some(entries) {
-    batch.follows(entries, old @position) and @position == old @position + entries.size
+// Returns the next batch's entries and its file, or none if there isn't one yet.
+fn Reader.next(edit self) -> (List<Entry>, BatchFile)? {
+  claim if succeeds and result is some((entries, file)) {
+    batch.follows(entries, old @position)
+      and @position == old @position + entries.size
+      and file.previous == old @position
   }
 
   claim if succeeds and result is none { @position == old @position }
 
   // A file that came after the listing is synced before its entries are used.
-  claim @newest == old @newest
-  claim if succeeds and result is not none and old @position >= @newest {
+  claim @starts == old @starts
+  claim if succeeds and result is not none and old @position >= @newest() {
     after io.Folder.read(_, _, _) returned _ { io.Folder.sync returned _ }
   }
 
@@ -175,38 +192,36 @@ fn Reader.next(edit self) -> List<Entry>? {
     if folder_holds(past) and (old self).is_in_step(past) {
       fails io.Error
         or (succeeds and @is_in_step(past) and match result {
-          some(entries) => past.has_batch_after(old @position)
+          some((entries, _)) => past.has_batch_after(old @position)
             and identical(entries, past.batch_after(old @position))
           none => @position == past.entries.size
         })
     }
   }
 
-  name = file_after(@position)
-  lines = @folder.read(name) catch io.Error { reason: :missing, .. } {
-    if @position < @newest { fail Problem.missing(@position + 1) }
+  file = BatchFile.read(@folder, @position) catch io.Error { reason: :missing, .. } {
+    if @position < @newest() { fail Problem.missing(@position + 1) }
     return none
   }
 
-  entries = batch.decode(lines, @position) catch e { fail Problem.damaged(name, e.line) }
-  if @position >= @newest { @folder.sync() }
+  entries = batch.decode(file.lines, @position) catch e {
+    fail Problem.damaged(file_after(@position), e.line)
+  }
+
+  if @position >= @newest() { @folder.sync() }
   @position += entries.size
-  @lines = lines
-  entries
+  (entries, file)
 }
 
-// A batch as it was read: the entry before it, its last entry and its file's bytes.
-data Taken { previous: Size, end: Place, lines: List<u8> }
-
-// Fails unless that batch's file still has its last entry. It's only decoded if it has changed.
-fn Reader.check_still_has(self, taken: Taken?) {
-  Taken { previous, end, lines } = taken else return
-  now = @folder.read(file_after(previous)) catch io.Error { reason: :missing, .. } {
+// Fails unless that file still has the entry `end`. It's only decoded if it has changed.
+fn Reader.check_still_has(self, file: BatchFile?, end: Place) {
+  was = file else return
+  now = BatchFile.read(@folder, was.previous) catch io.Error { reason: :missing, .. } {
     fail Problem.restored(end.number)
   }
 
-  if now == lines { return }
-  entries = batch.decode(now, previous) catch _ { fail Problem.restored(end.number) }
+  if now == was { return }
+  entries = batch.decode(now.lines, now.previous) catch _ { fail Problem.restored(end.number) }
   if not entries.any(entry => entry.number == end.number and entry.at == end.at) {
     fail Problem.restored(end.number)
   }
@@ -233,7 +248,7 @@ pub fn replay(path: Path) -> Table {
     }
 
     spec previous = reader.position
-    entries = reader.next() else break
+    (entries, _) = reader.next() else break
 
     // The reader goes from one batch's end to the next, and would pass over such a file.
     for entry in entries[1..] {
@@ -245,13 +260,7 @@ pub fn replay(path: Path) -> Table {
         leads(entries, previous, animals, past.table_at(reader.position))
       }
     } by {
-      prove leads(entries, previous, past.table_at(previous), past.table_at(reader.position))
-      herd.equal_tables_have_the_same_changes(
-        entries.map(entry => entry.change()),
-        past.table_at(previous),
-        animals,
-        past.table_at(reader.position),
-      )
+      history.a_batch_leads_on(past, entries, previous, animals)
     }
 
     herd.replay(edit animals, entries.map(entry => entry.change())) catch e {
@@ -302,7 +311,8 @@ pub fn read_after<E>(
   claim before io.Folder.open_to_read(opened) { opened == path }
   claim never uses files except [files.read, io.Folder.sync, give]
 
-  var reader = Reader.open(path, after.number), last: Taken? = none
+  var reader = Reader.open(path, after.number), last: BatchFile? = none
+  var end = Place { number: 0 }  // the last entry of that file
   loop {
     invariant given().size == max(reader.position - after.number, 0)
     invariant every i, entry in given() { entry.number == after.number + i + 1 }
@@ -313,22 +323,22 @@ pub fn read_after<E>(
           and if reader.position >= after.number and reader.position > 0 {
             last is not none and (after.number == 0 or after.is_in(past))
           }
-          and if last is some(taken) {
-            past.has_batch_after(taken.previous)
-              and past.entries[taken.previous].batch_end == reader.position
-              and taken.end.number == reader.position
-              and taken.end.at == past.time_at(reader.position)
+          and if last is some(file) {
+            past.has_batch_after(file.previous)
+              and past.entries[file.previous].batch_end == reader.position
+              and end.number == reader.position
+              and end.at == past.time_at(reader.position)
           }
       }
     }
 
     previous = reader.position
     next = reader.next() catch Problem(problem) {
-      reader.check_still_has(last)  // A restore can look like a gap.
+      reader.check_still_has(last, end)  // A restore can look like a gap.
       fail problem
     }
 
-    entries = next else break
+    (entries, file) = next else break
     seen = (after.number - previous).clamp(0, entries.size)
     if previous < after.number <= reader.position
         and after.at is some(had)
@@ -337,15 +347,15 @@ pub fn read_after<E>(
     }
 
     // A slow taker can hold us up for hours, and then this batch may belong to a restored feed.
-    reader.check_still_has(last)
+    reader.check_still_has(last, end)
 
     _ = pass_on(entries[seen..], give)
     end = Place { number: reader.position, at: entries.last()?.at }
-    last = Taken { previous, end, lines: replace(edit reader.lines, []) }
+    last = file
   }
 
   if reader.position < after.number { fail Problem.beyond_end(after.number, reader.position) }
-  Place { number: reader.position, at: last?.end.at }
+  Place { number: reader.position, at: end.at }
 }
 
 // A claim can't name a callback's calls, so they all go through here.
@@ -362,15 +372,13 @@ fn pass_on<E>(
 // All the entries that have been passed on so far.
 spec fn given() -> [Entry] { pass_on.calls.flat_map(call => call.result else []) }
 
-// A batch's file, as a writer found or saved it.
-data Known { previous: Size, lines: List<u8> }
-
 // The one program that may add to a feed. The system drops its lock however it ends.
 pub type Writer {
   path: Path,
   folder: io.Folder,
   _lock: io.Lock,
-  ends: List<Known>,  // the first batch and the newest, as far as there are any
+  first: BatchFile?,
+  newest: BatchFile?,  // none unless there's more than one batch
   pub readonly accepted: Table,
 }
 
@@ -388,45 +396,49 @@ pub fn Writer.open(path: Path) -> Writer {
   lock = folder.lock(0s) catch io.Error { reason: :busy, .. } { fail Problem.in_use }
 
   // These are read before the table, so that a restore in between can't go unnoticed.
-  starts = folder.list_names().filter_map(name => first_number_in(name))
-  var ends = List<Known>()
-  for start in Set.of([starts.min(), starts.max()].filter_map(start => start)) {
-    ends.push(Known { previous: start - 1, lines: folder.read(file_after(start - 1)) })
-  }
-
-  Writer { path, folder, _lock: lock, ends, accepted: replay(path) }
+  starts = batch_starts(folder)
+  first = if starts is [start, ..] { some(BatchFile.read(folder, start - 1)) } else { none }
+  newest = if starts is [_, .., start] { some(BatchFile.read(folder, start - 1)) } else { none }
+  Writer { path, folder, _lock: lock, first, newest, accepted: replay(path) }
 }
 
 // Tools find the feed by its name. If that now leads to another folder, they'd never see the next
-// batch. If it has been cut back or restored, that batch wouldn't follow from what it now has.
+// batch.
 fn Writer.check_in_place(self) {
-  claim if succeeds {
-    every known in @ends {
-      any io.Folder.read(_, name, _) returned lines {
-        name == name_after(known.previous) and lines == known.lines
-      }
-    }
-  }
+  (some(named), some(held)) = (io.stat(@path), @folder.stat()) else fail Problem.replaced
+  if not named.is_same_file(held) { fail Problem.replaced }
+}
 
+// If the feed has been cut back or restored, the next batch wouldn't follow from what it now has.
+fn Writer.check_unchanged(self) {
+  claim if succeeds { was_read_again(@first) and was_read_again(@newest) }
   claim if succeeds {
     any io.Folder.exists(_, name) returned is_there {
       name == name_after(@accepted.number) and not is_there
     }
   }
 
-  (some(named), some(held)) = (io.stat(@path), @folder.stat()) else fail Problem.replaced
-  if not named.is_same_file(held) { fail Problem.replaced }
-  for known in @ends {
-    name = file_after(known.previous)
-    lines = @folder.read(name) catch io.Error { reason: :missing, .. } {
-      fail Problem.missing(known.previous + 1)
-    }
-
-    if lines != known.lines { fail Problem.changed(name) }
-  }
-
+  if @first is some(file) { @check_file(file) }
+  if @newest is some(file) { @check_file(file) }
   next = file_after(@accepted.number)
   if @folder.exists(next) { fail Problem.changed(next) }
+}
+
+// True if there's no such file, or a read of it gave the same bytes.
+spec fn was_read_again(file: BatchFile?) -> Bool {
+  if file is some(was) {
+    any io.Folder.read(_, name, _) returned lines {
+      name == name_after(was.previous) and lines == was.lines
+    }
+  }
+}
+
+fn Writer.check_file(self, was: BatchFile) {
+  now = BatchFile.read(@folder, was.previous) catch io.Error { reason: :missing, .. } {
+    fail Problem.missing(was.previous + 1)
+  }
+
+  if now != was { fail Problem.changed(file_after(was.previous)) }
 }
 
 // Makes this the accepted table, and returns the entries that it took. After a failure their file
@@ -458,11 +470,14 @@ pub fn Writer.accept(edit self, take animals: Herd, now: Moment) -> List<Entry> 
 
   claim if succeeds and result.size == 0 { io.Folder.save_new never called }
 
-  // Nothing is saved until the feed has been found in its place, and no table is refused for any
-  // other reason.
-  claim before io.Folder.save_new(_, _, _, _, _) { Writer.check_in_place returned _ }
+  // Nothing is saved until the feed has been found in its place and unchanged, and no table is
+  // refused for any other reason.
+  claim before io.Folder.save_new(_, _, _, _, _) {
+    Writer.check_in_place returned _ and Writer.check_unchanged returned _
+  }
+
   claim if fails {
-    Writer.check_in_place failed _ or io.Folder.save_new failed _
+    Writer.check_in_place failed _ or Writer.check_unchanged failed _ or io.Folder.save_new failed _
   }
 
   // So a history that ended in the old table now ends in the new one.
@@ -477,6 +492,7 @@ pub fn Writer.accept(edit self, take animals: Herd, now: Moment) -> List<Entry> 
   claim if succeeds and old @accepted.animals != old animals { save returned _ }
 
   @check_in_place()
+  @check_unchanged()
   changes = herd.changes_between(@accepted.animals, animals)
   entries = batch.numbered(changes, @accepted.number, now)
   proof herd.only_differences_are_reported(changes, @accepted.animals, animals)
@@ -504,8 +520,7 @@ pub fn Writer.accept(edit self, take animals: Herd, now: Moment) -> List<Entry> 
 
   if not entries.is_empty() {
     saved = save(@folder, @accepted.number, entries)
-    @ends.truncate(1)
-    @ends.push(saved)
+    if @first is none { @first = saved } else { @newest = saved }
   }
 
   at = entries.last()?.at else @accepted.at
@@ -513,8 +528,8 @@ pub fn Writer.accept(edit self, take animals: Herd, now: Moment) -> List<Entry> 
   entries
 }
 
-fn save(folder: io.Folder, previous: Size, entries: [Entry]) -> Known {
+fn save(folder: io.Folder, previous: Size, entries: [Entry]) -> BatchFile {
   lines = batch.encode(entries).into_bytes()
   folder.save_new(file_after(previous), lines)
-  Known { previous, lines }
+  BatchFile { previous, lines }
 }

@@ -77,3 +77,20 @@ pub proof fn a_batch_extends(past: History, entries: [Entry], previous: Size, ta
 
   claim identical(next.batch_after(previous), entries)
 }
+
+// A batch leads to its table from any table that equals the one before it.
+pub proof fn a_batch_leads_on(past: History, entries: [Entry], previous: Size, table: Herd) {
+  require past.is_sound(), past.has_batch_after(previous)
+  require identical(entries, past.batch_after(previous)), table == past.table_at(previous)
+
+  spec next = past.table_at(previous + entries.size)
+  claim leads(entries, previous, table, next)
+
+  prove leads(entries, previous, past.table_at(previous), next)
+  herd.equal_tables_have_the_same_changes(
+    entries.map(entry => entry.change()),
+    past.table_at(previous),
+    table,
+    next,
+  )
+}
