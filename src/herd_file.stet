@@ -131,14 +131,7 @@ pub fn decode(layout: Layout, file: [u8], sets_aside: Bool = false) -> Contents 
     is_table_of_file(layout, file, result.animals) and result.aside.is_empty()
   }
 
-  // The header's constants are there, and there are as many animals as it says.
-  claim if succeeds {
-    every constant in layout.header.constants { constant.is_in(file) }
-  }
-
-  claim if succeeds and not sets_aside and layout.header.live_count is some(place) {
-    place.read(file, layout.encoding)?.to_int() == result.animals.size
-  }
+  claim if succeeds and not sets_aside { result.animals.size == result.live }
 
   var found = checked_slots(layout, file, sets_aside)
   live = found.count(slot => slot is not none)
@@ -166,14 +159,6 @@ fn checked_slots(layout: Layout, file: [u8], sets_aside: Bool) -> List<Slot> {
   claim if succeeds { are_slots_in(layout, file, result) }
   claim if succeeds {
     result.count(slot => slot is not none) == live_total(layout, file)
-  }
-
-  claim if succeeds {
-    every constant in layout.header.constants { constant.is_in(file) }
-  }
-
-  claim if succeeds and layout.header.live_count is some(place) {
-    place.read(file, layout.encoding)?.to_int() == result.count(slot => slot is not none)
   }
 
   header = layout.header

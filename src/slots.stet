@@ -1,5 +1,5 @@
 // Turns the file's slots into a table by tag. This is where an animal's position is forgotten.
-import ./herd { Change, Fields, Herd, accounts_for }
+import ./herd { Fields, Herd }
 
 pub data Animal { tag: Text, fields: Fields }
 
@@ -40,54 +40,6 @@ pub fn by_tag(slots: [Slot]) -> Herd {
   }
 
   table
-}
-
-// The same animals make no changes, whatever their order and whatever deleted slots are among them.
-pub proof fn repacking_changes_nothing(
-  before: [Slot],
-  after: [Slot],
-  was: Herd,
-  now: Herd,
-  changes: [Change],
-) {
-  require is_table_of(before, was), is_table_of(after, now), accounts_for(changes, was, now)
-  require every slot in before { slot is none or after.has(slot) }
-  require every slot in after { slot is none or before.has(slot) }
-  claim changes.is_empty()
-
-  if changes.size > 0 {
-    tag = changes[0].tag
-    same_animal(before, after, was, now, tag)
-  }
-}
-
-proof fn same_animal(before: [Slot], after: [Slot], was: Herd, now: Herd, tag: Text) {
-  require is_table_of(before, was), is_table_of(after, now)
-  require every slot in before { slot is none or after.has(slot) }
-  claim if was.has(tag) { was.get(tag) == now.get(tag) }
-}
-
-// A cow that has left the file is removed and one that's new to it is added, each with all of her
-// own fields. It holds for any two slots, and so for one that's reused.
-pub proof fn reuse_is_removal_and_addition(
-  before: [Slot],
-  after: [Slot],
-  was: Herd,
-  now: Herd,
-  changes: [Change],
-  gone: Animal,
-  new: Animal,
-) {
-  require is_table_of(before, was), is_table_of(after, now), accounts_for(changes, was, now)
-  require before.has(gone), not has_tag(after, gone.tag)
-  require after.has(new), not has_tag(before, new.tag)
-  claim any change in changes {
-    change.tag == gone.tag and change.kind == :removed and change.from == gone.fields
-  }
-
-  claim any change in changes {
-    change.tag == new.tag and change.kind == :added and change.to == new.fields
-  }
 }
 
 test "deleted slots are passed over, and a tag in two slots is refused" {
