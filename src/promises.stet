@@ -2,7 +2,7 @@
 // layout.
 import ./file_rules {
   has_fields_of, has_live_tag, has_values_from, is_live, is_next_animal, is_next_table, is_own_tag,
-  is_record_of, is_same_animal, is_shared, is_table_of_file, keeps_every_animal, records_in, tag_of,
+  is_record_of, is_same_animal, is_shared, is_table_of_file, keeps_every_animal, records_in,
   value_of,
 }
 import ./herd { Change, Fields, Herd, accounts_for, describes }
