@@ -21,76 +21,84 @@ None.
 10. `status` exits with 0 only if the feed's table is exactly the file's tagged animals.
 11. The copy is always one accepted reading, whole and byte for byte, even after a kill or a power
     cut.
-12. A copy that fails never keeps an entry from the feed.
+12. A copy that fails or has to wait never holds up an entry.
 13. A watcher never adds to a feed that it finds changed under it.
 14. The copy never loses records before their wait has run out.
-15. The copy's wait never delays an entry.
 
 ## Other rules
-- The first accepted reading adds every animal, so a replay starts from an empty table.
-- A batch has its removals, then its edits and then its additions, each sorted by tag as text.
-- The feed compares accepted readings. A change that's undone between two of them, or while the
-  watcher is stopped, leaves no entry, and `at` is when a change was accepted, not when it was made.
-- A wait counts from the first reading that lacked those animals, shared that tag or had that many
-  live records, and then held still. With `--wait-for-close`, a reading of an open file can end a
-  wait, but the next begins once it's closed.
-- A shared tag's wait belongs to the tag, whichever slots have it. Even one that has run out starts
-  again after a refusal, an unreadable file or a still reading that doesn't share the tag.
-- The bulk wait, for the feed or the copy, and a shared tag's wait are logged each time that they
-  start again.
-- A herd has lost all of its animals if none of their tags is left, even if it has new ones. So the
-  last cow of a herd has the bulk wait too.
+### Animals and tags
 - The tag is the animal. A retagged cow is a removal and an addition, and a tag that passes to
   another cow between two readings is an edit.
-- Without `--set-aside`, a file with a blank or shared tag is refused, so the feed stands still
-  until the record is mended.
 - A tag is blank if it reads as an empty text, so a number, even 0, never is. Several blank tags
   aren't a shared tag, and nor is a tag that's in one live slot and some deleted ones.
-- The watcher logs what's set aside as soon as a reading holds still, before any wait. It does so
-  again if just the slots change, and says when nothing is left.
-- `status` takes the file as it is at that moment, so a save that's under way can give 1 or 3. A
-  feed's folder that's missing can't be read, but an empty one is a feed that ends at 0.
+- Records that are set aside still count as live, for the header and the copy, and have to be
+  readable. A file that has live records, but none with a tag of its own, is refused.
 - Bytes that no field covers, and the contents of deleted slots, never make an entry.
-- A missing or unreadable herd file isn't an empty herd. The watcher waits for it.
-- The reason for a delay is logged once, and so is its end. A file that's just busy is only
-  reported after a minute.
 - If the layout's fields change between runs, each animal gets an edit that drops or adds them. One
   that's being kept gets it once she has a record of her own again.
+
+### Waits
+- A wait counts from the first still reading that lacked those animals, shared that tag or had that
+  many live records, and runs on across writes. Even one that has run out starts again after a still
+  reading that differs in that, a refusal, an unreadable file or a new watcher.
+- With `--wait-for-close`, a reading of an open file can end a wait, but the next begins once it's
+  closed.
+- Each shared tag has a wait of its own, whichever slots have it. The wait for missing animals
+  begins once no tag is shared.
+- A herd has lost all of its animals if none of their tags is left, even if it has new ones. So the
+  last cow of a herd has the bulk wait too.
+- A missing or unreadable herd file isn't an empty herd. The watcher waits for it.
+
+### The feed
+- The feed compares accepted readings. A change that's undone between two of them, or while the
+  watcher is stopped, leaves no entry, and `at` is when a change was accepted, not when it was made.
+- A batch has its removals, then its edits and then its additions, each sorted by tag as text.
+- A feed's folder that's missing can't be read, but an empty one ends at 0, with a null `at`. Other
+  files in it are ignored. `status` prints nothing if it can't read the feed or the herd file, or if
+  that's refused.
+- A feed with a damaged batch or a gap is refused, and never repaired. Of several batches that begin
+  inside another, the first is named, unless there's damage before it.
 - A feed has one watcher at a time, and a second one exits with 1.
-- A watcher that's stopped by a signal gives up any copy that's under way, and ends by that signal.
-- A watcher that can't write the feed exits with 1. So does one whose folder has been moved or
-  replaced, or has lost its first or newest batch, at the next reading that it would accept, even if
-  that makes no entries. The next watcher catches up.
-- A feed with a damaged batch or a gap is refused, and never repaired. Batches that are lost from
-  its very end are noticed only by a watcher that's running, and by a tool whose `--after` is then
-  past the end or whose last entry has another time, which fails.
-- Of several batches that begin inside another, the first is named, unless there's damage before it.
-- `--at` is compared as a time, to the microsecond, so any RFC 3339 spelling of it will do.
-- A follower without `--at` that has printed nothing yet goes by the time that entry `--after` had
-  when it started.
-- Any `feed` stops with 1 if a restore changes the last entry that it printed while it's reading.
-- Batches have no checksum. A value that's altered in one is noticed only if a later entry starts
-  from it. Otherwise the next watcher to start mends it with an edit.
-- A link leads out of a folder only if the whole path ends up outside it. One folder that's inside
-  the other counts as part of it. A `--copy-to` that goes through such a link in the feed's folder
-  just fails the copy.
-- The feed is never trimmed. Other files in its folder are ignored.
-- A copy that would take the place of the herd file, by any of its names, or of one of the feed's
-  batches, fails like any other, since rules 5 and 6 come first. So does one while the herd file is
-  missing, since there's no telling then.
-- The copy replaces a read-only file or a symbolic link too, and what the link led to is left alone.
-  But if the herd file is anywhere inside that folder, such a link counts as one of its names.
+- A watcher exits with 1 if it can't write the feed, or if the feed has changed under it: its folder
+  was moved or replaced, its first or newest batch has gone or has other bytes, or the next is
+  already there. It finds that out at the next reading that it would accept, even if that makes no
+  entries. The next watcher catches up.
+- `--at` is compared as a time, to the microsecond, in any RFC 3339 spelling. A follower without it
+  starts from the time that entry `--after` has then, and any `feed` stops with 1 if the last entry
+  that it printed changes while it's reading.
+
+### The copy
+- The copy is named after the last part of `--herd`. Its folder is made if it's missing, and other
+  files there are left alone. A hidden draft that ends in `.saving~` is there during a save, or
+  after a kill until the next one.
+- Each accepted reading is copied after the feed has its entries, even if it makes none. One that
+  has the bytes that this watcher last copied is skipped, unless a copy has failed since.
+- The copy replaces a file, even a read-only one, and keeps its permissions. It replaces a symbolic
+  link too, and leaves alone what that led to.
+- A copy fails if it would take the place of one of the feed's batches or of the herd file, by any
+  of its names, or if the herd file is missing. If the herd file is anywhere inside the copy's
+  folder, a link in the copy's place counts as one of its names.
 - The copy's wait goes by the file that's in the folder when it's to be replaced, whoever put it
-  there. A link is followed for that if it leads straight down to a file in the folder, and
-  otherwise counts as a copy that can't be read. So does a file that's larger than the free memory.
-- When the copy's wait runs out while the feed is still waiting to accept a later reading, the copy
-  stays as it is until the feed has accepted one.
-- The copy keeps a replaced file's permissions, and otherwise has the usual ones, not the herd
-  file's.
-- A copy that's removed or altered isn't mended until the bytes change or a new watcher starts.
-- After a copy has failed, the next accepted reading is written even if it has the bytes that were
-  last copied. A failure for another reason isn't logged until copying has worked in between.
-- The feed doesn't wait for a slow copy, which then skips to the newest accepted reading. One that
-  has taken a minute is logged as a failure, but isn't given up.
-- `--once` waits for its copy however long that takes, and lets go of the feed first. So if a copy
-  hangs, it may land after a later watcher's, and stay until the next one is written.
+  there. There's none if that's missing, can't be read, is larger than the free memory or would be
+  refused by `check --set-aside`. A link is only read if it leads straight down to a file there.
+- That wait runs alongside the feed's, and the first reading that the feed accepts after it is
+  copied, which is the next `--recheck`'s if nothing is written.
+- The feed doesn't wait for a slow copy, which then skips to the newest accepted reading.
+- `--once` lets go of the feed, and then waits for its copy however long that takes. It exits with 1
+  if the file changes during the copy's wait.
+
+### The log, signals and links
+- The reason for a delay is logged once, and so is its end. An ordinary removal's wait isn't logged,
+  and a file that's just busy only is after a minute. A bulk wait, for the feed or the copy, and a
+  shared tag's wait are logged each time that they start again.
+- What's set aside is logged as soon as a reading holds still, before any wait. It's logged again if
+  just the slots change, and when nothing is left.
+- A failing copy is logged once, whatever the later reasons, and once more when copying works again.
+  One that has taken a minute is logged as a failure, but isn't given up.
+- A watcher that's stopped by a signal adds nothing more, gives up any copy that's under way, and
+  ends by that signal. A signal that was ignored when it started, as SIGINT is after a script's `&`,
+  still is.
+- A link leads out of a folder only if the whole path ends up outside it, and one folder that's
+  inside the other counts as part of it. The refusal writes nothing, and names both options if it
+  can't tell which folder has the link. A `--copy-to` that goes through such a link in the feed's
+  folder just fails the copy.
