@@ -138,7 +138,7 @@ makes no entry for that tag, and that no entry brings a value from a record that
 `status` exits with 0 only if the table that it replayed is exactly the file's tagged animals.
 
 **The waits (rules 4 and 8).** It's proved that a reading is accepted only if the file still matched
-it after `--settle`, and after the wait for any missing animal or shared tag. With
+it after `--settle`, and after the wait for any animal that it removes or tag that it shares. With
 `--wait-for-close`, a search for writers must have found none. It's only tested that each write
 leads to a reading, that a reading has the file's times and inode, that the search finds a writer,
 and what an open file does to a wait. So is that a wait runs on across writes, and then ends on
@@ -147,10 +147,10 @@ time.
 **The feed (rules 2, 5, 7 and 13).** It's proved that a batch has just the values that differ, and
 that reading never skips or repeats a number. If the folder gives back just what was saved, and the
 disk doesn't fail, a replay gives the last accepted table exactly. Reading after an entry then gives
-each later one once, or fails if that entry has gone or its time isn't `--at`. What a crash or a power
-cut leaves is only tested, and so are the order within a batch and the last step to what `feed` and
-`table` print. So is noticing a batch inside another, a feed that has changed under its watcher, or
-a restore in the middle of a read.
+each later one once, or fails if that entry has gone or its time isn't `--at`. What a crash or a
+power cut leaves is only tested, and so are the order within a batch and the last step to what
+`feed` and `table` print. So is noticing a batch inside another, a feed that has changed under its
+watcher, or a restore in the middle of a read.
 
 **The copy (rules 11, 12 and 14).** It's proved that the step which writes the copy is given all the
 bytes of one reading. If that has fewer live records than were counted in the old copy, it has had
